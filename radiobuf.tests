@@ -1,0 +1,50 @@
+import sim
+import tasks
+
+// A pool of four blocks of eight bytes.
+fn small_pool(link_count: Capacity = 16) -> Pool { Pool.new(8, 4, link_count) }
+
+// Shows a message with a bar between its links.
+fn Pool.layout(self, message: Message) -> Text {
+  @views(message).map(view => view.utf8_lossy()).join("|")
+}
+
+test "a payload is spread over as many blocks as it needs, after its headroom" {
+  var pool = small_pool()
+  message = pool.create("meet at the old bridge", headroom: 3)
+  expect pool.layout(message) == "meet |at the o|ld bridg|e"
+  expect pool.to_list(message) == "meet at the old bridge".bytes
+  expect message.size == 22 and message.link_count == 4
+  expect pool.free_blocks() == 0 and pool.free_links() == 12
+  pool.release(message)
+  expect pool.free_blocks() == 4 and pool.free_links() == 16
+}
+
+test "an empty message takes nothing from the pool" {
+  var pool = small_pool()
+  message = pool.create("", headroom: 7)
+  expect pool.to_list(message).is_empty() and pool.free_blocks() == 4 and pool.free_links() == 16
+  pool.release(message)
+}
+
+fn Pool.create_and_release(edit self, payload: [u8], headroom: Size = 0) {
+  @release(@create(payload, headroom))
+}
+
+test "a payload that doesn't fit takes nothing from the pool" {
+  var pool = small_pool(link_count: 3)
+  expect pool.create_and_release("x".repeat(32), headroom: 1) fails :blocks
+  expect pool.create_and_release("x".repeat(25)) fails :links
+  expect pool.free_blocks() == 4 and pool.free_links() == 3 and pool.bytes_written() == 0
+  expect pool.create_and_release("x".repeat(24)) succeeds
+}
+
+test "a pool refuses another pool's message" {
+  sim.allow_panics(1)
+  expect tasks.isolated(() => {
+    var pool = small_pool(), other = small_pool()
+    own = other.create("mine") catch _ { return }
+    other.release(pool.create("over") catch _ { pool.empty() })
+    other.release(own)
+  }) fails tasks.StopReport { .. }
+}
