@@ -33,6 +33,12 @@ pub fn Blocks.acquire(edit self) -> BlockId {
   block
 }
 
+pub fn Blocks.add_holder(edit self, block: BlockId) {
+  require @holders[Int(block)] > 0
+
+  @holders[Int(block)] += 1
+}
+
 pub fn Blocks.remove_holder(edit self, block: BlockId) {
   require @holders[Int(block)] > 0
 

@@ -84,6 +84,24 @@ pub fn Pool.release(edit self, take message: Message) {
   _ = @release_links(head, link_count)
 }
 
+// Returns a second message with the same bytes, in the same blocks. From then on, nothing that's
+// done to one affects the other. To retransmit a message, keep it, and send a hold of it each time.
+pub fn Pool.hold(edit self, message: Message) -> Message fails Exhausted {
+  require @owns(message)
+
+  if message.link_count > @free_links() { fail :links }
+
+  var held = @empty(), id = message.head
+  for _ in 0..message.link_count {
+    link = @links.at(id)
+    id = link.next
+    @blocks.add_holder(link.block)
+    push_link(edit @links, edit held, link)
+  }
+
+  held
+}
+
 // Goes through a message's bytes where they lie, with a slice for each link. None is empty.
 pub fn Pool.views(self, message: Message) -> Views {
   from self

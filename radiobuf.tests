@@ -48,3 +48,29 @@ test "a pool refuses another pool's message" {
     other.release(own)
   }) fails tasks.StopReport { .. }
 }
+
+test "blocks return to the pool when their last holder lets go" {
+  var pool = small_pool()
+  first = pool.create("say again, over")
+  second = pool.hold(first) catch _ { panic("no room") }
+  expect pool.free_blocks() == 2 and pool.bytes_written() == 15
+  pool.release(first)
+  expect pool.free_blocks() == 2
+
+  // If the blocks had been freed, this would overwrite them.
+  expect pool.create_and_release("x".repeat(16)) succeeds
+  expect pool.layout(second) == "say agai|n, over"
+  pool.release(second)
+  expect pool.free_blocks() == 4 and pool.free_links() == 16
+}
+
+fn Pool.hold_and_release(edit self, message: Message) { @release(@hold(message)) }
+
+test "a hold that's one link short holds nothing" {
+  var pool = small_pool(link_count: 3)
+  message = pool.create("say again, over")
+  expect pool.hold_and_release(message) fails :links
+  expect pool.free_links() == 1
+  pool.release(message)
+  expect pool.free_blocks() == 4
+}
