@@ -102,6 +102,60 @@ pub fn Pool.hold(edit self, message: Message) -> Message fails Exhausted {
   held
 }
 
+// Takes the first `count` bytes off a message, and returns them as a message of their own. That
+// needs a free link if the cut falls inside one.
+pub fn Pool.split_front(edit self, edit message: Message, count: Size) -> Message fails Exhausted {
+  require @owns(message), count <= message.size
+
+  if count == 0 { return @empty() }
+
+  cut = find_cut(@links, message, count)
+  link = @links.at(cut.link)
+  var rest = link.next, links_gone = cut.link_count
+  if cut.offset < link.end {
+    if @free_links() == 0 { fail :links }
+    @blocks.add_holder(link.block)
+    rest = @links.add(Link { ..link, start: cut.offset })
+    @links.at(cut.link).end = cut.offset
+    if message.tail == cut.link { message.tail = rest }
+    links_gone -= 1
+  }
+
+  head = replace(edit message.head, rest)
+  message.link_count -= links_gone
+  message.size -= count
+  Message { pool_id: @id, head, tail: cut.link, link_count: cut.link_count, size: count }
+}
+
+// Moves all of `back` to the end of `front`. Views that meet inside a block become one link, so
+// joining the halves of a split gives back the link that it took.
+pub fn Pool.join(edit self, edit front: Message, take back: Message) {
+  require @owns(front), @owns(back)
+
+  if front.link_count == 0 {
+    Message { .. } = replace(edit front, back)
+    return
+  }
+
+  Message { head, tail, link_count, size, .. } = take back
+  if link_count == 0 { return }
+
+  first = @links.at(head)
+  edit last = @links.at(front.tail)
+  front.size += size
+  if last.block == first.block and last.end == first.start {
+    last.end = first.end
+    last.next = first.next
+    _ = @release_links(head, 1)
+    if link_count > 1 { front.tail = tail }
+    front.link_count += link_count - 1
+  } else {
+    last.next = head
+    front.tail = tail
+    front.link_count += link_count
+  }
+}
+
 // Goes through a message's bytes where they lie, with a slice for each link. None is empty.
 pub fn Pool.views(self, message: Message) -> Views {
   from self
@@ -137,6 +191,28 @@ fn push_link(edit links: Links, edit message: Message, link: Link) {
   message.tail = id
   message.link_count += 1
   message.size += link.size()
+}
+
+// A place in a message: the link that has the byte before it, where it is in that link's block, and
+// how many links there are up to and including that one.
+data Cut { link: LinkId, offset: u32, link_count: Size }
+
+// Finds the place that follows a message's first `count` bytes.
+fn find_cut(links: Links, message: Message, count: Size) -> Cut {
+  require 0 < count <= message.size
+
+  var id = message.head, remaining = count
+  for link_count in 1..=message.link_count {
+    link = links.at(id)
+    if remaining <= link.size() {
+      return Cut { link: id, offset: link.start + u32(remaining), link_count }
+    }
+
+    remaining -= link.size()
+    id = link.next
+  }
+
+  panic("a message's size is the sum of its links' sizes")
 }
 
 // Releases `count` links of a chain, from `first` on, and returns the link that followed them.

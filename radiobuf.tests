@@ -74,3 +74,48 @@ test "a hold that's one link short holds nothing" {
   pool.release(message)
   expect pool.free_blocks() == 4
 }
+
+test "a message can be split anywhere, and joining the halves undoes it" {
+  count = each(0..=15)
+  var pool = small_pool(), message = pool.create("say again, over")
+  var front = pool.split_front(edit message, count) catch _ { panic("no room") }
+  expect pool.to_list(front) == "say again, over".bytes[..count]
+  expect pool.to_list(message) == "say again, over".bytes[count..]
+  pool.join(edit front, message)
+  expect pool.layout(front) == "say agai|n, over"
+  expect pool.free_blocks() == 2 and pool.free_links() == 14 and pool.bytes_written() == 15
+  pool.release(front)
+  expect pool.free_blocks() == 4 and pool.free_links() == 16
+}
+
+test "the halves of a split share only the block that was cut" {
+  var pool = small_pool(), message = pool.create("meet at the old bridge")
+  front = pool.split_front(edit message, 11) catch _ { panic("no room") }
+  pool.release(front)
+  expect pool.free_blocks() == 2 and pool.layout(message) == " old |bridge"
+  pool.release(message)
+}
+
+fn Pool.discard_by_split(edit self, edit message: Message, count: Size) {
+  @release(@split_front(edit message, count))
+}
+
+test "with no free links, a message can be split only between two links" {
+  var pool = small_pool(link_count: 2), message = pool.create("say again, over")
+  expect pool.discard_by_split(edit message, 3) fails :links
+  expect pool.layout(message) == "say agai|n, over"
+  expect pool.discard_by_split(edit message, 8) succeeds
+  expect pool.layout(message) == "n, over"
+  pool.release(message)
+}
+
+test "a message can be joined to a hold of itself" {
+  var pool = small_pool(), message = pool.create("mayday ")
+  for _ in 0..2 {
+    pool.join(edit message, pool.hold(message) catch _ { panic("no room") })
+  }
+
+  expect pool.layout(message) == "mayday |mayday |mayday |mayday " and pool.free_blocks() == 3
+  pool.release(message)
+  expect pool.free_blocks() == 4
+}
