@@ -49,6 +49,8 @@ pub fn Blocks.remove_holder(edit self, block: BlockId) {
   }
 }
 
+pub fn Blocks.is_shared(self, block: BlockId) -> Bool { @holders[Int(block)] > 1 }
+
 pub fn Blocks.read(self, block: BlockId, start: u32, end: u32) -> [u8] {
   require start <= end <= @block_size
 

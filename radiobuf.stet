@@ -102,6 +102,49 @@ pub fn Pool.hold(edit self, message: Message) -> Message fails Exhausted {
   held
 }
 
+// How large a header can go in front of a message without a fresh block. There's no room in a
+// block that's shared, since another holder may view those bytes.
+pub fn Pool.headroom(self, message: Message) -> Size {
+  require @owns(message)
+
+  if message.link_count == 0 { return 0 }
+  first = @links.at(message.head)
+  if @blocks.is_shared(first.block) { 0 } else { first.start }
+}
+
+// Puts a header in front of a message: in its headroom if all of it fits there, and otherwise at
+// the very end of fresh blocks, which leaves headroom for the next layer.
+pub fn Pool.prepend(edit self, edit message: Message, header: [u8]) fails Exhausted {
+  require @owns(message)
+
+  if header.is_empty() { return }
+  if header.size <= @headroom(message) {
+    edit first = @links.at(message.head)
+    first.start -= u32(header.size)
+    @blocks.write(first.block, first.start, header)
+    message.size += header.size
+  } else {
+    front = @create(header, headroom: header.size.round_up(@block_size()) - header.size)
+    body = replace(edit message, front)
+    @join(edit message, body)
+  }
+}
+
+// Discards the first `count` bytes of a message, such as a header that has been read.
+pub fn Pool.drop_front(edit self, edit message: Message, count: Size) {
+  require @owns(message), count <= message.size
+
+  if count == 0 { return }
+
+  cut = find_cut(@links, message, count)
+  edit link = @links.at(cut.link)
+  links_gone = if cut.offset == link.end { cut.link_count } else { cut.link_count - 1 }
+  link.start = cut.offset
+  message.head = @release_links(message.head, links_gone)
+  message.link_count -= links_gone
+  message.size -= count
+}
+
 // Takes the first `count` bytes off a message, and returns them as a message of their own. That
 // needs a free link if the cut falls inside one.
 pub fn Pool.split_front(edit self, edit message: Message, count: Size) -> Message fails Exhausted {
@@ -173,6 +216,36 @@ pub Views is Iterator {
     @link = link.next
     @remaining -= 1
     @pool.blocks.read(link.block, link.start, link.end)
+  }
+}
+
+// Returns the n bytes from position `at` on, or none if the message doesn't have them all. It's for
+// reading a header, which may lie across several links.
+pub fn Pool.peek<n>(self, message: Message, at: Int = 0) -> [u8; n]? {
+  require @owns(message)
+
+  if not 0 <= at <= message.size - n { return none }
+  var bytes = [u8(0); n]
+  @copy_to(message, at, edit bytes)
+  bytes
+}
+
+// Fills `target` with a message's bytes from position `at` on.
+pub fn Pool.copy_to(self, message: Message, at: Size, edit target: [u8]) {
+  require @owns(message), at + target.size <= message.size
+
+  var skip = at, filled = 0
+  for view in @views(message) {
+    if filled == target.size { return }
+    if skip >= view.size {
+      skip -= view.size
+      continue
+    }
+
+    part = view[skip..].first_items(target.size - filled)
+    target[filled..filled + part.size].copy_from(part)
+    filled += part.size
+    skip = 0
   }
 }
 

@@ -119,3 +119,67 @@ test "a message can be joined to a hold of itself" {
   pool.release(message)
   expect pool.free_blocks() == 4
 }
+
+test "headers go into the headroom until it's used up, and then into a fresh link" {
+  var pool = small_pool(), message = pool.create("over", headroom: 4)
+  expect pool.prepend(edit message, "ccc") succeeds
+  expect pool.layout(message) == "cccover" and pool.headroom(message) == 1
+  expect pool.prepend(edit message, "bb") succeeds
+  expect pool.prepend(edit message, "aaaaaa") succeeds
+  expect pool.layout(message) == "aaaaaabb|cccover" and pool.free_blocks() == 2
+  pool.release(message)
+}
+
+test "a header may be larger than a block" {
+  var pool = small_pool(), message = pool.create("over")
+  expect pool.prepend(edit message, "0123456789") succeeds
+  expect pool.layout(message) == "01|23456789|over" and pool.headroom(message) == 6
+  pool.release(message)
+}
+
+test "shared headroom isn't used until the other holders have let go" {
+  var pool = small_pool(), kept = pool.create("over", headroom: 4)
+  var sent = pool.hold(kept) catch _ { panic("no room") }
+  expect pool.prepend(edit sent, "1:") succeeds
+  expect pool.layout(sent) == "1:|over" and pool.layout(kept) == "over"
+  pool.release(sent)
+  expect pool.prepend(edit kept, "2:") succeeds
+  expect pool.layout(kept) == "2:over"
+  pool.release(kept)
+}
+
+test "replacing a header doesn't overwrite it for another holder" {
+  var pool = small_pool(), kept = pool.create("1:over")
+  var relayed = pool.hold(kept) catch _ { panic("no room") }
+  pool.drop_front(edit relayed, 2)
+  expect pool.prepend(edit relayed, "2:") succeeds
+  expect pool.layout(kept) == "1:over" and pool.layout(relayed) == "2:|over"
+  pool.release(kept)
+  pool.release(relayed)
+}
+
+test "a header that needs more than the pool has leaves the message as it was" {
+  var pool = small_pool(), message = pool.create("meet at the old bridge", headroom: 2)
+  expect pool.prepend(edit message, "123456789") fails :blocks
+  expect pool.layout(message) == "meet a|t the ol|d bridge" and pool.free_blocks() == 1
+  pool.release(message)
+}
+
+test "dropping bytes from the front frees each block as it's passed" {
+  count = each(0..=16)
+  var pool = small_pool(), message = pool.create("say again, over!")
+  pool.drop_front(edit message, count)
+  expect pool.to_list(message) == "say again, over!".bytes[count..]
+  expect pool.free_blocks() == 2 + count / 8
+  pool.release(message)
+}
+
+test "peek reads across links, and finds nothing outside the message" {
+  var pool = small_pool()
+  message = pool.create("say again, over")
+  expect pool.peek<4>(message, 6) == ['a', 'i', 'n', ',']
+  expect pool.peek<4>(message, 11) == ['o', 'v', 'e', 'r']
+  expect [-1, 12, Int.max_value()].all(at => pool.peek<4>(message, at) is none)
+  expect pool.peek<16>(message) is none
+  pool.release(message)
+}
