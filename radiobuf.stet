@@ -145,6 +145,49 @@ pub fn Pool.drop_front(edit self, edit message: Message, count: Size) {
   message.size -= count
 }
 
+// How large a trailer can go after a message without a fresh block.
+pub fn Pool.tailroom(self, message: Message) -> Size {
+  require @owns(message)
+
+  if message.link_count == 0 { return 0 }
+  last = @links.at(message.tail)
+  if @blocks.is_shared(last.block) { 0 } else { @block_size() - last.end }
+}
+
+// Puts a trailer, such as a checksum, after a message: in its tailroom if all of it fits there, and
+// otherwise in fresh blocks.
+pub fn Pool.append(edit self, edit message: Message, trailer: [u8]) fails Exhausted {
+  require @owns(message)
+
+  if trailer.is_empty() { return }
+  if trailer.size <= @tailroom(message) {
+    edit last = @links.at(message.tail)
+    @blocks.write(last.block, last.end, trailer)
+    last.end += u32(trailer.size)
+    message.size += trailer.size
+  } else {
+    back = @create(trailer)
+    @join(edit message, back)
+  }
+}
+
+// Discards the last `count` bytes of a message.
+pub fn Pool.drop_back(edit self, edit message: Message, count: Size) {
+  require @owns(message), count <= message.size
+
+  if count == message.size {
+    @release(replace(edit message, @empty()))
+    return
+  }
+
+  cut = find_cut(@links, message, message.size - count)
+  @links.at(cut.link).end = cut.offset
+  _ = @release_links(@links.at(cut.link).next, message.link_count - cut.link_count)
+  message.tail = cut.link
+  message.link_count = cut.link_count
+  message.size -= count
+}
+
 // Takes the first `count` bytes off a message, and returns them as a message of their own. That
 // needs a free link if the cut falls inside one.
 pub fn Pool.split_front(edit self, edit message: Message, count: Size) -> Message fails Exhausted {

@@ -183,3 +183,33 @@ test "peek reads across links, and finds nothing outside the message" {
   expect pool.peek<16>(message) is none
   pool.release(message)
 }
+
+test "trailers go into the tailroom until it's used up, and then into a fresh link" {
+  var pool = small_pool(), message = pool.create("over")
+  expect pool.append(edit message, "aaa") succeeds
+  expect pool.tailroom(message) == 1
+  expect pool.append(edit message, "bb") succeeds
+  expect pool.layout(message) == "overaaa|bb"
+  expect pool.append(edit message, "x".repeat(17)) fails :blocks
+  expect pool.layout(message) == "overaaa|bb" and pool.free_blocks() == 2
+  pool.release(message)
+}
+
+test "the halves of a split can't write over each other" {
+  var pool = small_pool(), back = pool.create("leftover")
+  var front = pool.split_front(edit back, 4) catch _ { panic("no room") }
+  expect pool.append(edit front, "!") succeeds
+  expect pool.prepend(edit back, "?") succeeds
+  expect pool.layout(front) == "left|!" and pool.layout(back) == "?|over"
+  pool.release(front)
+  pool.release(back)
+}
+
+test "dropping bytes from the back frees each block as it's passed" {
+  count = each(0..=16)
+  var pool = small_pool(), message = pool.create("say again, over!")
+  pool.drop_back(edit message, count)
+  expect pool.to_list(message) == "say again, over!".bytes[..16 - count]
+  expect pool.free_blocks() == 2 + count / 8
+  pool.release(message)
+}
