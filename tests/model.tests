@@ -1,0 +1,238 @@
+// Compares the package, as its users see it, with a plain version that has no links and no counts.
+//
+// There a message is a list of bytes, each of which remembers where it was put. A block is in use
+// if any message has a byte in it, and a link is a run of bytes that lie side by side.
+
+import radiobuf { Exhausted, Message, Pool }
+import random
+
+data Byte { value: u8, block: Int, offset: Int }
+
+// A block's number is never reused, so nothing here can be overwritten.
+type Model {
+  block_size: Int,
+  block_count: Int,
+  link_count: Int,
+  messages: List<List<Byte>>,
+  next_block: Int = 0,
+  bytes_written: Int = 0,
+}
+
+// Returns the first byte of each run.
+fn run_starts(bytes: [Byte]) -> List<Byte> {
+  var starts = List<Byte>()
+  for at, byte in bytes {
+    if at == 0 or byte.block != bytes[at - 1].block or byte.offset != bytes[at - 1].offset + 1 {
+      starts.push(byte)
+    }
+  }
+
+  starts
+}
+
+// Returns the block of every link.
+fn Model.viewed_blocks(self) -> List<Int> {
+  @messages.flat_map(bytes => run_starts(bytes).map(byte => byte.block))
+}
+
+fn Model.free_blocks(self) -> Int { @block_count - Set.of(@viewed_blocks()).size }
+fn Model.free_links(self) -> Int { @link_count - @viewed_blocks().size }
+fn Model.is_shared(self, block: Int) -> Bool { @viewed_blocks().count(each => each == block) > 1 }
+
+fn Model.place(edit self, values: [u8], block: Int, offset: Int) -> List<Byte> {
+  @bytes_written += values.size
+  List.filled_by(values.size, at => Byte {
+    value: values[at],
+    block: block + (offset + at) / @block_size,
+    offset: (offset + at) % @block_size,
+  })
+}
+
+fn Model.place_in_fresh_blocks(edit self, values: [u8], offset: Int) -> List<Byte> {
+  block = @next_block
+  @next_block += values.size
+  @place(values, block, offset)
+}
+
+// Each step adds the messages that it makes to the end of the list. Its `which` and `count` may be
+// too large, and are taken modulo what there is.
+type Step =
+  | create(size: Amount, headroom: Amount)
+  | release(which: Amount)
+  | hold(which: Amount)
+  | prepend(which: Amount, size: Amount)
+  | append(which: Amount, size: Amount)
+  | drop_front(which: Amount, count: Amount)
+  | drop_back(which: Amount, count: Amount)
+  | split_front(which: Amount, count: Amount)
+  | join(which: Amount, back: Amount)
+
+type Amount = Int where 0 <= it < 24
+
+// Takes a step as though the pool had no limits. `fresh` has the bytes for it to put in.
+fn Model.apply(edit self, step: Step, fresh: [u8]) {
+  match step {
+    :create(size, headroom) => {
+      bytes = @place_in_fresh_blocks(fresh[..size], headroom)
+      @messages.push(bytes)
+    }
+    :release(which) => @messages.remove(which)
+    :hold(which) => @messages.push(copy @messages[which])
+    :prepend(which, size) => {
+      first = copy @messages[which].first()
+      header = if first is some(byte) and size <= byte.offset and not @is_shared(byte.block) {
+        @place(fresh[..size], byte.block, byte.offset - size)
+      } else {
+        @place_in_fresh_blocks(fresh[..size], (-size).floor_mod(@block_size))
+      }
+
+      @messages[which] = header + @messages[which]
+    }
+    :append(which, size) => {
+      last = copy @messages[which].last()
+      trailer = if last is some(byte)
+          and byte.offset + size < @block_size
+          and not @is_shared(byte.block) {
+        @place(fresh[..size], byte.block, byte.offset + 1)
+      } else {
+        @place_in_fresh_blocks(fresh[..size], 0)
+      }
+
+      @messages[which].append(trailer)
+    }
+    :drop_front(which, count) => @messages[which].remove_range(0, count)
+    :drop_back(which, count) => @messages[which].truncate(@messages[which].size - count)
+    :split_front(which, count) => {
+      @messages.push(copy @messages[which][..count])
+      @messages[which].remove_range(0, count)
+    }
+    :join(which, back) => {
+      bytes = @messages.remove(back)
+      @messages[which].append(bytes)
+    }
+  }
+}
+
+// A step is refused exactly if the pool couldn't hold what it would leave.
+fn Model.attempt(edit self, step: Step, fresh: [u8]) -> Exhausted? {
+  var after = copy self
+  after.apply(step, fresh)
+  if after.free_blocks() < 0 { return :blocks }
+  if after.free_links() < 0 { return :links }
+  self = after
+  none
+}
+
+// Brings a step's numbers into range, or returns none if there are too few messages for it.
+fn Model.in_range(self, step: Step) -> Step? {
+  total = @messages.size
+  if total == 0 and step is not :create(_, _) { return none }
+  match step {
+    :create(size, headroom) => :create(size, headroom % @block_size)
+    :release(which) => :release(which % total)
+    :hold(which) => :hold(which % total)
+    :prepend(which, size) => :prepend(which % total, size)
+    :append(which, size) => :append(which % total, size)
+    :drop_front(which, count) => :drop_front(which % total, @count_in(which % total, count))
+    :drop_back(which, count) => :drop_back(which % total, @count_in(which % total, count))
+    :split_front(which, count) => :split_front(which % total, @count_in(which % total, count))
+    :join(which, back) => if total < 2 { none } else { :join(which % (total - 1), back % total) }
+  }
+}
+
+fn Model.count_in(self, which: Int, count: Amount) -> Amount { count % (@messages[which].size + 1) }
+
+fn apply(edit pool: Pool, edit messages: List<Message>, step: Step, fresh: [u8]) {
+  match step {
+    :create(size, headroom) => messages.push(pool.create(fresh[..size], headroom))
+    :release(which) => pool.release(messages.remove(which))
+    :hold(which) => {
+      held = pool.hold(messages[which])
+      messages.push(held)
+    }
+    :prepend(which, size) => pool.prepend(edit messages[which], fresh[..size])
+    :append(which, size) => pool.append(edit messages[which], fresh[..size])
+    :drop_front(which, count) => pool.drop_front(edit messages[which], count)
+    :drop_back(which, count) => pool.drop_back(edit messages[which], count)
+    :split_front(which, count) => {
+      front = pool.split_front(edit messages[which], count)
+      messages.push(front)
+    }
+    :join(which, back) => {
+      message = messages.remove(back)
+      pool.join(edit messages[which], message)
+    }
+  }
+}
+
+fn attempt(edit pool: Pool, edit messages: List<Message>, step: Step, fresh: [u8]) -> Exhausted? {
+  apply(edit pool, edit messages, step, fresh) catch reason { return reason }
+  none
+}
+
+fn expect_agreement(pool: Pool, messages: [Message], model: Model) {
+  expect pool.free_blocks() == model.free_blocks() and pool.free_links() == model.free_links()
+  expect pool.bytes_written() == model.bytes_written and messages.size == model.messages.size
+  for which, bytes in model.messages {
+    values = bytes.map(byte => byte.value)
+    expect pool.to_list(messages[which]) == values and messages[which].size == values.size
+    expect messages[which].link_count == run_starts(bytes).size
+
+    at = values.size / 3
+    var middle = List.filled(at, u8(0))
+    pool.copy_to(messages[which], at, edit middle)
+    expect middle == values[at..2 * at]
+  }
+}
+
+// Runs the steps on both versions, compares everything after each, and returns the refusals.
+fn compare(block_size: Int, block_count: Int, link_count: Int, steps: [Step]) -> List<Exhausted> {
+  var pool = Pool.new(block_size, block_count, link_count), messages = List<Message>()
+  var model = Model { block_size, block_count, link_count, messages: [] }
+  var rng = random.new(1), refusals = List<Exhausted>()
+  for drawn in steps {
+    step = model.in_range(drawn) else continue
+    fresh = rng.bytes(24)
+    refusal = attempt(edit pool, edit messages, step, fresh)
+    expect refusal == model.attempt(step, fresh)
+    expect_agreement(pool, messages, model)
+    if refusal is some(reason) { refusals.push(reason) }
+  }
+
+  for message in take messages { pool.release(message) }
+  expect pool.free_blocks() == block_count and pool.free_links() == link_count
+  refusals
+}
+
+test "any steps on any small pool agree with the plain version" (
+  block_size: Amount,
+  block_count: Amount,
+  link_count: Amount,
+  steps: List<Step>,
+) {
+  _ = compare(block_size + 1, block_count + 1, link_count + 1, steps)
+}
+
+fn random_step(edit rng: random.Rng) -> Step {
+  which = rng.below(24)
+  amount = rng.below(if rng.chance(0.7) { 5 } else { 24 })
+  match rng.below(11) {
+    0 => :create(rng.below(24), amount)
+    1 | 2 => :release(which)
+    3 => :hold(which)
+    4 => :prepend(which, amount)
+    5 => :append(which, amount)
+    6 => :drop_front(which, amount)
+    7 => :drop_back(which, amount)
+    8 => :split_front(which, amount)
+    else => :join(which, rng.below(24))
+  }
+}
+
+// Generated lists are short, so this is what reuses each block and link many times.
+test "a long run that often dries the pool agrees with the plain version" {
+  var rng = random.new(each(0..4))
+  steps = List.filled_by(3000, _ => random_step(edit rng))
+  refusals = compare(block_size: each(1, 3, 8), block_count: 6, link_count: 8, steps)
+  expect refusals.has(:blocks) and refusals.has(:links)
+}
