@@ -1,0 +1,125 @@
+// The two lower layers, and the relay that joins two radios that can't hear each other.
+//
+// A frame is a mesh header (the destination, and how many more hops it may take), then a packet,
+// and then the link layer's CRC-32 of both.
+
+import crc
+import radiobuf { Message, Pool }
+import random
+import ./air { Air, LossPercent }
+
+pub const header_size = 2
+const checksum_size = 4
+
+pub type Station = base | field
+
+// There's a channel to each station, and one to the relay between them.
+pub type Mesh {
+  to_base: Air,
+  to_field: Air,
+  to_relay: Air,
+  pub readonly damaged_frames: Int = 0,
+  pub readonly frames_without_room: Int = 0,
+}
+
+data Header { destination: Station, hops_left: u8 }
+
+pub fn Mesh.new(loss: LossPercent, seed: Int) -> Mesh {
+  Mesh {
+    to_base: Air.new(loss, random.stream(seed, 0)),
+    to_field: Air.new(loss, random.stream(seed, 1)),
+    to_relay: Air.new(loss, random.stream(seed, 2)),
+  }
+}
+
+// Sends a packet on its way, with no promise that it arrives.
+pub fn Mesh.send(edit self, edit pool: Pool, take packet: Message, destination: Station) {
+  if @frame(edit pool, packet, Header { destination, hops_left: 1 }) is some(frame) {
+    @to_relay.transmit(edit pool, frame)
+  }
+}
+
+// Passes on all that the relay has heard, each under a new header and checksum.
+pub fn Mesh.relay(edit self, edit pool: Pool) {
+  loop {
+    var packet = @to_relay.receive() else return
+    header = @unframe(edit pool, edit packet)
+    if header is some(heard) and heard.hops_left > 0 {
+      onward = Header { ..heard, hops_left: heard.hops_left - 1 }
+      frame = @frame(edit pool, packet, onward) else continue
+      @air_to(heard.destination).transmit(edit pool, frame)
+    } else {
+      pool.release(packet)
+    }
+  }
+}
+
+// Returns the next packet that reached a station intact, or none when this round is over.
+pub fn Mesh.receive(edit self, edit pool: Pool, station: Station) -> Message? {
+  loop {
+    var packet = try @air_to(station).receive()
+    if @unframe(edit pool, edit packet) is not none { return packet }
+    pool.release(packet)
+  }
+}
+
+pub fn Mesh.frames_sent(self) -> Int {
+  @to_base.frames_sent + @to_field.frames_sent + @to_relay.frames_sent
+}
+
+pub fn Mesh.bytes_sent(self) -> Int {
+  @to_base.bytes_sent + @to_field.bytes_sent + @to_relay.bytes_sent
+}
+
+pub fn Mesh.close(take self, edit pool: Pool) {
+  Mesh { to_base, to_field, to_relay, .. } = take self
+  to_base.close(edit pool)
+  to_field.close(edit pool)
+  to_relay.close(edit pool)
+}
+
+fn Mesh.air_to(self, station: Station) -> edit Air {
+  match station {
+    :base => @to_base
+    :field => @to_field
+  }
+}
+
+// Makes a frame of a packet. If the pool is dry, the packet is dropped, as the air might have done.
+fn Mesh.frame(edit self, edit pool: Pool, take packet: Message, header: Header) -> Message? {
+  {
+    pool.prepend(edit packet, [u8(Int(header.destination)), header.hops_left])
+    pool.append(edit packet, checksum(pool, packet).be_bytes())
+  } catch _ {
+    @frames_without_room += 1
+    pool.release(packet)
+    return none
+  }
+
+  packet
+}
+
+// Strips a frame down to its packet and returns its header, or returns none if it's damaged.
+fn Mesh.unframe(edit self, edit pool: Pool, edit frame: Message) -> Header? {
+  if not strip_checksum(edit pool, edit frame) {
+    @damaged_frames += 1
+    return none
+  }
+
+  [destination, hops_left] = try pool.peek<header_size>(frame)
+  pool.drop_front(edit frame, header_size)
+  Header { destination: try Station.all.get(destination), hops_left }
+}
+
+// Returns whether the frame ended with the right checksum.
+fn strip_checksum(edit pool: Pool, edit frame: Message) -> Bool {
+  trailer = pool.peek<checksum_size>(frame, frame.size - checksum_size) else return false
+  pool.drop_back(edit frame, checksum_size)
+  trailer == checksum(pool, frame).be_bytes()
+}
+
+fn checksum(pool: Pool, message: Message) -> u32 {
+  var sum: u32 = 0
+  for view in pool.views(message) { sum = crc.crc32(sum, view) }
+  sum
+}
