@@ -15,7 +15,7 @@ const ack_size = 4
 pub const headroom = header_size + lower.header_size
 
 // How far the sender may run ahead of its oldest unacknowledged segment.
-const window_size = 4096
+const window_size = 1024
 
 pub type Sender {
   // What's left of the message that's being cut up.
