@@ -182,6 +182,10 @@ fn expect_agreement(pool: Pool, messages: [Message], model: Model) {
     var middle = List.filled(at, u8(0))
     pool.copy_to(messages[which], at, edit middle)
     expect middle == values[at..2 * at]
+    for start in [0, 1, at, values.size - 3, values.size - 2, values.size - 1] {
+      peeked = pool.peek<2>(messages[which], start)
+      expect peeked.map(pair => pair.load_be16(0)) == values.be16(start)
+    }
   }
 }
 
