@@ -58,6 +58,9 @@ pub fn Pool.empty(self) -> Message { Message { pool_id: @id } }
 // Copies a payload into the pool, and leaves `headroom` bytes in front of it for headers.
 pub fn Pool.create(edit self, payload: [u8], headroom: Size = 0) -> Message fails Exhausted {
   require headroom < @block_size()
+  claim fails == not (old self).has_room_for(payload.size, headroom)
+  claim if fails { identical(self, old self) }
+  claim never allocates
 
   count = if payload.is_empty() { 0 } else { (headroom + payload.size).ceil_div(@block_size()) }
   if count > @free_blocks() { fail :blocks }
@@ -79,6 +82,8 @@ pub fn Pool.create(edit self, payload: [u8], headroom: Size = 0) -> Message fail
 // Lets go of a message. Each block that nothing else holds returns to the pool.
 pub fn Pool.release(edit self, take message: Message) {
   require @owns(message)
+  claim @blocks.bytes == old @blocks.bytes
+  claim never allocates
 
   Message { head, link_count, .. } = take message
   _ = @release_links(head, link_count)
@@ -88,6 +93,10 @@ pub fn Pool.release(edit self, take message: Message) {
 // done to one affects the other. To retransmit a message, keep it, and send a hold of it each time.
 pub fn Pool.hold(edit self, message: Message) -> Message fails Exhausted {
   require @owns(message)
+  claim fails == (message.link_count > old @free_links())
+  claim if fails { identical(self, old self) }
+  claim @blocks.bytes == old @blocks.bytes
+  claim never allocates
 
   if message.link_count > @free_links() { fail :links }
 
@@ -116,6 +125,14 @@ pub fn Pool.headroom(self, message: Message) -> Size {
 // the very end of fresh blocks, which leaves headroom for the next layer.
 pub fn Pool.prepend(edit self, edit message: Message, header: [u8]) fails Exhausted {
   require @owns(message)
+  claim fails
+    == (header.size > (old self).headroom(old message)
+      and not (old self).has_room_for(header.size, 0))
+  claim if fails {
+    identical(self, old self) and identical(message, old message)
+  }
+
+  claim never allocates
 
   if header.is_empty() { return }
   if header.size <= @headroom(message) {
@@ -133,6 +150,8 @@ pub fn Pool.prepend(edit self, edit message: Message, header: [u8]) fails Exhaus
 // Discards the first `count` bytes of a message, such as a header that has been read.
 pub fn Pool.drop_front(edit self, edit message: Message, count: Size) {
   require @owns(message), count <= message.size
+  claim @blocks.bytes == old @blocks.bytes
+  claim never allocates
 
   if count == 0 { return }
 
@@ -158,6 +177,14 @@ pub fn Pool.tailroom(self, message: Message) -> Size {
 // otherwise in fresh blocks.
 pub fn Pool.append(edit self, edit message: Message, trailer: [u8]) fails Exhausted {
   require @owns(message)
+  claim fails
+    == (trailer.size > (old self).tailroom(old message)
+      and not (old self).has_room_for(trailer.size, 0))
+  claim if fails {
+    identical(self, old self) and identical(message, old message)
+  }
+
+  claim never allocates
 
   if trailer.is_empty() { return }
   if trailer.size <= @tailroom(message) {
@@ -174,6 +201,8 @@ pub fn Pool.append(edit self, edit message: Message, trailer: [u8]) fails Exhaus
 // Discards the last `count` bytes of a message.
 pub fn Pool.drop_back(edit self, edit message: Message, count: Size) {
   require @owns(message), count <= message.size
+  claim @blocks.bytes == old @blocks.bytes
+  claim never allocates
 
   if count == message.size {
     @release(replace(edit message, @empty()))
@@ -192,6 +221,13 @@ pub fn Pool.drop_back(edit self, edit message: Message, count: Size) {
 // needs a free link if the cut falls inside one.
 pub fn Pool.split_front(edit self, edit message: Message, count: Size) -> Message fails Exhausted {
   require @owns(message), count <= message.size
+  claim if fails { old @free_links() == 0 }
+  claim if fails {
+    identical(self, old self) and identical(message, old message)
+  }
+
+  claim @blocks.bytes == old @blocks.bytes
+  claim never allocates
 
   if count == 0 { return @empty() }
 
@@ -217,6 +253,8 @@ pub fn Pool.split_front(edit self, edit message: Message, count: Size) -> Messag
 // joining the halves of a split gives back the link that it took.
 pub fn Pool.join(edit self, edit front: Message, take back: Message) {
   require @owns(front), @owns(back)
+  claim @blocks.bytes == old @blocks.bytes
+  claim never allocates
 
   if front.link_count == 0 {
     Message { .. } = replace(edit front, back)
@@ -266,6 +304,7 @@ pub Views is Iterator {
 // reading a header, which may lie across several links.
 pub fn Pool.peek<n>(self, message: Message, at: Int = 0) -> [u8; n]? {
   require @owns(message)
+  claim never allocates
 
   if not 0 <= at <= message.size - n { return none }
   var bytes = [u8(0); n]
@@ -276,6 +315,7 @@ pub fn Pool.peek<n>(self, message: Message, at: Int = 0) -> [u8; n]? {
 // Fills `target` with a message's bytes from position `at` on.
 pub fn Pool.copy_to(self, message: Message, at: Size, edit target: [u8]) {
   require @owns(message), at + target.size <= message.size
+  claim never allocates
 
   var skip = at, filled = 0
   for view in @views(message) {
@@ -341,4 +381,9 @@ fn Pool.release_links(edit self, first: LinkId, count: Int) -> LinkId {
   }
 
   id
+}
+
+// Whether the free blocks that have a free link to go with them can hold these bytes.
+spec fn Pool.has_room_for(self, size: Int, headroom: Int) -> Bool {
+  size == 0 or headroom + size <= min(@free_blocks(), @free_links()) * @block_size()
 }
