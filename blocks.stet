@@ -12,6 +12,17 @@ pub type Blocks {
   pub readonly free_count: Size,
   pub readonly bytes_written: Int = 0,
 }
+  // The stack has each block that has no holders, just once, and no other block.
+  claim @free.size == @holders.size and @free_count <= @free.size
+  claim every at in 0..@free_count {
+    Int(@free[at]) < @holders.size and @holders[Int(@free[at])] == 0
+  }
+
+  claim every at in 0..@free_count {
+    every earlier in 0..at { @free[earlier] != @free[at] }
+  }
+
+  claim @free_count == @holders.count(count => count == 0)
 
 pub fn Blocks.new(block_size: u32, count: u32) -> Blocks {
   Blocks {
@@ -26,6 +37,7 @@ pub fn Blocks.new(block_size: u32, count: u32) -> Blocks {
 // Returns a block that was free, and that now has one holder.
 pub fn Blocks.acquire(edit self) -> BlockId {
   require @free_count > 0
+  claim (old @holders)[Int(result)] == 0 and has_changed_by(old @holders, @holders, result, 1)
 
   @free_count -= 1
   block = @free[@free_count]
@@ -35,12 +47,14 @@ pub fn Blocks.acquire(edit self) -> BlockId {
 
 pub fn Blocks.add_holder(edit self, block: BlockId) {
   require @holders[Int(block)] > 0
+  claim has_changed_by(old @holders, @holders, block, 1)
 
   @holders[Int(block)] += 1
 }
 
 pub fn Blocks.remove_holder(edit self, block: BlockId) {
   require @holders[Int(block)] > 0
+  claim has_changed_by(old @holders, @holders, block, -1)
 
   @holders[Int(block)] -= 1
   if @holders[Int(block)] == 0 {
@@ -61,8 +75,19 @@ pub fn Blocks.read(self, block: BlockId, start: u32, end: u32) -> [u8] {
 // This is the only way to change a block's bytes, and it refuses a block that's shared.
 pub fn Blocks.write(edit self, block: BlockId, start: u32, source: [u8]) {
   require @holders[Int(block)] == 1, source.size <= Int(@block_size) - start
+  claim @bytes.size == old @bytes.size
+  claim every at in 0..@bytes.size {
+    0 <= at - Int(block) * @block_size < @block_size or @bytes[at] == (old @bytes)[at]
+  }
 
   at = Int(block) * @block_size + start
   @bytes[at..at + source.size].copy_from(source)
   @bytes_written += source.size
+}
+
+// Whether one block's count of holders has changed by `change`, and no other's has.
+spec fn has_changed_by(before: [u32], after: [u32], block: BlockId, change: Int) -> Bool {
+  after.size == before.size and every at, count in before {
+    after[at] == count + if at == Int(block) { change } else { 0 }
+  }
 }
