@@ -213,3 +213,19 @@ test "dropping bytes from the back frees each block as it's passed" {
   expect pool.free_blocks() == 2 + count / 8
   pool.release(message)
 }
+
+test "a message may fill a pool of megabytes, in more links than 16 bits could count" {
+  var pool = Pool.new(32, 1 << 17, (1 << 18) + 1)
+  payload = List.filled_by(4 << 20, at => u8(at % 251))
+  var message = pool.create(payload)
+  var held = pool.hold(message) catch _ { panic("no room") }
+  front = pool.split_front(edit message, (2 << 20) + 5) catch _ { panic("no room") }
+  expect pool.free_blocks() == 0 and pool.free_links() == 0
+  expect pool.prepend(edit held, "x") fails :blocks
+
+  pool.release(held)
+  pool.join(edit message, front)
+  expect pool.to_list(message) == payload[(2 << 20) + 5..] + payload[..(2 << 20) + 5]
+  pool.release(message)
+  expect pool.free_blocks() == 1 << 17
+}
