@@ -13,3 +13,13 @@
 4. My payload is copied once, into the pool. Headers, splits, joins and retries never copy it again.
 5. The pool never grows.
 6. I can't lose a message by accident, release it twice, or use it once it's released.
+
+## Other rules that a user would notice
+- A header or trailer that doesn't wholly fit in place goes wholly into fresh blocks, so one that's
+  no larger than a block is never in two pieces.
+- A header in a fresh block goes at its very end, and the rest of that block becomes headroom.
+- Bytes that are dropped from an end of a message become room again, once their block isn't shared.
+- An empty message has no block, and so no headroom, whatever `create` was asked for.
+- Joining two views that meet inside a block makes them one link.
+- If blocks and links are both too few, the failure is `:blocks`.
+- A block's size, and the numbers of blocks and of links, are each from 1 to 2^32 - 1.
