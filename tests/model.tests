@@ -39,6 +39,15 @@ fn Model.free_blocks(self) -> Int { @block_count - Set.of(@viewed_blocks()).size
 fn Model.free_links(self) -> Int { @link_count - @viewed_blocks().size }
 fn Model.is_shared(self, block: Int) -> Bool { @viewed_blocks().count(each => each == block) > 1 }
 
+fn Model.headroom(self, bytes: [Byte]) -> Int {
+  if bytes.first() is some(byte) and not @is_shared(byte.block) { byte.offset } else { 0 }
+}
+
+fn Model.tailroom(self, bytes: [Byte]) -> Int {
+  last = bytes.last() else return 0
+  if @is_shared(last.block) { 0 } else { @block_size - last.offset - 1 }
+}
+
 fn Model.place(edit self, values: [u8], block: Int, offset: Int) -> List<Byte> {
   @bytes_written += values.size
   List.filled_by(values.size, at => Byte {
@@ -177,6 +186,9 @@ fn expect_agreement(pool: Pool, messages: [Message], model: Model) {
     values = bytes.map(byte => byte.value)
     expect pool.to_list(messages[which]) == values and messages[which].size == values.size
     expect messages[which].link_count == run_starts(bytes).size
+    expect view_starts(pool, messages[which], bytes) == run_starts(bytes)
+    expect pool.headroom(messages[which]) == model.headroom(bytes)
+    expect pool.tailroom(messages[which]) == model.tailroom(bytes)
 
     at = values.size / 3
     var middle = List.filled(at, u8(0))
@@ -186,7 +198,24 @@ fn expect_agreement(pool: Pool, messages: [Message], model: Model) {
       peeked = pool.peek<2>(messages[which], start)
       expect peeked.map(pair => pair.load_be16(0)) == values.be16(start)
     }
+
+    for start in -1..=values.size {
+      expect pool.peek<1>(messages[which], start).map(one => one[0]) == values.get(start)
+      peeked = pool.peek<4>(messages[which], start)
+      expect peeked.map(four => four.load_be32(0)) == values.be32(start)
+    }
   }
+}
+
+// Returns those of the plain version's bytes at which one of the message's views begins.
+fn view_starts(pool: Pool, message: Message, bytes: [Byte]) -> List<Byte> {
+  var starts = List<Byte>(), at = 0
+  for view in pool.views(message) {
+    starts.push(bytes[at])
+    at += view.size
+  }
+
+  starts
 }
 
 // Runs the steps on both versions, compares everything after each, and returns the refusals.
@@ -239,4 +268,11 @@ test "a long run that often dries the pool agrees with the plain version" {
   steps = List.filled_by(3000, _ => random_step(edit rng))
   refusals = compare(block_size: each(1, 3, 8), block_count: 6, link_count: 8, steps)
   expect refusals.has(:blocks) and refusals.has(:links)
+}
+
+test "a long run agrees whether it's blocks or links that are plentiful" {
+  var rng = random.new(each(0..2))
+  steps = List.filled_by(2000, _ => random_step(edit rng))
+  (block_count, link_count) = each((3, 20), (20, 5), (30, 30))
+  _ = compare(block_size: each(5, 23), block_count, link_count, steps)
 }
