@@ -65,24 +65,22 @@ pub fn Blocks.remove_holder(edit self, block: BlockId) {
 
 pub fn Blocks.is_shared(self, block: BlockId) -> Bool { @holders[Int(block)] > 1 }
 
-pub fn Blocks.read(self, block: BlockId, start: u32, end: u32) -> [u8] {
-  require start <= end <= @block_size
+// Where a block begins among all the pool's bytes.
+pub fn Blocks.start_of(self, block: BlockId) -> Int { Int(block) * @block_size }
 
-  base = Int(block) * @block_size
-  @bytes[base + start..base + end]
-}
-
-// This is the only way to change a block's bytes, and it refuses a block that's shared.
-pub fn Blocks.write(edit self, block: BlockId, start: u32, source: [u8]) {
-  require @holders[Int(block)] == 1, source.size <= Int(@block_size) - start
+// This is the only way to change a block's bytes, and it refuses a block that's shared. It returns
+// where they now are among all the pool's bytes.
+pub inline fn Blocks.write(edit self, block: BlockId, offset: Size, source: [u8]) -> Size {
+  require @holders[Int(block)] == 1, offset + source.size <= @block_size
   claim @bytes.size == old @bytes.size
   claim every at in 0..@bytes.size {
     0 <= at - Int(block) * @block_size < @block_size or @bytes[at] == (old @bytes)[at]
   }
 
-  at = Int(block) * @block_size + start
-  @bytes[at..at + source.size].copy_from(source)
+  start = @start_of(block) + offset
+  @bytes[start..start + source.size].copy_from(source)
   @bytes_written += source.size
+  start
 }
 
 // Whether one block's count of holders has changed by `change`, and no other's has.

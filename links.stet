@@ -1,46 +1,89 @@
 // The pool's links, from which messages are chained.
 //
-// No chain has an end marker. Whoever owns one knows how many links it has, and the last link's
-// `next` means nothing.
+// No chain has an end marker. Whoever owns one knows how many links it has, and its first link's
+// `previous` and its last link's `next` mean nothing.
 
 import ./blocks { BlockId }
 
 pub type LinkId = distinct u32
 
-// A view of the bytes start..end of a block, which counts as one of the block's holders.
-pub data Link { block: BlockId, start: u32, end: u32, next: LinkId = LinkId(0) }
+// A view of `size` bytes of a block, which counts as one of the block's holders. It has their place
+// among all the pool's bytes, so that reading them takes no multiplication.
+pub data Link {
+  start: Size = 0,
+  size: u32 = 0,
+  block: BlockId = BlockId(0),
+  next: LinkId = LinkId(0),
+  previous: LinkId = LinkId(0),
+}
 
-pub fn Link.size(self) -> Int { Int(@end) - @start }
+pub fn Link.end(self) -> Int { @start + @size }
 
-// The free links form a chain too, which begins at first_free.
-pub type Links { slots: List<Link>, first_free: LinkId, pub readonly free_count: Size }
+// A free link is of one of three kinds:
+// - A *parked* link was its block's last holder, and has kept the block, so that one pop gives the
+//   next header or payload both. To the pool's users that block is free.
+// - A *bare* link has no block.
+// - An *untouched* link has never been used. These are the last slots, and their memory hasn't been
+//   written to, so the system hasn't had to supply it.
+pub type Links {
+  slots: List<Link>,
+  // The parked links and the bare ones are each a stack, chained by `next`.
+  first_parked: LinkId = LinkId(0),
+  pub readonly parked_count: u32 = 0,
+  first_bare: LinkId = LinkId(0),
+  pub readonly bare_count: u32 = 0,
+  pub readonly untouched_count: u32,
+}
 
 pub fn Links.new(count: u32) -> Links {
-  slots = List.filled_by(count, index => {
-    Link { block: BlockId(0), start: 0, end: 0, next: LinkId(u32(index + 1)) }
-  })
-
-  Links { slots, first_free: LinkId(0), free_count: count }
+  Links { slots: List.filled(count, Link {}), untouched_count: count }
 }
+
+pub fn Links.free_count(self) -> Size { Int(@parked_count) + @bare_count + @untouched_count }
 
 pub fn Links.at(self, id: LinkId) -> edit Link { @slots[Int(id)] }
 
-// Stores a link in a slot that was free.
-pub fn Links.add(edit self, link: Link) -> LinkId {
-  require @free_count > 0
+pub inline fn Links.connect(edit self, first: LinkId, second: LinkId) {
+  @at(first).next = second
+  @at(second).previous = first
+}
 
-  id = @first_free
-  @first_free = @at(id).next
-  @free_count -= 1
-  @slots[Int(id)] = link
+// Returns a link that's the only holder of its block. Its other fields are the caller's to set.
+pub inline fn Links.pop_parked(edit self) -> LinkId {
+  require @parked_count > 0
+
+  @parked_count -= 1
+  id = @first_parked
+  @first_parked = @at(id).next
   id
 }
 
-// Frees a link's slot, and returns what was in it.
-pub fn Links.remove(edit self, id: LinkId) -> Link {
-  link = @slots[Int(id)]
-  @at(id).next = @first_free
-  @first_free = id
-  @free_count += 1
-  link
+pub inline fn Links.push_parked(edit self, id: LinkId) {
+  @at(id).next = @first_parked
+  @first_parked = id
+  @parked_count += 1
+}
+
+// Returns a link whose fields are all the caller's to set.
+pub inline fn Links.pop_bare(edit self) -> LinkId {
+  require @bare_count > 0
+
+  @bare_count -= 1
+  id = @first_bare
+  @first_bare = @at(id).next
+  id
+}
+
+pub inline fn Links.push_bare(edit self, id: LinkId) {
+  @at(id).next = @first_bare
+  @first_bare = id
+  @bare_count += 1
+}
+
+pub fn Links.pop_untouched(edit self) -> LinkId {
+  require @untouched_count > 0
+
+  id = LinkId(u32(@slots.size - @untouched_count))
+  @untouched_count -= 1
+  id
 }

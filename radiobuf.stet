@@ -5,10 +5,11 @@
 
 pub module
 
+import hint
 import ./blocks { Blocks }
 import ./links { Link, LinkId, Links }
 
-// Blocks, links and the bytes of a block are numbered in 32 bits, which keeps a link to 16 bytes.
+// Blocks, links and the bytes of a block are numbered in 32 bits, which keeps a link to 24 bytes.
 pub type Capacity = Int where 1 <= it < 1 << 32
 
 // The id is random, and lets a pool refuse another pool's messages.
@@ -44,8 +45,8 @@ pub fn Pool.new(block_size: Capacity, block_count: Capacity, link_count: Capacit
 }
 
 pub fn Pool.block_size(self) -> Size { @blocks.block_size }
-pub fn Pool.free_blocks(self) -> Size { @blocks.free_count }
-pub fn Pool.free_links(self) -> Size { @links.free_count }
+pub fn Pool.free_blocks(self) -> Size { @blocks.free_count + @links.parked_count }
+pub fn Pool.free_links(self) -> Size { @links.free_count() }
 
 // How many bytes have ever been copied into the pool's blocks.
 pub fn Pool.bytes_written(self) -> Int { @blocks.bytes_written }
@@ -58,57 +59,63 @@ pub fn Pool.empty(self) -> Message { Message { pool_id: @id } }
 // Copies a payload into the pool, and leaves `headroom` bytes in front of it for headers.
 pub fn Pool.create(edit self, payload: [u8], headroom: Size = 0) -> Message fails Exhausted {
   require headroom < @block_size()
-  claim fails == not (old self).has_room_for(payload.size, headroom)
-  claim if fails { identical(self, old self) }
+  tested claim fails == not (old self).has_room_for(payload.size, headroom)
+  tested claim if fails { identical(self, old self) }
   claim never allocates
 
-  count = if payload.is_empty() { 0 } else { (headroom + payload.size).ceil_div(@block_size()) }
-  if count > @free_blocks() { fail :blocks }
-  if count > @free_links() { fail :links }
+  if payload.is_empty() { return @empty() }
 
-  var message = @empty(), rest = payload, start = u32(headroom)
-  for _ in 0..count {
-    part = rest.first_items(@block_size() - start)
-    block = @blocks.acquire()
-    @blocks.write(block, start, part)
-    push_link(edit @links, edit message, Link { block, start, end: start + u32(part.size) })
-    rest = rest[part.size..]
-    start = 0
+  count = (headroom + payload.size).ceil_div(@block_size())
+  @stock_blocks(count)
+
+  part = payload.first_items(@block_size() - headroom)
+  head = @fill_block(headroom, part)
+  var tail = head, rest = payload[part.size..]
+  while not rest.is_empty() {
+    next_part = rest.first_items(@block_size())
+    id = @fill_block(0, next_part)
+    @links.connect(tail, id)
+    tail = id
+    rest = rest[next_part.size..]
   }
 
-  message
+  Message { pool_id: @id, head, tail, link_count: count, size: payload.size }
 }
 
 // Lets go of a message. Each block that nothing else holds returns to the pool.
 pub fn Pool.release(edit self, take message: Message) {
   require @owns(message)
-  claim @blocks.bytes == old @blocks.bytes
+  tested claim @blocks.bytes == old @blocks.bytes
   claim never allocates
 
   Message { head, link_count, .. } = take message
-  _ = @release_links(head, link_count)
+  var id = head
+  for _ in 0..link_count { id = @release_link(id).next }
 }
 
 // Returns a second message with the same bytes, in the same blocks. From then on, nothing that's
 // done to one affects the other. To retransmit a message, keep it, and send a hold of it each time.
 pub fn Pool.hold(edit self, message: Message) -> Message fails Exhausted {
   require @owns(message)
-  claim fails == (message.link_count > old @free_links())
-  claim if fails { identical(self, old self) }
-  claim @blocks.bytes == old @blocks.bytes
+  tested claim fails == (message.link_count > old @free_links())
+  tested claim if fails { identical(self, old self) }
+  tested claim @blocks.bytes == old @blocks.bytes
   claim never allocates
 
-  if message.link_count > @free_links() { fail :links }
+  if message.link_count == 0 { return @empty() }
+  @stock_links(message.link_count)
 
-  var held = @empty(), id = message.head
-  for _ in 0..message.link_count {
-    link = @links.at(id)
-    id = link.next
-    @blocks.add_holder(link.block)
-    push_link(edit @links, edit held, link)
+  var source = @links.at(message.head)
+  head = @share(source)
+  var tail = head
+  for _ in 1..message.link_count {
+    source = @links.at(source.next)
+    id = @share(source)
+    @links.connect(tail, id)
+    tail = id
   }
 
-  held
+  Message { pool_id: @id, head, tail, link_count: message.link_count, size: message.size }
 }
 
 // How large a header can go in front of a message without a fresh block. There's no room in a
@@ -118,27 +125,29 @@ pub fn Pool.headroom(self, message: Message) -> Size {
 
   if message.link_count == 0 { return 0 }
   first = @links.at(message.head)
-  if @blocks.is_shared(first.block) { 0 } else { first.start }
+  if @blocks.is_shared(first.block) { 0 } else { first.start - @blocks.start_of(first.block) }
 }
 
 // Puts a header in front of a message: in its headroom if all of it fits there, and otherwise at
 // the very end of fresh blocks, which leaves headroom for the next layer.
 pub fn Pool.prepend(edit self, edit message: Message, header: [u8]) fails Exhausted {
   require @owns(message)
-  claim fails
+  tested claim fails
     == (header.size > (old self).headroom(old message)
       and not (old self).has_room_for(header.size, 0))
-  claim if fails {
+  tested claim if fails {
     identical(self, old self) and identical(message, old message)
   }
 
   claim never allocates
 
   if header.is_empty() { return }
-  if header.size <= @headroom(message) {
+
+  room = @headroom(message)
+  if header.size <= room {
     edit first = @links.at(message.head)
-    first.start -= u32(header.size)
-    @blocks.write(first.block, first.start, header)
+    first.start = @blocks.write(first.block, room - header.size, header)
+    first.size += u32(header.size)
     message.size += header.size
   } else {
     front = @create(header, headroom: header.size.round_up(@block_size()) - header.size)
@@ -150,18 +159,23 @@ pub fn Pool.prepend(edit self, edit message: Message, header: [u8]) fails Exhaus
 // Discards the first `count` bytes of a message, such as a header that has been read.
 pub fn Pool.drop_front(edit self, edit message: Message, count: Size) {
   require @owns(message), count <= message.size
-  claim @blocks.bytes == old @blocks.bytes
+  tested claim @blocks.bytes == old @blocks.bytes
   claim never allocates
 
-  if count == 0 { return }
-
-  cut = find_cut(@links, message, count)
-  edit link = @links.at(cut.link)
-  links_gone = if cut.offset == link.end { cut.link_count } else { cut.link_count - 1 }
-  link.start = cut.offset
-  message.head = @release_links(message.head, links_gone)
-  message.link_count -= links_gone
   message.size -= count
+  var remaining = count
+  while remaining > 0 {
+    edit first = @links.at(message.head)
+    if remaining < first.size {
+      first.start += remaining
+      first.size -= u32(remaining)
+      return
+    }
+
+    remaining -= first.size
+    message.head = @release_link(message.head).next
+    message.link_count -= 1
+  }
 }
 
 // How large a trailer can go after a message without a fresh block.
@@ -170,27 +184,30 @@ pub fn Pool.tailroom(self, message: Message) -> Size {
 
   if message.link_count == 0 { return 0 }
   last = @links.at(message.tail)
-  if @blocks.is_shared(last.block) { 0 } else { @block_size() - last.end }
+  if @blocks.is_shared(last.block) { return 0 }
+  @blocks.start_of(last.block) + @block_size() - last.end()
 }
 
 // Puts a trailer, such as a checksum, after a message: in its tailroom if all of it fits there, and
 // otherwise in fresh blocks.
 pub fn Pool.append(edit self, edit message: Message, trailer: [u8]) fails Exhausted {
   require @owns(message)
-  claim fails
+  tested claim fails
     == (trailer.size > (old self).tailroom(old message)
       and not (old self).has_room_for(trailer.size, 0))
-  claim if fails {
+  tested claim if fails {
     identical(self, old self) and identical(message, old message)
   }
 
   claim never allocates
 
   if trailer.is_empty() { return }
-  if trailer.size <= @tailroom(message) {
+
+  room = @tailroom(message)
+  if trailer.size <= room {
     edit last = @links.at(message.tail)
-    @blocks.write(last.block, last.end, trailer)
-    last.end += u32(trailer.size)
+    _ = @blocks.write(last.block, @blocks.block_size - room, trailer)
+    last.size += u32(trailer.size)
     message.size += trailer.size
   } else {
     back = @create(trailer)
@@ -201,45 +218,47 @@ pub fn Pool.append(edit self, edit message: Message, trailer: [u8]) fails Exhaus
 // Discards the last `count` bytes of a message.
 pub fn Pool.drop_back(edit self, edit message: Message, count: Size) {
   require @owns(message), count <= message.size
-  claim @blocks.bytes == old @blocks.bytes
+  tested claim @blocks.bytes == old @blocks.bytes
   claim never allocates
 
-  if count == message.size {
-    @release(replace(edit message, @empty()))
-    return
-  }
-
-  cut = find_cut(@links, message, message.size - count)
-  @links.at(cut.link).end = cut.offset
-  _ = @release_links(@links.at(cut.link).next, message.link_count - cut.link_count)
-  message.tail = cut.link
-  message.link_count = cut.link_count
   message.size -= count
+  var remaining = count
+  while remaining > 0 {
+    edit last = @links.at(message.tail)
+    if remaining < last.size {
+      last.size -= u32(remaining)
+      return
+    }
+
+    remaining -= last.size
+    message.tail = @release_link(message.tail).previous
+    message.link_count -= 1
+  }
 }
 
 // Takes the first `count` bytes off a message, and returns them as a message of their own. That
 // needs a free link if the cut falls inside one.
 pub fn Pool.split_front(edit self, edit message: Message, count: Size) -> Message fails Exhausted {
   require @owns(message), count <= message.size
-  claim if fails { old @free_links() == 0 }
-  claim if fails {
+  tested claim if fails { old @free_links() == 0 }
+  tested claim if fails {
     identical(self, old self) and identical(message, old message)
   }
 
-  claim @blocks.bytes == old @blocks.bytes
+  tested claim @blocks.bytes == old @blocks.bytes
   claim never allocates
 
   if count == 0 { return @empty() }
+  if count == message.size { return replace(edit message, @empty()) }
 
   cut = find_cut(@links, message, count)
   link = @links.at(cut.link)
   var rest = link.next, links_gone = cut.link_count
-  if cut.offset < link.end {
-    if @free_links() == 0 { fail :links }
-    @blocks.add_holder(link.block)
-    rest = @links.add(Link { ..link, start: cut.offset })
-    @links.at(cut.link).end = cut.offset
-    if message.tail == cut.link { message.tail = rest }
+  if cut.kept < link.size {
+    @stock_links(1)
+    rest = @share(Link { ..link, start: link.start + cut.kept, size: link.size - cut.kept })
+    @links.at(cut.link).size = cut.kept
+    if message.tail == cut.link { message.tail = rest } else { @links.connect(rest, link.next) }
     links_gone -= 1
   }
 
@@ -253,7 +272,7 @@ pub fn Pool.split_front(edit self, edit message: Message, count: Size) -> Messag
 // joining the halves of a split gives back the link that it took.
 pub fn Pool.join(edit self, edit front: Message, take back: Message) {
   require @owns(front), @owns(back)
-  claim @blocks.bytes == old @blocks.bytes
+  tested claim @blocks.bytes == old @blocks.bytes
   claim never allocates
 
   if front.link_count == 0 {
@@ -267,14 +286,17 @@ pub fn Pool.join(edit self, edit front: Message, take back: Message) {
   first = @links.at(head)
   edit last = @links.at(front.tail)
   front.size += size
-  if last.block == first.block and last.end == first.start {
-    last.end = first.end
-    last.next = first.next
-    _ = @release_links(head, 1)
-    if link_count > 1 { front.tail = tail }
+  if last.block == first.block and last.end() == first.start {
+    last.size += first.size
+    _ = @release_link(head)
+    if link_count > 1 {
+      @links.connect(front.tail, first.next)
+      front.tail = tail
+    }
+
     front.link_count += link_count - 1
   } else {
-    last.next = head
+    @links.connect(front.tail, head)
     front.tail = tail
     front.link_count += link_count
   }
@@ -296,7 +318,7 @@ pub Views is Iterator {
     link = @pool.links.at(@link)
     @link = link.next
     @remaining -= 1
-    @pool.blocks.read(link.block, link.start, link.end)
+    @pool.blocks.bytes[link.start..link.end()]
   }
 }
 
@@ -340,18 +362,9 @@ pub fn Pool.to_list(self, message: Message) -> List<u8> {
   bytes
 }
 
-// Adds a link to the end of a message. The caller has to count it among its block's holders.
-fn push_link(edit links: Links, edit message: Message, link: Link) {
-  id = links.add(link)
-  if message.link_count == 0 { message.head = id } else { links.at(message.tail).next = id }
-  message.tail = id
-  message.link_count += 1
-  message.size += link.size()
-}
-
-// A place in a message: the link that has the byte before it, where it is in that link's block, and
-// how many links there are up to and including that one.
-data Cut { link: LinkId, offset: u32, link_count: Size }
+// A place in a message: the link that has the byte before it, how many of that link's bytes are
+// before it, and how many links there are up to and including that one.
+data Cut { link: LinkId, kept: u32, link_count: Size }
 
 // Finds the place that follows a message's first `count` bytes.
 fn find_cut(links: Links, message: Message, count: Size) -> Cut {
@@ -360,27 +373,81 @@ fn find_cut(links: Links, message: Message, count: Size) -> Cut {
   var id = message.head, remaining = count
   for link_count in 1..=message.link_count {
     link = links.at(id)
-    if remaining <= link.size() {
-      return Cut { link: id, offset: link.start + u32(remaining), link_count }
-    }
-
-    remaining -= link.size()
+    if remaining <= link.size { return Cut { link: id, kept: u32(remaining), link_count } }
+    remaining -= link.size
     id = link.next
   }
 
   panic("a message's size is the sum of its links' sizes")
 }
 
-// Releases `count` links of a chain, from `first` on, and returns the link that followed them.
-fn Pool.release_links(edit self, first: LinkId, count: Int) -> LinkId {
-  var id = first
-  for _ in 0..count {
-    link = @links.remove(id)
+// Copies bytes into the block of a parked link, and returns that link, which now views them.
+inline fn Pool.fill_block(edit self, offset: Size, source: [u8]) -> LinkId {
+  id = @links.pop_parked()
+  edit link = @links.at(id)
+  link.start = @blocks.write(link.block, offset, source)
+  link.size = u32(source.size)
+  id
+}
+
+// Gives a bare link the same view as `source`, and returns it.
+inline fn Pool.share(edit self, source: Link) -> LinkId {
+  id = @links.pop_bare()
+  edit link = @links.at(id)
+  (link.start, link.size, link.block) = (source.start, source.size, source.block)
+  @blocks.add_holder(source.block)
+  id
+}
+
+// Frees a link, and its block too if nothing else holds that. Returns the link as it was.
+inline fn Pool.release_link(edit self, id: LinkId) -> Link {
+  link = @links.at(id)
+  if @blocks.is_shared(link.block) {
     @blocks.remove_holder(link.block)
-    id = link.next
+    @links.push_bare(id)
+  } else {
+    @links.push_parked(id)
   }
 
-  id
+  link
+}
+
+// Makes sure that `count` links are parked, for `fill_block`. A failure changes nothing.
+inline fn Pool.stock_blocks(edit self, count: Int) fails Exhausted {
+  if count > @links.parked_count { @park_links(count) }
+}
+
+// Makes sure that `count` links are bare, for `share`. A failure changes nothing.
+inline fn Pool.stock_links(edit self, count: Int) fails Exhausted {
+  if count > @links.bare_count { @bare_links(count) }
+}
+
+// This and `bare_links` only run when the pool is busier than it has been, or short of links.
+fn Pool.park_links(edit self, count: Int) fails Exhausted {
+  hint.no_inline()
+  if count > @free_blocks() { fail :blocks }
+  if count > @free_links() { fail :links }
+
+  while @links.parked_count < count {
+    id = if @links.untouched_count > 0 { @links.pop_untouched() } else { @links.pop_bare() }
+    @links.at(id).block = @blocks.acquire()
+    @links.push_parked(id)
+  }
+}
+
+fn Pool.bare_links(edit self, count: Int) fails Exhausted {
+  hint.no_inline()
+  if count > @free_links() { fail :links }
+
+  while @links.bare_count < count {
+    if @links.untouched_count > 0 {
+      @links.push_bare(@links.pop_untouched())
+    } else {
+      id = @links.pop_parked()
+      @blocks.remove_holder(@links.at(id).block)
+      @links.push_bare(id)
+    }
+  }
 }
 
 // Whether the free blocks that have a free link to go with them can hold these bytes.
