@@ -11,7 +11,7 @@ pub type Blocks {
   free: List<BlockId>,
   pub readonly free_count: Size,
   pub readonly bytes_written: Int = 0,
-}
+} where bytes.size == holders.size * block_size
   // The stack has each block that has no holders, just once, and no other block.
   claim @free.size == @holders.size and @free_count <= @free.size
   claim every at in 0..@free_count {
@@ -63,15 +63,22 @@ pub fn Blocks.remove_holder(edit self, block: BlockId) {
   }
 }
 
-pub fn Blocks.is_shared(self, block: BlockId) -> Bool { @holders[Int(block)] > 1 }
+pub inline fn Blocks.is_shared(self, block: BlockId) -> Bool { @holders[Int(block)] > 1 }
+pub inline fn Blocks.is_writable(self, block: BlockId) -> Bool { @holders[Int(block)] == 1 }
+
+pub inline fn Blocks.read(self, start: Int, size: Size) -> [u8] {
+  require 0 <= start, start + size <= @bytes.size
+
+  @bytes[start..start + size]
+}
 
 // Where a block begins among all the pool's bytes.
-pub fn Blocks.start_of(self, block: BlockId) -> Int { Int(block) * @block_size }
+pub inline fn Blocks.start_of(self, block: BlockId) -> Int { Int(block) * @block_size }
 
 // This is the only way to change a block's bytes, and it refuses a block that's shared. It returns
 // where they now are among all the pool's bytes.
 pub inline fn Blocks.write(edit self, block: BlockId, offset: Size, source: [u8]) -> Size {
-  require @holders[Int(block)] == 1, offset + source.size <= @block_size
+  require @holders[Int(block)] == 1, source.size <= Int(@block_size) - offset
   claim @bytes.size == old @bytes.size
   claim every at in 0..@bytes.size {
     0 <= at - Int(block) * @block_size < @block_size or @bytes[at] == (old @bytes)[at]

@@ -19,6 +19,13 @@ pub data Link {
 
 pub fn Link.end(self) -> Int { @start + @size }
 
+pub inline fn Link.skip(edit self, count: Size) {
+  require count < @size
+
+  @start += count
+  @size -= u32(count)
+}
+
 // A free link is of one of three kinds:
 // - A *parked* link was its block's last holder, and has kept the block, so that one pop gives the
 //   next header or payload both. To the pool's users that block is free.
@@ -78,6 +85,45 @@ pub inline fn Links.push_bare(edit self, id: LinkId) {
   @at(id).next = @first_bare
   @first_bare = id
   @bare_count += 1
+}
+
+// Moves all but the first `kept` bytes of a link's view to a bare link, and returns that.
+pub inline fn Links.split(edit self, id: LinkId, kept: Size) -> LinkId {
+  require kept < @at(id).size
+
+  Link { start, size, block, .. } = @at(id)
+  @at(id).size = u32(kept)
+  rest = @pop_bare()
+  edit link = @at(rest)
+  (link.start, link.size, link.block) = (start + kept, size - u32(kept), block)
+  rest
+}
+
+// Copies a chain of `count` links into bare ones, and returns the copy's first and last links.
+pub inline fn Links.copy_chain(
+  edit self,
+  first: LinkId,
+  count: Size,
+  on_view: fn(BlockId),
+) -> (LinkId, LinkId) {
+  require 0 < count <= @bare_count
+
+  // The bare links already have each other as their `next`.
+  @bare_count -= u32(count)
+  head = @first_bare
+  var source = first, id = head, previous = head, remaining: Size = count
+  loop {
+    Link { start, size, block, next, .. } = @at(source)
+    edit link = @at(id)
+    (link.start, link.size, link.block, link.previous) = (start, size, block, previous)
+    (source, previous, id) = (next, id, link.next)
+    on_view(block)
+    if remaining <= 1 { break }
+    remaining -= 1
+  }
+
+  @first_bare = id
+  (head, previous)
 }
 
 pub fn Links.pop_untouched(edit self) -> LinkId {

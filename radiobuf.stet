@@ -2,6 +2,10 @@
 //
 // A Message is a chain of links, each of which views part of a block. Any number of links may view
 // a block, and it's written to only while just one does.
+//
+// The public calls are inlined, so that a header's size is a constant in them. Each handles the
+// usual cases itself, and leaves its loops to a helper that isn't inlined. Those helpers take link
+// ids and not a Message, which lets the caller keep the Message in registers.
 
 pub module
 
@@ -57,16 +61,370 @@ pub fn Pool.owns(self, message: Message) -> Bool { message.pool_id == @id }
 pub fn Pool.empty(self) -> Message { Message { pool_id: @id } }
 
 // Copies a payload into the pool, and leaves `headroom` bytes in front of it for headers.
-pub fn Pool.create(edit self, payload: [u8], headroom: Size = 0) -> Message fails Exhausted {
+pub inline fn Pool.create(edit self, payload: [u8], headroom: Size = 0) -> Message fails Exhausted {
   require headroom < @block_size()
   tested claim fails == not (old self).has_room_for(payload.size, headroom)
   tested claim if fails { identical(self, old self) }
   claim never allocates
 
-  if payload.is_empty() { return @empty() }
+  if payload.is_empty() {
+    @empty()
+  } else if @has_block_ready(headroom + payload.size) {
+    @create_in_block(payload, headroom)
+  } else {
+    @create_chain(payload, headroom)
+  }
+}
+
+// Lets go of a message. Each block that nothing else holds returns to the pool.
+pub inline fn Pool.release(edit self, take message: Message) {
+  require @owns(message)
+  tested claim @blocks.bytes == old @blocks.bytes
+  claim never allocates
+
+  Message { head, link_count, .. } = take message
+  if link_count == 1 {
+    @release_link(head)
+  } else if link_count > 1 {
+    @release_links(head, link_count)
+  }
+}
+
+// Returns a second message with the same bytes, in the same blocks. From then on, nothing that's
+// done to one affects the other. To retransmit a message, keep it, and send a hold of it each time.
+pub inline fn Pool.hold(edit self, message: Message) -> Message fails Exhausted {
+  require @owns(message)
+  tested claim fails == (message.link_count > old @free_links())
+  tested claim if fails { identical(self, old self) }
+  tested claim @blocks.bytes == old @blocks.bytes
+  claim never allocates
+
+  if message.link_count == 0 { return @empty() }
+
+  (head, tail) = @share_links(message.head, message.link_count)
+  Message { pool_id: @id, head, tail, link_count: message.link_count, size: message.size }
+}
+
+// How large a header can go in front of a message without a fresh block. There's no room in a
+// block that's shared, since another holder may view those bytes.
+pub fn Pool.headroom(self, message: Message) -> Size {
+  require @owns(message)
+
+  @room_in_front(message)
+}
+
+// Puts a header in front of a message: in its headroom if all of it fits there, and otherwise at
+// the very end of fresh blocks, which leaves headroom for the next layer.
+pub inline fn Pool.prepend(edit self, edit message: Message, header: [u8]) fails Exhausted {
+  require @owns(message)
+  tested claim fails
+    == (header.size > (old self).headroom(old message)
+      and not (old self).has_room_for(header.size, 0))
+  tested claim if fails {
+    identical(self, old self) and identical(message, old message)
+  }
+
+  claim never allocates
+
+  if header.is_empty() { return }
+
+  room = @room_in_front(message)
+  if header.size <= room {
+    edit first = @links.at(message.head)
+    first.start = @blocks.write(first.block, room - header.size, header)
+    first.size += u32(header.size)
+    message.size += header.size
+  } else if @has_block_ready(header.size) {
+    front = @create_in_block(header, headroom: @block_size() - header.size)
+    @attach_front(edit message, front)
+  } else {
+    hint.cold_path()
+    front = @create_chain(header, headroom: header.size.round_up(@block_size()) - header.size)
+    @attach_front(edit message, front)
+  }
+}
+
+// Discards the first `count` bytes of a message, such as a header that has been read.
+pub inline fn Pool.drop_front(edit self, edit message: Message, count: Size) {
+  require @owns(message), count <= message.size
+  tested claim @blocks.bytes == old @blocks.bytes
+  claim never allocates
+
+  if message.link_count == 0 { return }
+
+  message.size -= count
+  head = message.head
+  edit first = @links.at(head)
+  if count < first.size {
+    first.skip(count)
+  } else if count == first.size {
+    message.head = first.next
+    message.link_count -= 1
+    @release_link(head)
+  } else {
+    (rest, links_gone) = @drop_links_front(head, count)
+    message.head = rest
+    message.link_count -= links_gone
+  }
+}
+
+// How large a trailer can go after a message without a fresh block.
+pub fn Pool.tailroom(self, message: Message) -> Size {
+  require @owns(message)
+
+  @room_behind(message)
+}
+
+// Puts a trailer, such as a checksum, after a message: in its tailroom if all of it fits there, and
+// otherwise in fresh blocks.
+pub inline fn Pool.append(edit self, edit message: Message, trailer: [u8]) fails Exhausted {
+  require @owns(message)
+  tested claim fails
+    == (trailer.size > (old self).tailroom(old message)
+      and not (old self).has_room_for(trailer.size, 0))
+  tested claim if fails {
+    identical(self, old self) and identical(message, old message)
+  }
+
+  claim never allocates
+
+  if trailer.is_empty() { return }
+
+  room = @room_behind(message)
+  if trailer.size <= room {
+    edit last = @links.at(message.tail)
+    _ = @blocks.write(last.block, @blocks.block_size - room, trailer)
+    last.size += u32(trailer.size)
+    message.size += trailer.size
+  } else if @has_block_ready(trailer.size) {
+    back = @create_in_block(trailer, headroom: 0)
+    @attach_back(edit message, back)
+  } else {
+    hint.cold_path()
+    back = @create_chain(trailer, headroom: 0)
+    @attach_back(edit message, back)
+  }
+}
+
+// Discards the last `count` bytes of a message.
+pub inline fn Pool.drop_back(edit self, edit message: Message, count: Size) {
+  require @owns(message), count <= message.size
+  tested claim @blocks.bytes == old @blocks.bytes
+  claim never allocates
+
+  if message.link_count == 0 { return }
+
+  message.size -= count
+  tail = message.tail
+  edit last = @links.at(tail)
+  if count < last.size {
+    last.size -= u32(count)
+  } else if count == last.size {
+    message.tail = last.previous
+    message.link_count -= 1
+    @release_link(tail)
+  } else {
+    (rest, links_gone) = @drop_links_back(tail, count)
+    message.tail = rest
+    message.link_count -= links_gone
+  }
+}
+
+// Takes the first `count` bytes off a message, and returns them as a message of their own. That
+// needs a free link if the cut falls inside one.
+pub inline fn Pool.split_front(edit self, edit message: Message, count: Size) -> Message
+    fails Exhausted {
+  require @owns(message), count <= message.size
+  tested claim if fails { old @free_links() == 0 }
+  tested claim if fails {
+    identical(self, old self) and identical(message, old message)
+  }
+
+  tested claim @blocks.bytes == old @blocks.bytes
+  claim never allocates
+
+  if count == 0 { return @empty() }
+
+  head = message.head
+  if count == message.size {
+    link_count = replace(edit message.link_count, 0)
+    message.size = 0
+    return Message { pool_id: @id, head, tail: message.tail, link_count, size: count }
+  }
+
+  // This finds the link that has the last of those bytes, and how many of them it has.
+  var tail = head, link_count: Size = 1, kept: Size = count
+  while kept > @links.at(tail).size {
+    kept -= @links.at(tail).size
+    tail = @links.at(tail).next
+    link_count += 1
+  }
+
+  next = @links.at(tail).next
+  if kept == @links.at(tail).size {
+    message.head = next
+    message.link_count -= link_count
+  } else {
+    @stock_links(1)
+    rest = @links.split(tail, kept)
+    @blocks.add_holder(@links.at(rest).block)
+    message.head = rest
+    if message.tail == tail { message.tail = rest } else { @links.connect(rest, next) }
+    message.link_count -= link_count - 1
+  }
+
+  message.size -= count
+  Message { pool_id: @id, head, tail, link_count, size: count }
+}
+
+// Moves all of `back` to the end of `front`. Views that meet inside a block become one link, so
+// joining the halves of a split gives back the link that it took.
+pub inline fn Pool.join(edit self, edit front: Message, take back: Message) {
+  require @owns(front), @owns(back)
+  tested claim @blocks.bytes == old @blocks.bytes
+  claim never allocates
+
+  Message { head, tail, link_count, size, .. } = take back
+  if front.link_count == 0 {
+    (front.head, front.tail, front.link_count, front.size) = (head, tail, link_count, size)
+    return
+  }
+
+  if link_count == 0 { return }
+
+  front.size += size
+  block = @links.at(head).block
+  start = @links.at(head).start
+  if @links.at(front.tail).block == block and @links.at(front.tail).end() == start {
+    more = @links.at(head).size
+    @links.at(front.tail).size += more
+    if link_count > 1 {
+      @links.connect(front.tail, @links.at(head).next)
+      front.tail = tail
+      front.link_count += link_count - 1
+    }
+
+    @release_link(head)
+  } else {
+    @links.connect(front.tail, head)
+    front.tail = tail
+    front.link_count += link_count
+  }
+}
+
+// Goes through a message's bytes where they lie, with a slice for each link. None is empty.
+pub inline fn Pool.views(self, message: Message) -> Views {
+  from self
+  require @owns(message)
+
+  Views { pool: self, link: message.head, remaining: message.link_count }
+}
+
+pub type Views { pool: read Pool, link: LinkId, remaining: Size }
+
+pub Views is Iterator {
+  inline fn next(edit self) -> [u8]? {
+    if @remaining == 0 { return none }
+    link = @pool.links.at(@link)
+    @link = link.next
+    @remaining -= 1
+    @pool.blocks.read(link.start, link.size)
+  }
+}
+
+// Returns the n bytes from position `at` on, or none if the message doesn't have them all. It's for
+// reading a header, which may lie across several links.
+pub inline fn Pool.peek<n>(self, message: Message, at: Int = 0) -> [u8; n]? {
+  require @owns(message)
+  claim never allocates
+
+  if not 0 <= at <= message.size - n { return none }
+  var bytes = [u8(0); n]
+  if n > 0 and @locate(message, at, n) is some(start) {
+    copy_by_words<n>(@blocks.read(start, n), edit bytes)
+  } else {
+    @copy_out(message.head, at, edit bytes)
+  }
+
+  bytes
+}
+
+// Says where some of a message's bytes lie, if they're all in its last link, as a trailer usually
+// is, or all in its first.
+inline fn Pool.locate(self, message: Message, at: Int, size: Size) -> Int? {
+  if at > 0 {
+    last = @links.at(message.tail)
+    from_end = message.size - at
+    if from_end <= last.size { return last.end() - from_end }
+  }
+
+  first = @links.at(message.head)
+  if at + size <= first.size { first.start + at } else { none }
+}
+
+// `copy_from` would fill so small an array a byte at a time, and then a caller that loaded a number
+// from it would have to wait for those stores to reach the cache.
+inline fn copy_by_words<n>(source: [u8], edit target: [u8; n]) {
+  require source.size == n
+
+  for word in 0..n / 4 { target.store_le32(4 * word, source.load_le32(4 * word)) }
+  if n % 4 >= 2 { target.store_le16(n - n % 4, source.load_le16(n - n % 4)) }
+  if n % 2 == 1 { target[n - 1] = source[n - 1] }
+}
+
+// Fills `target` with a message's bytes from position `at` on.
+pub fn Pool.copy_to(self, message: Message, at: Size, edit target: [u8]) {
+  require @owns(message), at + target.size <= message.size
+  claim never allocates
+
+  @copy_out(message.head, at, edit target)
+}
+
+fn Pool.copy_out(self, head: LinkId, at: Size, edit target: [u8]) {
+  hint.no_inline()
+
+  var id = head, skip = at, filled = 0
+  while filled < target.size {
+    link = @links.at(id)
+    id = link.next
+    if skip >= link.size {
+      skip -= link.size
+      continue
+    }
+
+    part = @blocks.read(link.start, link.size)[skip..].first_items(target.size - filled)
+    target[filled..filled + part.size].copy_from(part)
+    filled += part.size
+    skip = 0
+  }
+}
+
+// Copies a whole message to a new list, on the heap.
+pub fn Pool.to_list(self, message: Message) -> List<u8> {
+  var bytes = List<u8>()
+  bytes.reserve(message.size)
+  for view in @views(message) { bytes.extend(view) }
+  bytes
+}
+
+// Whether `create_in_block` can take this many bytes right away.
+inline fn Pool.has_block_ready(self, size: Int) -> Bool {
+  size <= @block_size() and @links.parked_count > 0
+}
+
+inline fn Pool.create_in_block(edit self, payload: [u8], headroom: Size) -> Message {
+  id = @fill_block(headroom, payload)
+  Message { pool_id: @id, head: id, tail: id, link_count: 1, size: payload.size }
+}
+
+// Does the work of `create` for a payload that may need several blocks.
+fn Pool.create_chain(edit self, payload: [u8], headroom: Size) -> Message fails Exhausted {
+  require headroom < @block_size(), not payload.is_empty()
+
+  hint.no_inline()
 
   count = (headroom + payload.size).ceil_div(@block_size())
-  @stock_blocks(count)
+  if count > @links.parked_count { @park_links(count) }
 
   part = payload.first_items(@block_size() - headroom)
   head = @fill_block(headroom, part)
@@ -82,305 +440,6 @@ pub fn Pool.create(edit self, payload: [u8], headroom: Size = 0) -> Message fail
   Message { pool_id: @id, head, tail, link_count: count, size: payload.size }
 }
 
-// Lets go of a message. Each block that nothing else holds returns to the pool.
-pub fn Pool.release(edit self, take message: Message) {
-  require @owns(message)
-  tested claim @blocks.bytes == old @blocks.bytes
-  claim never allocates
-
-  Message { head, link_count, .. } = take message
-  var id = head
-  for _ in 0..link_count { id = @release_link(id).next }
-}
-
-// Returns a second message with the same bytes, in the same blocks. From then on, nothing that's
-// done to one affects the other. To retransmit a message, keep it, and send a hold of it each time.
-pub fn Pool.hold(edit self, message: Message) -> Message fails Exhausted {
-  require @owns(message)
-  tested claim fails == (message.link_count > old @free_links())
-  tested claim if fails { identical(self, old self) }
-  tested claim @blocks.bytes == old @blocks.bytes
-  claim never allocates
-
-  if message.link_count == 0 { return @empty() }
-  @stock_links(message.link_count)
-
-  var source = @links.at(message.head)
-  head = @share(source)
-  var tail = head
-  for _ in 1..message.link_count {
-    source = @links.at(source.next)
-    id = @share(source)
-    @links.connect(tail, id)
-    tail = id
-  }
-
-  Message { pool_id: @id, head, tail, link_count: message.link_count, size: message.size }
-}
-
-// How large a header can go in front of a message without a fresh block. There's no room in a
-// block that's shared, since another holder may view those bytes.
-pub fn Pool.headroom(self, message: Message) -> Size {
-  require @owns(message)
-
-  if message.link_count == 0 { return 0 }
-  first = @links.at(message.head)
-  if @blocks.is_shared(first.block) { 0 } else { first.start - @blocks.start_of(first.block) }
-}
-
-// Puts a header in front of a message: in its headroom if all of it fits there, and otherwise at
-// the very end of fresh blocks, which leaves headroom for the next layer.
-pub fn Pool.prepend(edit self, edit message: Message, header: [u8]) fails Exhausted {
-  require @owns(message)
-  tested claim fails
-    == (header.size > (old self).headroom(old message)
-      and not (old self).has_room_for(header.size, 0))
-  tested claim if fails {
-    identical(self, old self) and identical(message, old message)
-  }
-
-  claim never allocates
-
-  if header.is_empty() { return }
-
-  room = @headroom(message)
-  if header.size <= room {
-    edit first = @links.at(message.head)
-    first.start = @blocks.write(first.block, room - header.size, header)
-    first.size += u32(header.size)
-    message.size += header.size
-  } else {
-    front = @create(header, headroom: header.size.round_up(@block_size()) - header.size)
-    body = replace(edit message, front)
-    @join(edit message, body)
-  }
-}
-
-// Discards the first `count` bytes of a message, such as a header that has been read.
-pub fn Pool.drop_front(edit self, edit message: Message, count: Size) {
-  require @owns(message), count <= message.size
-  tested claim @blocks.bytes == old @blocks.bytes
-  claim never allocates
-
-  message.size -= count
-  var remaining = count
-  while remaining > 0 {
-    edit first = @links.at(message.head)
-    if remaining < first.size {
-      first.start += remaining
-      first.size -= u32(remaining)
-      return
-    }
-
-    remaining -= first.size
-    message.head = @release_link(message.head).next
-    message.link_count -= 1
-  }
-}
-
-// How large a trailer can go after a message without a fresh block.
-pub fn Pool.tailroom(self, message: Message) -> Size {
-  require @owns(message)
-
-  if message.link_count == 0 { return 0 }
-  last = @links.at(message.tail)
-  if @blocks.is_shared(last.block) { return 0 }
-  @blocks.start_of(last.block) + @block_size() - last.end()
-}
-
-// Puts a trailer, such as a checksum, after a message: in its tailroom if all of it fits there, and
-// otherwise in fresh blocks.
-pub fn Pool.append(edit self, edit message: Message, trailer: [u8]) fails Exhausted {
-  require @owns(message)
-  tested claim fails
-    == (trailer.size > (old self).tailroom(old message)
-      and not (old self).has_room_for(trailer.size, 0))
-  tested claim if fails {
-    identical(self, old self) and identical(message, old message)
-  }
-
-  claim never allocates
-
-  if trailer.is_empty() { return }
-
-  room = @tailroom(message)
-  if trailer.size <= room {
-    edit last = @links.at(message.tail)
-    _ = @blocks.write(last.block, @blocks.block_size - room, trailer)
-    last.size += u32(trailer.size)
-    message.size += trailer.size
-  } else {
-    back = @create(trailer)
-    @join(edit message, back)
-  }
-}
-
-// Discards the last `count` bytes of a message.
-pub fn Pool.drop_back(edit self, edit message: Message, count: Size) {
-  require @owns(message), count <= message.size
-  tested claim @blocks.bytes == old @blocks.bytes
-  claim never allocates
-
-  message.size -= count
-  var remaining = count
-  while remaining > 0 {
-    edit last = @links.at(message.tail)
-    if remaining < last.size {
-      last.size -= u32(remaining)
-      return
-    }
-
-    remaining -= last.size
-    message.tail = @release_link(message.tail).previous
-    message.link_count -= 1
-  }
-}
-
-// Takes the first `count` bytes off a message, and returns them as a message of their own. That
-// needs a free link if the cut falls inside one.
-pub fn Pool.split_front(edit self, edit message: Message, count: Size) -> Message fails Exhausted {
-  require @owns(message), count <= message.size
-  tested claim if fails { old @free_links() == 0 }
-  tested claim if fails {
-    identical(self, old self) and identical(message, old message)
-  }
-
-  tested claim @blocks.bytes == old @blocks.bytes
-  claim never allocates
-
-  if count == 0 { return @empty() }
-  if count == message.size { return replace(edit message, @empty()) }
-
-  cut = find_cut(@links, message, count)
-  link = @links.at(cut.link)
-  var rest = link.next, links_gone = cut.link_count
-  if cut.kept < link.size {
-    @stock_links(1)
-    rest = @share(Link { ..link, start: link.start + cut.kept, size: link.size - cut.kept })
-    @links.at(cut.link).size = cut.kept
-    if message.tail == cut.link { message.tail = rest } else { @links.connect(rest, link.next) }
-    links_gone -= 1
-  }
-
-  head = replace(edit message.head, rest)
-  message.link_count -= links_gone
-  message.size -= count
-  Message { pool_id: @id, head, tail: cut.link, link_count: cut.link_count, size: count }
-}
-
-// Moves all of `back` to the end of `front`. Views that meet inside a block become one link, so
-// joining the halves of a split gives back the link that it took.
-pub fn Pool.join(edit self, edit front: Message, take back: Message) {
-  require @owns(front), @owns(back)
-  tested claim @blocks.bytes == old @blocks.bytes
-  claim never allocates
-
-  if front.link_count == 0 {
-    Message { .. } = replace(edit front, back)
-    return
-  }
-
-  Message { head, tail, link_count, size, .. } = take back
-  if link_count == 0 { return }
-
-  first = @links.at(head)
-  edit last = @links.at(front.tail)
-  front.size += size
-  if last.block == first.block and last.end() == first.start {
-    last.size += first.size
-    _ = @release_link(head)
-    if link_count > 1 {
-      @links.connect(front.tail, first.next)
-      front.tail = tail
-    }
-
-    front.link_count += link_count - 1
-  } else {
-    @links.connect(front.tail, head)
-    front.tail = tail
-    front.link_count += link_count
-  }
-}
-
-// Goes through a message's bytes where they lie, with a slice for each link. None is empty.
-pub fn Pool.views(self, message: Message) -> Views {
-  from self
-  require @owns(message)
-
-  Views { pool: self, link: message.head, remaining: message.link_count }
-}
-
-pub type Views { pool: read Pool, link: LinkId, remaining: Size }
-
-pub Views is Iterator {
-  fn next(edit self) -> [u8]? {
-    if @remaining == 0 { return none }
-    link = @pool.links.at(@link)
-    @link = link.next
-    @remaining -= 1
-    @pool.blocks.bytes[link.start..link.end()]
-  }
-}
-
-// Returns the n bytes from position `at` on, or none if the message doesn't have them all. It's for
-// reading a header, which may lie across several links.
-pub fn Pool.peek<n>(self, message: Message, at: Int = 0) -> [u8; n]? {
-  require @owns(message)
-  claim never allocates
-
-  if not 0 <= at <= message.size - n { return none }
-  var bytes = [u8(0); n]
-  @copy_to(message, at, edit bytes)
-  bytes
-}
-
-// Fills `target` with a message's bytes from position `at` on.
-pub fn Pool.copy_to(self, message: Message, at: Size, edit target: [u8]) {
-  require @owns(message), at + target.size <= message.size
-  claim never allocates
-
-  var skip = at, filled = 0
-  for view in @views(message) {
-    if filled == target.size { return }
-    if skip >= view.size {
-      skip -= view.size
-      continue
-    }
-
-    part = view[skip..].first_items(target.size - filled)
-    target[filled..filled + part.size].copy_from(part)
-    filled += part.size
-    skip = 0
-  }
-}
-
-// Copies a whole message to a new list, on the heap.
-pub fn Pool.to_list(self, message: Message) -> List<u8> {
-  var bytes = List<u8>()
-  bytes.reserve(message.size)
-  for view in @views(message) { bytes.extend(view) }
-  bytes
-}
-
-// A place in a message: the link that has the byte before it, how many of that link's bytes are
-// before it, and how many links there are up to and including that one.
-data Cut { link: LinkId, kept: u32, link_count: Size }
-
-// Finds the place that follows a message's first `count` bytes.
-fn find_cut(links: Links, message: Message, count: Size) -> Cut {
-  require 0 < count <= message.size
-
-  var id = message.head, remaining = count
-  for link_count in 1..=message.link_count {
-    link = links.at(id)
-    if remaining <= link.size { return Cut { link: id, kept: u32(remaining), link_count } }
-    remaining -= link.size
-    id = link.next
-  }
-
-  panic("a message's size is the sum of its links' sizes")
-}
-
 // Copies bytes into the block of a parked link, and returns that link, which now views them.
 inline fn Pool.fill_block(edit self, offset: Size, source: [u8]) -> LinkId {
   id = @links.pop_parked()
@@ -390,34 +449,95 @@ inline fn Pool.fill_block(edit self, offset: Size, source: [u8]) -> LinkId {
   id
 }
 
-// Gives a bare link the same view as `source`, and returns it.
-inline fn Pool.share(edit self, source: Link) -> LinkId {
-  id = @links.pop_bare()
-  edit link = @links.at(id)
-  (link.start, link.size, link.block) = (source.start, source.size, source.block)
-  @blocks.add_holder(source.block)
-  id
+inline fn Pool.room_in_front(self, message: Message) -> Int {
+  if message.link_count == 0 { return 0 }
+  first = @links.at(message.head)
+  if @blocks.is_writable(first.block) { first.start - @blocks.start_of(first.block) } else { 0 }
 }
 
-// Frees a link, and its block too if nothing else holds that. Returns the link as it was.
-inline fn Pool.release_link(edit self, id: LinkId) -> Link {
-  link = @links.at(id)
-  if @blocks.is_shared(link.block) {
-    @blocks.remove_holder(link.block)
+inline fn Pool.room_behind(self, message: Message) -> Int {
+  if message.link_count == 0 { return 0 }
+  last = @links.at(message.tail)
+  if not @blocks.is_writable(last.block) { return 0 }
+  @blocks.start_of(last.block) + @block_size() - last.end()
+}
+
+// These two chain on a message that isn't empty, and whose views don't meet the other's.
+inline fn Pool.attach_front(edit self, edit message: Message, take front: Message) {
+  Message { head, tail, link_count, size, .. } = take front
+  if message.link_count == 0 { message.tail = tail } else { @links.connect(tail, message.head) }
+  message.head = head
+  message.link_count += link_count
+  message.size += size
+}
+
+inline fn Pool.attach_back(edit self, edit message: Message, take back: Message) {
+  Message { head, tail, link_count, size, .. } = take back
+  if message.link_count == 0 { message.head = head } else { @links.connect(message.tail, head) }
+  message.tail = tail
+  message.link_count += link_count
+  message.size += size
+}
+
+// Returns the first and last links of a new chain with the same views as `count` from `first` on.
+fn Pool.share_links(edit self, first: LinkId, count: Size) -> (LinkId, LinkId) fails Exhausted {
+  require count > 0
+
+  hint.no_inline()
+
+  @stock_links(count)
+  @links.copy_chain(first, count, block => @blocks.add_holder(block))
+}
+
+// Frees a link, and its block too if nothing else holds that.
+inline fn Pool.release_link(edit self, id: LinkId) {
+  block = @links.at(id).block
+  if @blocks.is_shared(block) {
+    @blocks.remove_holder(block)
     @links.push_bare(id)
   } else {
     @links.push_parked(id)
   }
-
-  link
 }
 
-// Makes sure that `count` links are parked, for `fill_block`. A failure changes nothing.
-inline fn Pool.stock_blocks(edit self, count: Int) fails Exhausted {
-  if count > @links.parked_count { @park_links(count) }
+fn Pool.release_links(edit self, first: LinkId, count: Size) {
+  hint.no_inline()
+
+  var id = first
+  for _ in 0..count { @release_link(replace(edit id, @links.at(id).next)) }
 }
 
-// Makes sure that `count` links are bare, for `share`. A failure changes nothing.
+// Drops `count` bytes from `first` on, and returns the link after them and how many links it freed.
+fn Pool.drop_links_front(edit self, first: LinkId, count: Size) -> (LinkId, Int) {
+  hint.no_inline()
+
+  var id = first, remaining: Size = count, links_gone = 0
+  while remaining > 0 and remaining >= @links.at(id).size {
+    remaining -= @links.at(id).size
+    @release_link(replace(edit id, @links.at(id).next))
+    links_gone += 1
+  }
+
+  if remaining > 0 { @links.at(id).skip(remaining) }
+  (id, links_gone)
+}
+
+// Does the same going back from `last`, and returns the link before them.
+fn Pool.drop_links_back(edit self, last: LinkId, count: Size) -> (LinkId, Int) {
+  hint.no_inline()
+
+  var id = last, remaining: Size = count, links_gone = 0
+  while remaining > 0 and remaining >= @links.at(id).size {
+    remaining -= @links.at(id).size
+    @release_link(replace(edit id, @links.at(id).previous))
+    links_gone += 1
+  }
+
+  if remaining > 0 { @links.at(id).size -= u32(remaining) }
+  (id, links_gone)
+}
+
+// Makes sure that `count` links are bare. A failure changes nothing.
 inline fn Pool.stock_links(edit self, count: Int) fails Exhausted {
   if count > @links.bare_count { @bare_links(count) }
 }

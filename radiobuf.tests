@@ -184,6 +184,25 @@ test "peek reads across links, and finds nothing outside the message" {
   pool.release(message)
 }
 
+fn Pool.expect_peeks<n>(self, message: Message, text: Str) {
+  for at in -1..=text.size + 1 {
+    expect @peek<n>(message, at).map(bytes => bytes.list())
+      == text.bytes.slice(at, at + n).map(bytes => bytes.list())
+  }
+}
+
+test "a peek of any size finds its bytes in the first link, the last, or neither" {
+  text = each("", "over", "meet at the old bridge at ten tonight, over")
+  var pool = Pool.new(16, 4, 4)
+  message = pool.create(text, headroom: 3)
+  pool.expect_peeks<0>(message, text)
+  pool.expect_peeks<3>(message, text)
+  pool.expect_peeks<5>(message, text)
+  pool.expect_peeks<6>(message, text)
+  pool.expect_peeks<11>(message, text)
+  pool.release(message)
+}
+
 test "trailers go into the tailroom until it's used up, and then into a fresh link" {
   var pool = small_pool(), message = pool.create("over")
   expect pool.append(edit message, "aaa") succeeds
