@@ -3,10 +3,10 @@
 // A frame is a mesh header (the destination, and how many more hops it may take), then a packet,
 // and then the link layer's CRC-32 of both.
 
-import crc
 import radiobuf { Message, Pool }
 import random
 import ./air { Air, LossPercent }
+import ./checksum
 
 pub const header_size = 2
 const checksum_size = 4
@@ -89,7 +89,7 @@ fn Mesh.air_to(self, station: Station) -> edit Air {
 fn Mesh.frame(edit self, edit pool: Pool, take packet: Message, header: Header) -> Message? {
   {
     pool.prepend(edit packet, [u8(Int(header.destination)), header.hops_left])
-    pool.append(edit packet, checksum(pool, packet).be_bytes())
+    pool.append(edit packet, checksum.of_message(pool, packet).be_bytes())
   } catch _ {
     @frames_without_room += 1
     pool.release(packet)
@@ -115,11 +115,5 @@ fn Mesh.unframe(edit self, edit pool: Pool, edit frame: Message) -> Header? {
 fn strip_checksum(edit pool: Pool, edit frame: Message) -> Bool {
   trailer = pool.peek<checksum_size>(frame, frame.size - checksum_size) else return false
   pool.drop_back(edit frame, checksum_size)
-  trailer == checksum(pool, frame).be_bytes()
-}
-
-fn checksum(pool: Pool, message: Message) -> u32 {
-  var sum: u32 = 0
-  for view in pool.views(message) { sum = crc.crc32(sum, view) }
-  sum
+  trailer.load_be32(0) == checksum.of_message(pool, frame)
 }

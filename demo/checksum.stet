@@ -1,0 +1,68 @@
+// The link layer's CRC-32, of a message where it lies.
+//
+// Most views are headers of a few bytes, for which a call of std's crc32 is mostly overhead. So
+// those go through tables here, and std's carry-less multiplication gets the payloads.
+
+import crc
+import radiobuf { Message, Pool }
+
+const polynomial: u32 = 0xedb8_8320
+
+// Row k says what a byte leaves in an empty register, once k more bytes of zeros have followed it.
+const tables = make_tables()
+
+fn make_tables() -> [[u32; 256]; 4] {
+  var rows = [[u32(0); 256]; 4]
+  for byte in 0..256 {
+    var register = u32(byte)
+    for row in 0..4 {
+      for _ in 0..8 {
+        register = (register >> 1) ^ (if (register & 1) == 1 { polynomial } else { 0 })
+      }
+
+      rows[row][byte] = register
+    }
+  }
+
+  rows
+}
+
+pub inline fn of_message(pool: Pool, message: Message) -> u32 {
+  var sum: u32 = 0
+  for view in pool.views(message) { sum = extend(sum, view) }
+  sum
+}
+
+// Returns what `crc.crc32` does.
+inline fn extend(sum: u32, bytes: [u8]) -> u32 {
+  if bytes.size >= 16 { return crc.crc32(sum, bytes) }
+
+  var register = ~sum, rest = bytes
+  if rest.size >= 8 {
+    register = shift_word(shift_word(register ^ rest.load_le32(0)) ^ rest.load_le32(4))
+    rest = rest[8..]
+  }
+
+  if rest.size >= 4 {
+    register = shift_word(register ^ rest.load_le32(0))
+    rest = rest[4..]
+  }
+
+  if rest.size >= 2 {
+    register ^= rest.load_le16(0)
+    register = (register >> 16) ^ look_up(1, register) ^ look_up(0, register >> 8)
+    rest = rest[2..]
+  }
+
+  if rest.size >= 1 { register = (register >> 8) ^ look_up(0, register ^ rest[0]) }
+  ~register
+}
+
+inline fn shift_word(register: u32) -> u32 {
+  look_up(3, register)
+    ^ look_up(2, register >> 8)
+    ^ look_up(1, register >> 16)
+    ^ look_up(0, register >> 24)
+}
+
+inline fn look_up(row: Int, bits: u32) -> u32 { tables[row][u8.wrap(bits)] }
