@@ -33,6 +33,24 @@ pub inline fn of_message(pool: Pool, message: Message) -> u32 {
   sum
 }
 
+// A CRC is linear, so flipping a bit changes it in a way that depends only on how many bytes
+// follow.
+const flips = make_flips()
+
+fn make_flips() -> [u32; 256] {
+  var changes = [u32(0); 256], register: u32 = 1
+  for edit change in changes {
+    register = (register >> 8) ^ look_up(0, register)
+    change = register
+  }
+
+  changes
+}
+
+// Returns what a checksum becomes if the lowest bit of one byte is flipped, or none if too many
+// bytes follow that one for the table to say.
+pub fn after_flip(sum: u32, bytes_after: Size) -> u32? { sum ^ (try flips.get(bytes_after)) }
+
 // Returns what `crc.crc32` does.
 inline fn extend(sum: u32, bytes: [u8]) -> u32 {
   if bytes.size >= 16 { return crc.crc32(sum, bytes) }

@@ -23,6 +23,7 @@ pub type Mesh {
 }
 
 data Header { destination: Station, hops_left: u8 }
+data Heard { header: Header, checksum: u32 }
 
 pub fn Mesh.new(loss: LossPercent, seed: Int) -> Mesh {
   Mesh {
@@ -34,7 +35,7 @@ pub fn Mesh.new(loss: LossPercent, seed: Int) -> Mesh {
 
 // Sends a packet on its way, with no promise that it arrives.
 pub fn Mesh.send(edit self, edit pool: Pool, take packet: Message, destination: Station) {
-  if @frame(edit pool, packet, Header { destination, hops_left: 1 }) is some(frame) {
+  if @frame(edit pool, packet, Header { destination, hops_left: 1 }, none) is some(frame) {
     @to_relay.transmit(edit pool, frame)
   }
 }
@@ -43,11 +44,14 @@ pub fn Mesh.send(edit self, edit pool: Pool, take packet: Message, destination: 
 pub fn Mesh.relay(edit self, edit pool: Pool) {
   loop {
     var packet = @to_relay.receive() else return
-    header = @unframe(edit pool, edit packet)
-    if header is some(heard) and heard.hops_left > 0 {
-      onward = Header { ..heard, hops_left: heard.hops_left - 1 }
-      frame = @frame(edit pool, packet, onward) else continue
-      @air_to(heard.destination).transmit(edit pool, frame)
+    if @unframe(edit pool, edit packet) is some(heard) and heard.header.hops_left > 0 {
+      onward = Header { ..heard.header, hops_left: heard.header.hops_left - 1 }
+
+      // Counting down from an odd number flips one bit, so the packet needn't be read again.
+      is_flip = heard.header.hops_left % 2 == 1
+      known_sum = if is_flip { checksum.after_flip(heard.checksum, packet.size) } else { none }
+      frame = @frame(edit pool, packet, onward, known_sum) else continue
+      @air_to(onward.destination).transmit(edit pool, frame)
     } else {
       pool.release(packet)
     }
@@ -86,10 +90,17 @@ fn Mesh.air_to(self, station: Station) -> edit Air {
 }
 
 // Makes a frame of a packet. If the pool is dry, the packet is dropped, as the air might have done.
-fn Mesh.frame(edit self, edit pool: Pool, take packet: Message, header: Header) -> Message? {
+inline fn Mesh.frame(
+  edit self,
+  edit pool: Pool,
+  take packet: Message,
+  header: Header,
+  known_sum: u32?,
+) -> Message? {
   {
     pool.prepend(edit packet, [u8(Int(header.destination)), header.hops_left])
-    pool.append(edit packet, checksum.of_message(pool, packet).be_bytes())
+    sum = known_sum else checksum.of_message(pool, packet)
+    pool.append(edit packet, sum.be_bytes())
   } catch _ {
     @frames_without_room += 1
     pool.release(packet)
@@ -99,21 +110,24 @@ fn Mesh.frame(edit self, edit pool: Pool, take packet: Message, header: Header) 
   packet
 }
 
-// Strips a frame down to its packet and returns its header, or returns none if it's damaged.
-fn Mesh.unframe(edit self, edit pool: Pool, edit frame: Message) -> Header? {
-  if not strip_checksum(edit pool, edit frame) {
+// Strips a frame down to its packet and returns the rest, or returns none if it's damaged.
+inline fn Mesh.unframe(edit self, edit pool: Pool, edit frame: Message) -> Heard? {
+  sum = strip_checksum(edit pool, edit frame) else {
     @damaged_frames += 1
     return none
   }
 
   [destination, hops_left] = try pool.peek<header_size>(frame)
   pool.drop_front(edit frame, header_size)
-  Header { destination: try Station.all.get(destination), hops_left }
+  Heard {
+    header: Header { destination: try Station.all.get(destination), hops_left },
+    checksum: sum,
+  }
 }
 
-// Returns whether the frame ended with the right checksum.
-fn strip_checksum(edit pool: Pool, edit frame: Message) -> Bool {
-  trailer = pool.peek<checksum_size>(frame, frame.size - checksum_size) else return false
+// Returns the checksum that the frame ended with, if it was the right one.
+inline fn strip_checksum(edit pool: Pool, edit frame: Message) -> u32? {
+  sum = (try pool.peek<checksum_size>(frame, frame.size - checksum_size)).load_be32(0)
   pool.drop_back(edit frame, checksum_size)
-  trailer.load_be32(0) == checksum.of_message(pool, frame)
+  if sum == checksum.of_message(pool, frame) { sum } else { none }
 }

@@ -36,3 +36,18 @@ test "a bad channel loses and damages frames, but what arrives is intact" {
   mesh.close(edit pool)
   expect pool.free_blocks() == 1000 and pool.free_links() == 1000
 }
+
+test "the relay's checksum is right for any size of packet and any number of hops" {
+  var pool = Pool.new(256, 8, 8), mesh = Mesh.new(0, 1)
+  payload = "x".repeat(each(0, 1, 255, 256, 1000))
+  header = Header { destination: :field, hops_left: each(1, 2, 3, 255) }
+  packet = pool.create(payload) catch _ { panic("no room") }
+  frame = mesh.frame(edit pool, packet, header, none) else panic("no room")
+  mesh.to_relay.transmit(edit pool, frame)
+  mesh.relay(edit pool)
+
+  heard = mesh.receive(edit pool, :field) else panic("the frame was refused")
+  expect pool.to_list(heard) == payload.bytes
+  pool.release(heard)
+  mesh.close(edit pool)
+}
