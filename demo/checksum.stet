@@ -55,24 +55,21 @@ pub fn after_flip(sum: u32, bytes_after: Size) -> u32? { sum ^ (try flips.get(by
 inline fn extend(sum: u32, bytes: [u8]) -> u32 {
   if bytes.size >= 16 { return crc.crc32(sum, bytes) }
 
+  // The odd pair goes first, since that's where a mesh header is. A load that spanned the header
+  // and the packet would have to wait until their separate stores had reached the cache.
   var register = ~sum, rest = bytes
-  if rest.size >= 8 {
-    register = shift_word(shift_word(register ^ rest.load_le32(0)) ^ rest.load_le32(4))
-    rest = rest[8..]
-  }
-
-  if rest.size >= 4 {
-    register = shift_word(register ^ rest.load_le32(0))
-    rest = rest[4..]
-  }
-
-  if rest.size >= 2 {
+  if rest.size % 4 >= 2 {
     register ^= rest.load_le16(0)
     register = (register >> 16) ^ look_up(1, register) ^ look_up(0, register >> 8)
     rest = rest[2..]
   }
 
-  if rest.size >= 1 { register = (register >> 8) ^ look_up(0, register ^ rest[0]) }
+  while rest.size >= 4 {
+    register = shift_word(register ^ rest.load_le32(0))
+    rest = rest[4..]
+  }
+
+  if rest.size == 1 { register = (register >> 8) ^ look_up(0, register ^ rest[0]) }
   ~register
 }
 

@@ -98,7 +98,7 @@ inline fn Mesh.frame(
   known_sum: u32?,
 ) -> Message? {
   {
-    pool.prepend(edit packet, [u8(Int(header.destination)), header.hops_left])
+    pool.prepend(edit packet, u16(Int(header.destination) * 256 + header.hops_left).be_bytes())
     sum = known_sum else checksum.of_message(pool, packet)
     pool.append(edit packet, sum.be_bytes())
   } catch _ {
