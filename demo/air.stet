@@ -46,7 +46,7 @@ fn Air.echo(edit self, edit pool: Pool, frame: Message) {
 // next round, and so after frames that were sent later.
 pub fn Air.receive(edit self) -> Message? {
   if @arriving.pop_front() is some(frame) { return frame }
-  swap(edit @arriving, edit @echoes)
+  while @echoes.pop_front() is some(echo) { @arriving.push_back(echo) }
   none
 }
 
