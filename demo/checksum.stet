@@ -27,8 +27,9 @@ fn make_tables() -> [[u32; 256]; 4] {
   rows
 }
 
-pub inline fn of_message(pool: Pool, message: Message) -> u32 {
-  var sum: u32 = 0
+// Returns the checksum of `prefix` followed by a message.
+pub inline fn of_message(pool: Pool, message: Message, prefix: [u8] = []) -> u32 {
+  var sum = extend(0, prefix)
   for view in pool.views(message) { sum = extend(sum, view) }
   sum
 }

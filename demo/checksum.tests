@@ -5,6 +5,7 @@ test "the checksum is std's CRC-32, however a message is cut into views" (seed: 
   bytes = rng.bytes(rng.below(48))
   message = pool.create(bytes, headroom: rng.below(pool.block_size()))
   expect of_message(pool, message) == crc.crc32(0, bytes)
+  expect of_message(pool, message, prefix: "to") == crc.crc32(crc.crc32(0, "to"), bytes)
   pool.release(message)
 }
 

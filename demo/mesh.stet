@@ -25,6 +25,15 @@ pub type Mesh {
 data Header { destination: Station, hops_left: u8 }
 data Heard { header: Header, checksum: u32 }
 
+fn Header.first(destination: Station) -> Header { Header { destination, hops_left: 1 } }
+
+fn Header.bytes(self) -> [u8; header_size] { u16(Int(@destination) * 256 + @hops_left).be_bytes() }
+
+// Returns the checksum that a packet's frame will have, for a sender that may send it many times.
+pub inline fn checksum_for(pool: Pool, packet: Message, destination: Station) -> u32 {
+  checksum.of_message(pool, packet, prefix: Header.first(destination).bytes())
+}
+
 pub fn Mesh.new(loss: LossPercent, seed: Int) -> Mesh {
   Mesh {
     to_base: Air.new(loss, random.stream(seed, 0)),
@@ -35,7 +44,19 @@ pub fn Mesh.new(loss: LossPercent, seed: Int) -> Mesh {
 
 // Sends a packet on its way, with no promise that it arrives.
 pub fn Mesh.send(edit self, edit pool: Pool, take packet: Message, destination: Station) {
-  if @frame(edit pool, packet, Header { destination, hops_left: 1 }, none) is some(frame) {
+  sum = checksum_for(pool, packet, destination)
+  @send_summed(edit pool, packet, destination, sum)
+}
+
+// Does the same, given the packet's `checksum_for` that destination.
+pub inline fn Mesh.send_summed(
+  edit self,
+  edit pool: Pool,
+  take packet: Message,
+  destination: Station,
+  sum: u32,
+) {
+  if @frame(edit pool, packet, Header.first(destination), sum) is some(frame) {
     @to_relay.transmit(edit pool, frame)
   }
 }
@@ -49,8 +70,9 @@ pub fn Mesh.relay(edit self, edit pool: Pool) {
 
       // Counting down from an odd number flips one bit, so the packet needn't be read again.
       is_flip = heard.header.hops_left % 2 == 1
-      known_sum = if is_flip { checksum.after_flip(heard.checksum, packet.size) } else { none }
-      frame = @frame(edit pool, packet, onward, known_sum) else continue
+      mended = if is_flip { checksum.after_flip(heard.checksum, packet.size) } else { none }
+      sum = mended else checksum.of_message(pool, packet, prefix: onward.bytes())
+      frame = @frame(edit pool, packet, onward, sum) else continue
       @air_to(onward.destination).transmit(edit pool, frame)
     } else {
       pool.release(packet)
@@ -95,11 +117,10 @@ inline fn Mesh.frame(
   edit pool: Pool,
   take packet: Message,
   header: Header,
-  known_sum: u32?,
+  sum: u32,
 ) -> Message? {
   {
-    pool.prepend(edit packet, u16(Int(header.destination) * 256 + header.hops_left).be_bytes())
-    sum = known_sum else checksum.of_message(pool, packet)
+    pool.prepend(edit packet, header.bytes())
     pool.append(edit packet, sum.be_bytes())
   } catch _ {
     @frames_without_room += 1

@@ -42,7 +42,8 @@ test "the relay's checksum is right for any size of packet and any number of hop
   payload = "x".repeat(each(0, 1, 255, 256, 1000))
   header = Header { destination: :field, hops_left: each(1, 2, 3, 255) }
   packet = pool.create(payload) catch _ { panic("no room") }
-  frame = mesh.frame(edit pool, packet, header, none) else panic("no room")
+  sum = checksum.of_message(pool, packet, prefix: header.bytes())
+  frame = mesh.frame(edit pool, packet, header, sum) else panic("no room")
   mesh.to_relay.transmit(edit pool, frame)
   mesh.relay(edit pool)
 

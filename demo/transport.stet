@@ -17,11 +17,14 @@ pub const headroom = header_size + lower.header_size
 // How far the sender may run ahead of its oldest unacknowledged segment.
 const window_size = 1024
 
+// A segment is the same each time that it's sent, so its frame's checksum is worked out just once.
+type Segment { packet: Message, checksum: u32 }
+
 pub type Sender {
   // What's left of the message that's being cut up.
   uncut: Message?,
   // The segments from first_number on, with none in place of each that has been acknowledged.
-  window: Deque<Message?>,
+  window: Deque<Segment?>,
   first_number: u32 = 0,
 }
 
@@ -53,7 +56,8 @@ pub fn Sender.cut_segment(edit self, edit pool: Pool) fails Exhausted {
     fail reason
   }
 
-  @window.push_back(segment)
+  checksum = lower.checksum_for(pool, segment, :field)
+  @window.push_back(Segment { packet: segment, checksum })
   if is_last { release_if_any(edit pool, @uncut.take()) }
 }
 
@@ -61,8 +65,8 @@ pub fn Sender.cut_segment(edit self, edit pool: Pool) fails Exhausted {
 pub fn Sender.transmit(self, edit pool: Pool, edit mesh: Mesh) {
   for at in 0..@window.size {
     segment = @window[at] else continue
-    packet = pool.hold(segment) catch _ { return }
-    mesh.send(edit pool, packet, :field)
+    packet = pool.hold(segment.packet) catch _ { return }
+    mesh.send_summed(edit pool, packet, :field, segment.checksum)
   }
 }
 
@@ -74,11 +78,11 @@ pub fn Sender.receive_acks(edit self, edit pool: Pool, edit mesh: Mesh) {
 
     // The numbers wrap, so an echo of an old acknowledgment lands far outside the window.
     at = (ack else continue).load_be32(0) -% @first_number
-    if at < @window.size { release_if_any(edit pool, @window[at].take()) }
+    if at < @window.size { release_segment(edit pool, @window[at].take()) }
   }
 
   while not @window.is_empty() and @window[0] is none {
-    release_if_any(edit pool, @window.remove(0))
+    release_segment(edit pool, @window.remove(0))
     @first_number +%= 1
   }
 }
@@ -86,7 +90,7 @@ pub fn Sender.receive_acks(edit self, edit pool: Pool, edit mesh: Mesh) {
 pub fn Sender.close(take self, edit pool: Pool) {
   Sender { uncut, window, .. } = take self
   release_if_any(edit pool, uncut)
-  for segment in take window.into_list() { release_if_any(edit pool, segment) }
+  for segment in take window.into_list() { release_segment(edit pool, segment) }
 }
 
 pub type Receiver {
@@ -144,4 +148,8 @@ pub fn Receiver.close(take self, edit pool: Pool) {
 
 fn release_if_any(edit pool: Pool, take message: Message?) {
   if take message is some(present) { pool.release(present) }
+}
+
+fn release_segment(edit pool: Pool, take segment: Segment?) {
+  if take segment is some(Segment { packet, .. }) { pool.release(packet) }
 }
