@@ -63,8 +63,8 @@ pub fn Pool.empty(self) -> Message { Message { pool_id: @id } }
 // Copies a payload into the pool, and leaves `headroom` bytes in front of it for headers.
 pub inline fn Pool.create(edit self, payload: [u8], headroom: Size = 0) -> Message fails Exhausted {
   require headroom < @block_size()
-  tested claim fails == not (old self).has_room_for(payload.size, headroom)
-  tested claim if fails { identical(self, old self) }
+  claim fails == not (old self).has_room_for(payload.size, headroom)
+  claim if fails { identical(self, old self) }
   claim never allocates
 
   if payload.is_empty() {
@@ -79,7 +79,7 @@ pub inline fn Pool.create(edit self, payload: [u8], headroom: Size = 0) -> Messa
 // Lets go of a message. Each block that nothing else holds returns to the pool.
 pub inline fn Pool.release(edit self, take message: Message) {
   require @owns(message)
-  tested claim @blocks.bytes == old @blocks.bytes
+  claim @blocks.bytes == old @blocks.bytes
   claim never allocates
 
   Message { head, link_count, .. } = take message
@@ -94,9 +94,9 @@ pub inline fn Pool.release(edit self, take message: Message) {
 // done to one affects the other. To retransmit a message, keep it, and send a hold of it each time.
 pub inline fn Pool.hold(edit self, message: Message) -> Message fails Exhausted {
   require @owns(message)
-  tested claim fails == (message.link_count > old @free_links())
-  tested claim if fails { identical(self, old self) }
-  tested claim @blocks.bytes == old @blocks.bytes
+  claim fails == (message.link_count > old @free_links())
+  claim if fails { identical(self, old self) }
+  claim @blocks.bytes == old @blocks.bytes
   claim never allocates
 
   if message.link_count == 0 { return @empty() }
@@ -117,10 +117,10 @@ pub fn Pool.headroom(self, message: Message) -> Size {
 // the very end of fresh blocks, which leaves headroom for the next layer.
 pub inline fn Pool.prepend(edit self, edit message: Message, header: [u8]) fails Exhausted {
   require @owns(message)
-  tested claim fails
+  claim fails
     == (header.size > (old self).headroom(old message)
       and not (old self).has_room_for(header.size, 0))
-  tested claim if fails {
+  claim if fails {
     identical(self, old self) and identical(message, old message)
   }
 
@@ -147,7 +147,7 @@ pub inline fn Pool.prepend(edit self, edit message: Message, header: [u8]) fails
 // Discards the first `count` bytes of a message, such as a header that has been read.
 pub inline fn Pool.drop_front(edit self, edit message: Message, count: Size) {
   require @owns(message), count <= message.size
-  tested claim @blocks.bytes == old @blocks.bytes
+  claim @blocks.bytes == old @blocks.bytes
   claim never allocates
 
   if message.link_count == 0 { return }
@@ -179,10 +179,10 @@ pub fn Pool.tailroom(self, message: Message) -> Size {
 // otherwise in fresh blocks.
 pub inline fn Pool.append(edit self, edit message: Message, trailer: [u8]) fails Exhausted {
   require @owns(message)
-  tested claim fails
+  claim fails
     == (trailer.size > (old self).tailroom(old message)
       and not (old self).has_room_for(trailer.size, 0))
-  tested claim if fails {
+  claim if fails {
     identical(self, old self) and identical(message, old message)
   }
 
@@ -209,7 +209,7 @@ pub inline fn Pool.append(edit self, edit message: Message, trailer: [u8]) fails
 // Discards the last `count` bytes of a message.
 pub inline fn Pool.drop_back(edit self, edit message: Message, count: Size) {
   require @owns(message), count <= message.size
-  tested claim @blocks.bytes == old @blocks.bytes
+  claim @blocks.bytes == old @blocks.bytes
   claim never allocates
 
   if message.link_count == 0 { return }
@@ -235,12 +235,12 @@ pub inline fn Pool.drop_back(edit self, edit message: Message, count: Size) {
 pub inline fn Pool.split_front(edit self, edit message: Message, count: Size) -> Message
     fails Exhausted {
   require @owns(message), count <= message.size
-  tested claim if fails { old @free_links() == 0 }
-  tested claim if fails {
+  claim if fails { old @free_links() == 0 }
+  claim if fails {
     identical(self, old self) and identical(message, old message)
   }
 
-  tested claim @blocks.bytes == old @blocks.bytes
+  claim @blocks.bytes == old @blocks.bytes
   claim never allocates
 
   if count == 0 { return @empty() }
@@ -281,7 +281,7 @@ pub inline fn Pool.split_front(edit self, edit message: Message, count: Size) ->
 // joining the halves of a split gives back the link that it took.
 pub inline fn Pool.join(edit self, edit front: Message, take back: Message) {
   require @owns(front), @owns(back)
-  tested claim @blocks.bytes == old @blocks.bytes
+  claim @blocks.bytes == old @blocks.bytes
   claim never allocates
 
   Message { head, tail, link_count, size, .. } = take back
