@@ -9,6 +9,9 @@
 
 pub module
 
+// A caller may ask this of its whole program, so each loop here is bounded by a count of links.
+must terminate
+
 import hint
 import ./blocks { Blocks }
 import ./links { Link, LinkId, Links }
@@ -162,7 +165,7 @@ pub inline fn Pool.drop_front(edit self, edit message: Message, count: Size) {
     message.link_count -= 1
     @release_link(head)
   } else {
-    (rest, links_gone) = @drop_links_front(head, count)
+    (rest, links_gone) = @drop_links_front(head, message.link_count, count)
     message.head = rest
     message.link_count -= links_gone
   }
@@ -224,7 +227,7 @@ pub inline fn Pool.drop_back(edit self, edit message: Message, count: Size) {
     message.link_count -= 1
     @release_link(tail)
   } else {
-    (rest, links_gone) = @drop_links_back(tail, count)
+    (rest, links_gone) = @drop_links_back(tail, message.link_count, count)
     message.tail = rest
     message.link_count -= links_gone
   }
@@ -255,6 +258,7 @@ pub inline fn Pool.split_front(edit self, edit message: Message, count: Size) ->
   // This finds the link that has the last of those bytes, and how many of them it has.
   var tail = head, link_count: Size = 1, kept: Size = count
   while kept > @links.at(tail).size {
+    if link_count >= message.link_count { panic("a message's size is the sum of its links' sizes") }
     kept -= @links.at(tail).size
     tail = @links.at(tail).next
     link_count += 1
@@ -343,7 +347,7 @@ pub inline fn Pool.peek<n>(self, message: Message, at: Int = 0) -> [u8; n]? {
   if n > 0 and @locate(message, at, n) is some(start) {
     copy_by_words<n>(@blocks.read(start, n), edit bytes)
   } else {
-    @copy_out(message.head, at, edit bytes)
+    @copy_out(message.head, message.link_count, at, edit bytes)
   }
 
   bytes
@@ -377,14 +381,15 @@ pub fn Pool.copy_to(self, message: Message, at: Size, edit target: [u8]) {
   require @owns(message), at + target.size <= message.size
   claim never allocates
 
-  @copy_out(message.head, at, edit target)
+  @copy_out(message.head, message.link_count, at, edit target)
 }
 
-fn Pool.copy_out(self, head: LinkId, at: Size, edit target: [u8]) {
+fn Pool.copy_out(self, head: LinkId, link_count: Size, at: Size, edit target: [u8]) {
   hint.no_inline()
 
   var id = head, skip = at, filled = 0
-  while filled < target.size {
+  for _ in 0..link_count {
+    if filled == target.size { return }
     link = @links.at(id)
     id = link.next
     if skip >= link.size {
@@ -507,34 +512,40 @@ fn Pool.release_links(edit self, first: LinkId, count: Size) {
   for _ in 0..count { @release_link(replace(edit id, @links.at(id).next)) }
 }
 
-// Drops `count` bytes from `first` on, and returns the link after them and how many links it freed.
-fn Pool.drop_links_front(edit self, first: LinkId, count: Size) -> (LinkId, Int) {
+// Drops a chain's first `count` bytes, and returns the link after them and how many links it freed.
+fn Pool.drop_links_front(edit self, head: LinkId, link_count: Size, count: Size) -> (LinkId, Int) {
   hint.no_inline()
 
-  var id = first, remaining: Size = count, links_gone = 0
-  while remaining > 0 and remaining >= @links.at(id).size {
+  var id = head, remaining: Size = count
+  for links_gone in 0..link_count {
+    if remaining < @links.at(id).size {
+      @links.at(id).skip(remaining)
+      return (id, links_gone)
+    }
+
     remaining -= @links.at(id).size
     @release_link(replace(edit id, @links.at(id).next))
-    links_gone += 1
   }
 
-  if remaining > 0 { @links.at(id).skip(remaining) }
-  (id, links_gone)
+  (id, link_count)
 }
 
-// Does the same going back from `last`, and returns the link before them.
-fn Pool.drop_links_back(edit self, last: LinkId, count: Size) -> (LinkId, Int) {
+// Drops a chain's last `count` bytes, and returns the link before them and how many links it freed.
+fn Pool.drop_links_back(edit self, tail: LinkId, link_count: Size, count: Size) -> (LinkId, Int) {
   hint.no_inline()
 
-  var id = last, remaining: Size = count, links_gone = 0
-  while remaining > 0 and remaining >= @links.at(id).size {
+  var id = tail, remaining: Size = count
+  for links_gone in 0..link_count {
+    if remaining < @links.at(id).size {
+      @links.at(id).size -= u32(remaining)
+      return (id, links_gone)
+    }
+
     remaining -= @links.at(id).size
     @release_link(replace(edit id, @links.at(id).previous))
-    links_gone += 1
   }
 
-  if remaining > 0 { @links.at(id).size -= u32(remaining) }
-  (id, links_gone)
+  (id, link_count)
 }
 
 // Makes sure that `count` links are bare. A failure changes nothing.
