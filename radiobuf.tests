@@ -88,6 +88,19 @@ test "a message can be split anywhere, and joining the halves undoes it" {
   expect pool.free_blocks() == 4 and pool.free_links() == 16
 }
 
+test "a message that was split and joined again can be dropped from the back, across the join" {
+  text = "meet at the old bridge"
+  var pool = small_pool(), message = pool.create(text)
+  var front = pool.split_front(edit message, each(0..=text.size)) catch _ { panic("no room") }
+  pool.join(edit front, message)
+  for size in reverse 0..text.size {
+    pool.drop_back(edit front, 1)
+    expect pool.to_list(front) == text.bytes[..size] and pool.free_blocks() == 4 - size.ceil_div(8)
+  }
+
+  pool.release(front)
+}
+
 test "the halves of a split share only the block that was cut" {
   var pool = small_pool(), message = pool.create("meet at the old bridge")
   front = pool.split_front(edit message, 11) catch _ { panic("no room") }
@@ -107,6 +120,21 @@ test "with no free links, a message can be split only between two links" {
   expect pool.discard_by_split(edit message, 8) succeeds
   expect pool.layout(message) == "n, over"
   pool.release(message)
+}
+
+test "links that kept their blocks give them up to a hold, and can then have them back" {
+  var pool = small_pool(link_count: 4)
+  for _ in 0..3 {
+    expect pool.create_and_release("x".repeat(32)) succeeds
+    var message = pool.create("hi ") catch _ { panic("no room") }
+    for _ in 0..2 {
+      pool.join(edit message, pool.hold(message) catch _ { panic("no room") })
+    }
+
+    expect pool.layout(message) == "hi |hi |hi |hi "
+    expect pool.free_blocks() == 3 and pool.free_links() == 0
+    pool.release(message)
+  }
 }
 
 test "a message can be joined to a hold of itself" {
