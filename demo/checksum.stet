@@ -56,8 +56,6 @@ pub fn after_flip(sum: u32, bytes_after: Size) -> u32? { sum ^ (try flips.get(by
 inline fn extend(sum: u32, bytes: [u8]) -> u32 {
   if bytes.size >= 16 { return crc.crc32(sum, bytes) }
 
-  // The odd pair goes first, since that's where a mesh header is. A load that spanned the header
-  // and the packet would have to wait until their separate stores had reached the cache.
   var register = ~sum, rest = bytes
   if rest.size % 4 >= 2 {
     register ^= rest.load_le16(0)
