@@ -58,7 +58,7 @@ A `Message` is a chain of *links*, each of which views part of a *block*. It can
 
 - A call that runs out fails with `Exhausted`, which is `:blocks` or `:links`, and changes nothing.
 - A count beyond `message.size` panics, so test a length that came off the air first. So does passing a message to another pool.
-- A pool takes `block_size + 8` bytes for each block and 16 for each link. No call's time depends on the pool's size, only on the links that it passes and the bytes that it copies.
+- A pool takes `block_size + 8` bytes for each block and 24 for each link. Blocks and links that it has never needed are left untouched, so most of a roomy pool takes no real memory. No call's time depends on the pool's size, only on the links that it passes and the bytes that it copies.
 - Keep a few blocks and links in reserve. If held messages take the whole pool, a retry has nowhere to put its header. demo/simulation.stet shows one way.
 
 ## The demo
@@ -68,17 +68,29 @@ demo/ is a small walkie-talkie stack. It cuts messages into numbered segments, h
     tmp/demo
     tmp/demo --blocks 32 --loss 30 --messages 100000
 
-The first run carries 3 million messages in 24 million frames, from a pool of about 3 MB, in under 5 seconds on one core of our test machine. The second keeps running its pool dry. `--help` lists the options.
+The first run carries 3 million messages in 24 million frames, from a pool of about 3 MB, in about 2.5 seconds on one core of our test machine. The second keeps running its pool dry. `--help` lists the options.
+
+demo/main.counts is a profile, which makes the demo about 5% faster. After a large change, take it again:
+
+    stet build demo/main.stet --profile -- sh -c 'tmp/main --messages 500000 && tmp/main --messages 20000 --blocks 32 --loss 30'
+
+## The benchmark
+bench/ passes 20 million messages through a stack with a window of 2,048 segments, three headers and a trailer, and loses one sending in five. That takes about 7 seconds on the same machine.
+
+    stet build bench/main.stet -o tmp/bench
+    tmp/bench
+
+Each program keeps under 2 MB in memory, or 3 to 5 MB in a run where Linux backs part of the pool with huge pages.
 
 ## What's proved, and what's tested
 Proved, for calls that don't panic:
 - A call that fails leaves the pool and the message exactly as they were.
-- `create`, `prepend`, `append` and `hold` fail exactly when the free blocks or links are too few, and `split_front` fails only if no link is free. The room that they find at each end of a message is only tested.
+- `create`, `prepend`, `append` and `hold` fail exactly when `free_blocks()` or `free_links()` is too few, and `split_front` fails only if no link is free. Those two counts, and the room that they find at each end of a message, are only tested.
 - Holding, splitting, joining, dropping and releasing change no byte in any block.
 - Those calls, and `create`, `prepend`, `append`, `peek` and `copy_to`, never allocate, so the pool never grows.
-- A block is free exactly when its count of holders is zero, and is never handed out otherwise. That the count equals the number of links that view the block is only tested.
+- The store of unheld blocks has exactly those whose count of holders is zero, and hands out no other. A released block usually isn't put there, but stays *parked* with its last link, ready for the next header or payload. That parked blocks belong to no message, and that each count equals the links that hold the block, is only tested.
 - A write to one block changes no other.
 
 Checked on every call: a block is written to only while its count is one, a message is used with its own pool, and counts and positions are in range.
 
-Only tested: that every message reads back as the bytes put into it, and that blocks and links come back exactly when their last holder lets go. tests/model.tests compares all that after each of thousands of random steps with a plain version that has no links or counts. The demo is only tested too.
+Only tested: that every message reads back as the bytes put into it, and that blocks and links come back exactly when their last holder lets go. tests/model.tests compares all that after each of thousands of random steps with a plain version that has no links or counts. The demo and the benchmark are only tested too.
