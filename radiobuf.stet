@@ -4,15 +4,14 @@
 // a block, and it's written to only while just one does.
 //
 // The public calls are inlined, so that a header's size is a constant in them. Each handles the
-// usual cases itself, and leaves its loops to a helper that isn't inlined. Those helpers take link
-// ids and not a Message, which lets the caller keep the Message in registers.
+// usual cases itself, and leaves the rest to a plain helper. Those helpers take link ids and not a
+// Message, which lets the caller keep the Message in registers.
 
 pub module
 
 // A caller may ask this of its whole program, so each loop here is bounded by a count of links.
 must terminate
 
-import hint
 import ./blocks { Blocks }
 import ./links { Link, LinkId, Links }
 
@@ -141,7 +140,6 @@ pub inline fn Pool.prepend(edit self, edit message: Message, header: [u8]) fails
     front = @create_in_block(header, headroom: @block_size() - header.size)
     @attach_front(edit message, front)
   } else {
-    hint.cold_path()
     front = @create_chain(header, headroom: header.size.round_up(@block_size()) - header.size)
     @attach_front(edit message, front)
   }
@@ -203,7 +201,6 @@ pub inline fn Pool.append(edit self, edit message: Message, trailer: [u8]) fails
     back = @create_in_block(trailer, headroom: 0)
     @attach_back(edit message, back)
   } else {
-    hint.cold_path()
     back = @create_chain(trailer, headroom: 0)
     @attach_back(edit message, back)
   }
@@ -385,8 +382,6 @@ pub fn Pool.copy_to(self, message: Message, at: Size, edit target: [u8]) {
 }
 
 fn Pool.copy_out(self, head: LinkId, link_count: Size, at: Size, edit target: [u8]) {
-  hint.no_inline()
-
   var id = head, skip = at, filled = 0
   for _ in 0..link_count {
     if filled == target.size { return }
@@ -425,8 +420,6 @@ inline fn Pool.create_in_block(edit self, payload: [u8], headroom: Size) -> Mess
 // Does the work of `create` for a payload that may need several blocks.
 fn Pool.create_chain(edit self, payload: [u8], headroom: Size) -> Message fails Exhausted {
   require headroom < @block_size(), not payload.is_empty()
-
-  hint.no_inline()
 
   count = (headroom + payload.size).ceil_div(@block_size())
   if count > @links.parked_count { @park_links(count) }
@@ -488,8 +481,6 @@ inline fn Pool.attach_back(edit self, edit message: Message, take back: Message)
 fn Pool.share_links(edit self, first: LinkId, count: Size) -> (LinkId, LinkId) fails Exhausted {
   require count > 0
 
-  hint.no_inline()
-
   @stock_links(count)
   @links.copy_chain(first, count, block => @blocks.add_holder(block))
 }
@@ -506,16 +497,12 @@ inline fn Pool.release_link(edit self, id: LinkId) {
 }
 
 fn Pool.release_links(edit self, first: LinkId, count: Size) {
-  hint.no_inline()
-
   var id = first
   for _ in 0..count { @release_link(replace(edit id, @links.at(id).next)) }
 }
 
 // Drops a chain's first `count` bytes, and returns the link after them and how many links it freed.
 fn Pool.drop_links_front(edit self, head: LinkId, link_count: Size, count: Size) -> (LinkId, Int) {
-  hint.no_inline()
-
   var id = head, remaining: Size = count
   for links_gone in 0..link_count {
     if remaining < @links.at(id).size {
@@ -532,8 +519,6 @@ fn Pool.drop_links_front(edit self, head: LinkId, link_count: Size, count: Size)
 
 // Drops a chain's last `count` bytes, and returns the link before them and how many links it freed.
 fn Pool.drop_links_back(edit self, tail: LinkId, link_count: Size, count: Size) -> (LinkId, Int) {
-  hint.no_inline()
-
   var id = tail, remaining: Size = count
   for links_gone in 0..link_count {
     if remaining < @links.at(id).size {
@@ -555,7 +540,6 @@ inline fn Pool.stock_links(edit self, count: Int) fails Exhausted {
 
 // This and `bare_links` only run when the pool is busier than it has been, or short of links.
 fn Pool.park_links(edit self, count: Int) fails Exhausted {
-  hint.no_inline()
   if count > @free_blocks() { fail :blocks }
   if count > @free_links() { fail :links }
 
@@ -567,7 +551,6 @@ fn Pool.park_links(edit self, count: Int) fails Exhausted {
 }
 
 fn Pool.bare_links(edit self, count: Int) fails Exhausted {
-  hint.no_inline()
   if count > @free_links() { fail :links }
 
   while @links.bare_count < count {
