@@ -75,7 +75,7 @@ demo/main.counts is a profile, which makes the demo about 5% faster. After a lar
     stet build demo/main.stet --profile -- sh -c 'tmp/main --messages 500000 && tmp/main --messages 20000 --blocks 32 --loss 30'
 
 ## The benchmark
-bench/ passes 20 million messages through a stack with a window of 2,048 segments, three headers and a trailer, and loses one sending in five. That takes about 7 seconds on the same machine.
+bench/ passes 20 million messages through a stack with a window of 2,048 segments, three headers and a trailer, and loses one sending in five. That takes 7 to 8 seconds on the same machine.
 
     stet build bench/main.stet -o tmp/bench
     tmp/bench
