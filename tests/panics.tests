@@ -1,0 +1,147 @@
+// Each mistake that README.md says is a panic has to be refused by a `require`, before the call can
+// harm the pool. Each test also makes the nearest call that's allowed.
+
+import radiobuf { Message, Pool }
+import runtime
+import sim
+import tasks
+
+// Returns the kind of panic that stopped a call, or none if it returned.
+fn panic_of(call: concurrent fn()) -> Text? {
+  sim.allow_panics(1)
+  tasks.isolated(() => call()) catch _ { return runtime.last_stop()?.kind }
+  none
+}
+
+// The texts take no link, one link, and several.
+const texts = ["", "over", "meet at the old bridge"]
+
+fn new_pool() -> Pool { Pool.new(8, 8, 8) }
+
+fn new_message(edit pool: Pool, text: Str) -> Message {
+  pool.create(text) catch _ { panic("no room") }
+}
+
+type CountedCall = drop_front | drop_back | split_front | copy_first | copy_none_at
+
+fn call_with_count(call: CountedCall, text: Str, count: Int) {
+  var pool = new_pool(), message = new_message(edit pool, text)
+  var target = List.filled(if call == :copy_first { count } else { 0 }, u8(0))
+  match call {
+    :drop_front => pool.drop_front(edit message, count)
+    :drop_back => pool.drop_back(edit message, count)
+    :split_front => pool.release(pool.split_front(edit message, count) catch _ { panic("no room") })
+    :copy_first => pool.copy_to(message, 0, edit target)
+    :copy_none_at => pool.copy_to(message, count, edit target)
+  }
+
+  pool.release(message)
+}
+
+test "a count beyond a message's size panics" {
+  (call, text) = (each(CountedCall.all), each(texts))
+  expect panic_of(() => call_with_count(call, text, text.size)) is none
+  expect panic_of(() => call_with_count(call, text, text.size + 1)) == "Requires"
+}
+
+test "a negative count panics" {
+  call = each(CountedCall.drop_front, :drop_back, :split_front, :copy_none_at)
+  expect panic_of(() => call_with_count(call, "over", -1)) == "Where"
+}
+
+type Call =
+  | release
+  | hold
+  | prepend
+  | append
+  | drop_front
+  | drop_back
+  | split_front
+  | join_as_front
+  | join_as_back
+  | views
+  | peek
+  | copy_to
+  | to_list
+  | headroom
+  | tailroom
+
+// Makes a call that would do no harm to a message of the pool's own, and returns what's left of it.
+fn call_with_message(call: Call, edit pool: Pool, take message: Message) -> Message? {
+  var nothing = List<u8>()
+  match call {
+    :release => {
+      pool.release(message)
+      return none
+    }
+    :hold => pool.release(pool.hold(message) catch _ { panic("no room") })
+    :prepend => pool.prepend(edit message, "") catch _ { panic("no room") }
+    :append => pool.append(edit message, "") catch _ { panic("no room") }
+    :drop_front => pool.drop_front(edit message, 0)
+    :drop_back => pool.drop_back(edit message, 0)
+    :split_front => pool.release(pool.split_front(edit message, 0) catch _ { panic("no room") })
+    :join_as_front => pool.join(edit message, pool.empty())
+    :join_as_back => {
+      var front = pool.empty()
+      pool.join(edit front, message)
+      pool.release(front)
+      return none
+    }
+    :views => _ = pool.views(message)
+    :peek => _ = pool.peek<1>(message)
+    :copy_to => pool.copy_to(message, 0, edit nothing)
+    :to_list => _ = pool.to_list(message)
+    :headroom => _ = pool.headroom(message)
+    :tailroom => _ = pool.tailroom(message)
+  }
+
+  message
+}
+
+// The two pools have the same message in the same links, so only their ids tell them apart.
+fn call_on_either_pool(call: Call, text: Str, is_own_pool: Bool) {
+  var pool = new_pool(), other = new_pool()
+  message = new_message(edit pool, text)
+  twin = new_message(edit other, text)
+  left = if is_own_pool {
+    call_with_message(call, edit pool, message)
+  } else {
+    call_with_message(call, edit other, message)
+  }
+
+  if take left is some(rest) { pool.release(rest) }
+  other.release(twin)
+}
+
+test "every call that's given another pool's message panics" {
+  (call, text) = (each(Call.all), each(texts))
+  expect panic_of(() => call_on_either_pool(call, text, is_own_pool: true)) is none
+  expect panic_of(() => call_on_either_pool(call, text, is_own_pool: false)) == "Requires"
+}
+
+test "owns tells a pool's messages from another's, without a panic" {
+  var pool = new_pool()
+  message = new_message(edit pool, each(texts))
+  expect pool.owns(message) and not new_pool().owns(message)
+  pool.release(message)
+}
+
+fn create_with_headroom(text: Str, headroom: Size) {
+  var pool = new_pool()
+  pool.release(pool.create(text, headroom) catch _ { panic("no room") })
+}
+
+test "headroom of a whole block panics" {
+  text = each(texts)
+  expect panic_of(() => create_with_headroom(text, 7)) is none
+  expect panic_of(() => create_with_headroom(text, 8)) == "Requires"
+}
+
+fn create_pool(sizes: [Int; 3]) { _ = Pool.new(sizes[0], sizes[1], sizes[2]) }
+
+test "a pool with a size or a count outside its limits panics" {
+  var sizes = [1, 1, 1]
+  expect panic_of(() => create_pool(sizes)) is none
+  sizes[each(0..3)] = each(0, 1 << 32)
+  expect panic_of(() => create_pool(sizes)) == "Where"
+}
