@@ -276,3 +276,22 @@ test "a message may fill a pool of megabytes, in more links than 16 bits could c
   pool.release(message)
   expect pool.free_blocks() == 1 << 17
 }
+
+test "a message may have more than 4 GiB, in many views of one block" {
+  mebibyte = 1 << 20
+  var pool = Pool.new(mebibyte, 1, 8193)
+  var message = pool.create(List.filled_by(mebibyte, at => u8(at % 251)))
+  for _ in 0..13 {
+    pool.join(edit message, pool.hold(message) catch _ { panic("no room") })
+  }
+
+  expect message.size == 8 << 30 and pool.peek<2>(message, (5 << 30) + 250) == [250, 0]
+  var front = pool.split_front(edit message, (5 << 30) + 7) catch _ { panic("no room") }
+  expect message.size == (3 << 30) - 7 and pool.peek<2>(message) == [7, 8]
+  pool.drop_front(edit front, (5 << 30) + 4)
+  expect pool.to_list(front) == [4, 5, 6]
+  pool.join(edit front, message)
+  pool.drop_back(edit front, front.size - 5)
+  expect pool.to_list(front) == [4, 5, 6, 7, 8] and pool.free_links() == 8192
+  pool.release(front)
+}

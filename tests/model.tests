@@ -13,6 +13,8 @@ type Model {
   block_size: Int,
   block_count: Int,
   link_count: Int,
+  // Each payload, header and trailer is smaller than this.
+  write_limit: Int,
   messages: List<List<Byte>>,
   next_block: Int = 0,
   bytes_written: Int = 0,
@@ -63,8 +65,8 @@ fn Model.place_in_fresh_blocks(edit self, values: [u8], offset: Int) -> List<Byt
   @place(values, block, offset)
 }
 
-// Each step adds the messages that it makes to the end of the list. Its `which` and `count` may be
-// too large, and are taken modulo what there is.
+// Each step adds the messages that it makes to the end of the list. Its numbers may be too large,
+// and are taken modulo what there is.
 type Step =
   | create(size: Amount, headroom: Amount)
   | release(which: Amount)
@@ -76,7 +78,8 @@ type Step =
   | split_front(which: Amount, count: Amount)
   | join(which: Amount, back: Amount)
 
-type Amount = Int where 0 <= it < 24
+type Amount = Int where 0 <= it < 1 << 32
+type Few = Int where 1 <= it <= 24
 
 // Takes a step as though the pool had no limits. `fresh` has the bytes for it to put in.
 fn Model.apply(edit self, step: Step, fresh: [u8]) {
@@ -137,11 +140,11 @@ fn Model.in_range(self, step: Step) -> Step? {
   total = @messages.size
   if total == 0 and step is not :create(_, _) { return none }
   match step {
-    :create(size, headroom) => :create(size, headroom % @block_size)
+    :create(size, headroom) => :create(size % @write_limit, headroom % @block_size)
     :release(which) => :release(which % total)
     :hold(which) => :hold(which % total)
-    :prepend(which, size) => :prepend(which % total, size)
-    :append(which, size) => :append(which % total, size)
+    :prepend(which, size) => :prepend(which % total, size % @write_limit)
+    :append(which, size) => :append(which % total, size % @write_limit)
     :drop_front(which, count) => :drop_front(which % total, @count_in(which % total, count))
     :drop_back(which, count) => :drop_back(which % total, @count_in(which % total, count))
     :split_front(which, count) => :split_front(which % total, @count_in(which % total, count))
@@ -219,13 +222,19 @@ fn view_starts(pool: Pool, message: Message, bytes: [Byte]) -> List<Byte> {
 }
 
 // Runs the steps on both versions, compares everything after each, and returns the refusals.
-fn compare(block_size: Int, block_count: Int, link_count: Int, steps: [Step]) -> List<Exhausted> {
+fn compare(
+  block_size: Int,
+  block_count: Int,
+  link_count: Int,
+  steps: [Step],
+  write_limit: Int = 24,
+) -> List<Exhausted> {
   var pool = Pool.new(block_size, block_count, link_count), messages = List<Message>()
-  var model = Model { block_size, block_count, link_count, messages: [] }
+  var model = Model { block_size, block_count, link_count, write_limit, messages: [] }
   var rng = random.new(1), refusals = List<Exhausted>()
   for drawn in steps {
     step = model.in_range(drawn) else continue
-    fresh = rng.bytes(24)
+    fresh = rng.bytes(write_limit)
     refusal = attempt(edit pool, edit messages, step, fresh)
     expect refusal == model.attempt(step, fresh)
     expect_agreement(pool, messages, model)
@@ -238,19 +247,23 @@ fn compare(block_size: Int, block_count: Int, link_count: Int, steps: [Step]) ->
 }
 
 test "any steps on any small pool agree with the plain version" (
-  block_size: Amount,
-  block_count: Amount,
-  link_count: Amount,
+  block_size: Few,
+  block_count: Few,
+  link_count: Few,
   steps: List<Step>,
 ) {
-  _ = compare(block_size + 1, block_count + 1, link_count + 1, steps)
+  _ = compare(block_size, block_count, link_count, steps)
 }
 
 fn random_step(edit rng: random.Rng) -> Step {
   which = rng.below(24)
   amount = rng.below(if rng.chance(0.7) { 5 } else { 24 })
+  step_of(edit rng, which, payload_size: rng.below(24), amount)
+}
+
+fn step_of(edit rng: random.Rng, which: Amount, payload_size: Amount, amount: Amount) -> Step {
   match rng.below(11) {
-    0 => :create(rng.below(24), amount)
+    0 => :create(payload_size, amount)
     1 | 2 => :release(which)
     3 => :hold(which)
     4 => :prepend(which, amount)
@@ -275,4 +288,38 @@ test "a long run agrees whether it's blocks or links that are plentiful" {
   steps = List.filled_by(2000, _ => random_step(edit rng))
   (block_count, link_count) = each((3, 20), (20, 5), (30, 30))
   _ = compare(block_size: each(5, 23), block_count, link_count, steps)
+}
+
+// Returns an amount that's small, or about a whole number of blocks, or anything up to three.
+fn amount_near_blocks(edit rng: random.Rng, block_size: Int) -> Amount {
+  match rng.below(3) {
+    0 => rng.below(9)
+    1 => rng.between(1, 2) * block_size + rng.between(-2, 2)
+    else => rng.below(3 * block_size)
+  }
+}
+
+test "large blocks and writes, past what 8 and 16 bits can count, agree with the plain version" {
+  (block_size, step_count) = each((255, 600), (256, 600), (1500, 300), (65_537, 40))
+  var rng = random.new(block_size)
+  steps = List.filled_by(step_count, _ => {
+    payload_size = amount_near_blocks(edit rng, block_size)
+    amount = amount_near_blocks(edit rng, block_size)
+    step_of(edit rng, which: rng.below(24), payload_size, amount)
+  })
+
+  _ = compare(block_size, block_count: 8, link_count: 12, steps, write_limit: 3 * block_size)
+}
+
+// The writes are small, and near the ends of blocks, so these pools take almost no real memory. In
+// the first, a block has its 2^32nd byte in the middle of such writes.
+test "a pool of more than 4 GiB agrees with the plain version" {
+  (block_size, block_count) = each(((1 << 30) + 2, 5), ((1 << 32) - 1, 2), (1 << 16, 65_538))
+  var rng = random.new(block_count)
+  steps = List.filled_by(1500, _ => match random_step(edit rng) {
+    :create(size, gap) if rng.chance(0.5) => Step.create(size, block_size - 1 - gap)
+    step => step
+  })
+
+  _ = compare(block_size, block_count, link_count: 12, steps)
 }
