@@ -40,9 +40,15 @@ pub type Links {
   first_bare: LinkId = LinkId(0),
   pub readonly bare_count: u32 = 0,
   pub readonly untouched_count: u32,
+  // For proofs, these list the links of each stack, from its top.
+  parked: ProofOnly<List<LinkId>> = proof_only([]),
+  bare: ProofOnly<List<LinkId>> = proof_only([]),
 }
 
 pub fn Links.new(count: u32) -> Links {
+  claim result.is_sound() and result.capacity() == count and result.free_count() == count
+  claim every id: LinkId { result.role(id) == :untouched }
+
   Links { slots: List.filled(count, Link {}), untouched_count: count }
 }
 
@@ -58,7 +64,9 @@ pub inline fn Links.connect(edit self, first: LinkId, second: LinkId) {
 // Returns a link that's the only holder of its block. Its other fields are the caller's to set.
 pub inline fn Links.pop_parked(edit self) -> LinkId {
   require @parked_count > 0
+  claim if (old self).is_sound() { @has_moved(old self, result, :parked, :taken) }
 
+  @parked = proof_only(below_top(@parked))
   @parked_count -= 1
   id = @first_parked
   @first_parked = @at(id).next
@@ -66,6 +74,11 @@ pub inline fn Links.pop_parked(edit self) -> LinkId {
 }
 
 pub inline fn Links.push_parked(edit self, id: LinkId) {
+  claim if (old self).is_sound() and (old self).role(id) == :taken {
+    @has_moved(old self, id, :taken, :parked)
+  }
+
+  @parked = proof_only([id] + @parked)
   @at(id).next = @first_parked
   @first_parked = id
   @parked_count += 1
@@ -74,7 +87,9 @@ pub inline fn Links.push_parked(edit self, id: LinkId) {
 // Returns a link whose fields are all the caller's to set.
 pub inline fn Links.pop_bare(edit self) -> LinkId {
   require @bare_count > 0
+  claim if (old self).is_sound() { @has_moved(old self, result, :bare, :taken) }
 
+  @bare = proof_only(below_top(@bare))
   @bare_count -= 1
   id = @first_bare
   @first_bare = @at(id).next
@@ -82,6 +97,11 @@ pub inline fn Links.pop_bare(edit self) -> LinkId {
 }
 
 pub inline fn Links.push_bare(edit self, id: LinkId) {
+  claim if (old self).is_sound() and (old self).role(id) == :taken {
+    @has_moved(old self, id, :taken, :bare)
+  }
+
+  @bare = proof_only([id] + @bare)
   @at(id).next = @first_bare
   @first_bare = id
   @bare_count += 1
@@ -128,8 +148,61 @@ pub inline fn Links.copy_chain(
 
 pub fn Links.pop_untouched(edit self) -> LinkId {
   require @untouched_count > 0
+  claim if (old self).is_sound() { @has_moved(old self, result, :untouched, :taken) }
 
   id = LinkId(u32(@slots.size - @untouched_count))
   @untouched_count -= 1
   id
+}
+
+// The rest of this file is for claims. A link that isn't free is *taken*.
+pub type Role = untouched | bare | parked | taken
+
+pub spec fn Links.capacity(self) -> Int { @slots.size }
+pub spec fn Links.link(self, id: LinkId) -> Link { @slots.get(Int(id)) else Link {} }
+
+pub spec fn Links.role(self, id: LinkId) -> Role {
+  if Int(id) >= @slots.size - @untouched_count { return :untouched }
+  if @parked.has(id) { :parked } else if @bare.has(id) { :bare } else { :taken }
+}
+
+// Whether the two stacks are chained properly, and no link is in them twice, or in both.
+pub spec fn Links.is_sound(self) -> Bool {
+  opaque
+  @untouched_count <= @slots.size < 1 << 32
+    and @is_stack(@parked, @first_parked, @parked_count)
+    and @is_stack(@bare, @first_bare, @bare_count)
+    and every id in @bare { not @parked.has(id) }
+}
+
+spec fn Links.is_stack(self, ids: [LinkId], top: LinkId, count: Int) -> Bool {
+  ids.size == count
+    and (count == 0 or ids[0] == top)
+    and has_no_repeats(ids)
+    and (every id in ids { Int(id) < @slots.size - @untouched_count })
+    and every i in 1..ids.size { @link(ids[i - 1]).next == ids[i] }
+}
+
+pub spec fn has_no_repeats(ids: [LinkId]) -> Bool {
+  every j in 0..ids.size {
+    every i in 0..j { ids[i] != ids[j] }
+  }
+}
+
+spec fn below_top(stack: [LinkId]) -> [LinkId] { stack[min(1, stack.size)..] }
+
+// Whether one link has changed its role, and nothing else has changed but its `next`.
+pub spec fn Links.has_moved(self, before: Links, id: LinkId, from: Role, to: Role) -> Bool {
+  @is_sound()
+    and @capacity() == before.capacity()
+    and before.role(id) == from
+    and @role(id) == to
+    and @link(id).has_view_of(before.link(id))
+    and every other: LinkId {
+      other == id or (@role(other) == before.role(other) and @link(other) == before.link(other))
+    }
+}
+
+pub spec fn Link.has_view_of(self, other: Link) -> Bool {
+  @start == other.start and @size == other.size and @block == other.block
 }
