@@ -80,9 +80,14 @@ pub inline fn Blocks.start_of(self, block: BlockId) -> Int { Int(block) * @block
 pub inline fn Blocks.write(edit self, block: BlockId, offset: Size, source: [u8]) -> Size {
   require @holders[Int(block)] == 1, source.size <= Int(@block_size) - offset
   claim @bytes.size == old @bytes.size
+  claim result == Int(block) * @block_size + offset
+    and @contains(block, result, result + source.size)
+  claim result + source.size <= @bytes.size and @bytes[result..result + source.size] == source
   claim every at in 0..@bytes.size {
-    0 <= at - Int(block) * @block_size < @block_size or @bytes[at] == (old @bytes)[at]
+    result <= at < result + source.size or @bytes[at] == (old @bytes)[at]
   }
+
+  claim @differs_only_in(old self, block)
 
   start = @start_of(block) + offset
   @bytes[start..start + source.size].copy_from(source)
@@ -95,4 +100,40 @@ spec fn has_changed_by(before: [u32], after: [u32], block: BlockId, change: Int)
   after.size == before.size and every at, count in before {
     after[at] == count + if at == Int(block) { change } else { 0 }
   }
+}
+
+pub spec fn Blocks.holder_count(self, block: BlockId) -> Int { @holders.get(Int(block)) else 0 }
+
+// Whether a range of the pool's bytes is inside a block.
+pub spec fn Blocks.contains(self, block: BlockId, start: Int, end: Int) -> Bool {
+  Int(block) < @holders.size
+    and Int(block) * @block_size <= start <= end <= Int(block) * @block_size + @block_size
+}
+
+// Whether every other block has the bytes that it had.
+pub spec fn Blocks.differs_only_in(self, before: Blocks, block: BlockId) -> Bool {
+  opaque
+  @block_size == before.block_size
+    and @bytes.size == before.bytes.size
+    and every at in 0..@bytes.size {
+      0 <= at - Int(block) * @block_size < @block_size or @bytes[at] == before.bytes[at]
+    }
+}
+
+pub proof fn other_blocks_are_kept(
+  before: Blocks,
+  after: Blocks,
+  written: BlockId,
+  other: BlockId,
+  start: Int,
+  end: Int,
+) {
+  require after.differs_only_in(before, written), other != written
+  require before.contains(other, start, end), end <= before.bytes.size
+  claim after.bytes.size == before.bytes.size
+    and after.bytes[start..end] == before.bytes[start..end]
+
+  size = Int(before.block_size)
+  prove if Int(other) < Int(written) { Int(other) * size + size <= Int(written) * size }
+  prove if Int(other) > Int(written) { Int(written) * size + size <= Int(other) * size }
 }

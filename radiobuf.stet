@@ -9,11 +9,13 @@
 
 pub module
 
+part rules, proofs/pool
+
 // A caller may ask this of its whole program, so each loop here is bounded by a count of links.
 must terminate
 
-import ./blocks { Blocks }
-import ./links { Link, LinkId, Links }
+import ./blocks { BlockId, Blocks, other_blocks_are_kept }
+import ./links { Link, LinkId, Links, count_covers_holders, recount, taken_link_edited }
 
 // Blocks, links and the bytes of a block are numbered in 32 bits, which keeps a link to 24 bytes.
 pub type Capacity = Int where 1 <= it < 1 << 32
@@ -43,6 +45,9 @@ Exhausted is Shown {
 // it views, so a pool needs a few times as many links as blocks if its messages share them.
 pub fn Pool.new(block_size: Capacity, block_count: Capacity, link_count: Capacity) -> Pool
     uses Random {
+  claim result.is_sound()
+  claim every id: LinkId { not result.is_used(id) }
+
   Pool {
     id: Random.below(Int.max_value()),
     blocks: Blocks.new(u32(block_size), u32(block_count)),
@@ -440,10 +445,23 @@ fn Pool.create_chain(edit self, payload: [u8], headroom: Size) -> Message fails 
 
 // Copies bytes into the block of a parked link, and returns that link, which now views them.
 inline fn Pool.fill_block(edit self, offset: Size, source: [u8]) -> LinkId {
+  spec is_proper = (old self).is_sound() and source.size > 0
+
+  claim if is_proper {
+    @has_exchanged(old self, [], [result]) and @view(result) == source
+  }
+
   id = @links.pop_parked()
+  spec popped = @links
   edit link = @links.at(id)
   link.start = @blocks.write(link.block, offset, source)
   link.size = u32(source.size)
+  proof if is_proper {
+    taken_link_edited(popped, @links, id)
+    one_link_changed(old self, self, id)
+    write_is_private(old self, self, id)
+  }
+
   id
 }
 
@@ -487,12 +505,21 @@ fn Pool.share_links(edit self, first: LinkId, count: Size) -> (LinkId, LinkId) f
 
 // Frees a link, and its block too if nothing else holds that.
 inline fn Pool.release_link(edit self, id: LinkId) {
+  spec is_proper = (old self).is_sound() and (old self).is_used(id)
+
+  claim if is_proper { @has_exchanged(old self, [id], []) }
+
   block = @links.at(id).block
   if @blocks.is_shared(block) {
     @blocks.remove_holder(block)
     @links.push_bare(id)
   } else {
     @links.push_parked(id)
+  }
+
+  proof if is_proper {
+    count_covers_holders((old self).links, id)
+    one_link_changed(old self, self, id)
   }
 }
 
@@ -540,26 +567,42 @@ inline fn Pool.stock_links(edit self, count: Int) fails Exhausted {
 
 // This and `bare_links` only run when the pool is busier than it has been, or short of links.
 fn Pool.park_links(edit self, count: Int) fails Exhausted {
+  claim if (old self).is_sound() { @has_exchanged(old self, [], []) }
+
   if count > @free_blocks() { fail :blocks }
   if count > @free_links() { fail :links }
 
   while @links.parked_count < count {
+    invariant if (old self).is_sound() { @has_exchanged(old self, [], []) }
+
+    spec before = self
     id = if @links.untouched_count > 0 { @links.pop_untouched() } else { @links.pop_bare() }
+    spec popped = @links
     @links.at(id).block = @blocks.acquire()
+    proof if before.is_sound() { taken_link_edited(popped, @links, id) }
     @links.push_parked(id)
+    proof if before.is_sound() { one_link_changed(before, self, id) }
   }
 }
 
 fn Pool.bare_links(edit self, count: Int) fails Exhausted {
+  claim if (old self).is_sound() { @has_exchanged(old self, [], []) }
+
   if count > @free_links() { fail :links }
 
   while @links.bare_count < count {
+    invariant if (old self).is_sound() { @has_exchanged(old self, [], []) }
+
+    spec before = self
     if @links.untouched_count > 0 {
-      @links.push_bare(@links.pop_untouched())
+      id = @links.pop_untouched()
+      @links.push_bare(id)
+      proof if before.is_sound() { one_link_changed(before, self, id) }
     } else {
       id = @links.pop_parked()
       @blocks.remove_holder(@links.at(id).block)
       @links.push_bare(id)
+      proof if before.is_sound() { one_link_changed(before, self, id) }
     }
   }
 }

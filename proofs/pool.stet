@@ -1,0 +1,64 @@
+// Why a pool stays sound as its links change, one at a time.
+
+part of radiobuf
+
+// Whether every link but one is as it was.
+spec fn Pool.differs_only_at(self, before: Pool, id: LinkId) -> Bool {
+  @links.is_sound() and @has_shape_of(before) and @links.differs_only_at(before.links, id)
+}
+
+// A pool stays sound if one link changes, and the counts change with it.
+proof fn one_link_changed(before: Pool, after: Pool, id: LinkId) {
+  require before.is_sound(), after.differs_only_at(before, id)
+  require every block: BlockId {
+    after.blocks.holder_count(block) - Int(after.links.holds(id, block))
+      == before.blocks.holder_count(block) - Int(before.links.holds(id, block))
+  }
+
+  require if after.is_used(id) { after.lies_in_its_block(after.link(id)) }
+  require if after.links.role(id) == :parked {
+    after.blocks.holder_count(after.link(id).block) == 1
+  }
+
+  // It hasn't become a holder of a parked block.
+  require every other: LinkId {
+    if other != id and before.links.role(other) == :parked {
+      not after.links.holds(id, before.link(other).block)
+        or before.links.holds(id, before.link(other).block)
+    }
+  }
+
+  claim after.is_sound()
+
+  recount(before.links, after.links, id)
+  count_covers_holders(before.links, id)
+}
+
+// A write to a block that just one link holds changes no other link's bytes.
+proof fn write_is_private(before: Pool, after: Pool, id: LinkId) {
+  spec block = before.link(id).block
+
+  require before.is_sound(), after.differs_only_at(before, id), before.links.holds(id, block)
+  require before.blocks.holder_count(block) == 1
+  require after.blocks.differs_only_in(before.blocks, block)
+
+  claim every other: LinkId {
+    if other != id and before.is_used(other) { after.view(other) == before.view(other) }
+  }
+
+  count_covers_holders(before.links, id)
+  prove every other: LinkId {
+    if other != id and before.is_used(other) { after.view(other) == before.view(other) }
+  } by {
+    prove before.link(other).block != block
+    link = before.link(other)
+    other_blocks_are_kept(
+      before.blocks,
+      after.blocks,
+      block,
+      link.block,
+      link.start,
+      link.start + link.size,
+    )
+  }
+}

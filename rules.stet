@@ -1,0 +1,62 @@
+// The terms in which radiobuf.stet states its claims. None of this is compiled.
+
+part of radiobuf
+
+// A link is *used* while it's part of a message.
+spec fn Pool.is_used(self, id: LinkId) -> Bool { @links.role(id) == :taken }
+spec fn Pool.link(self, id: LinkId) -> Link { @links.link(id) }
+
+// The bytes that a link views.
+spec fn Pool.view(self, id: LinkId) -> [u8] {
+  Link { start, size, .. } = @link(id)
+  if start + size <= @blocks.bytes.size { @blocks.bytes[start..start + size] } else { [] }
+}
+
+// What's true of a pool between calls:
+// - Its stacks of free links are in order.
+// - Each block's count is the number of links that hold it, whether they're used or parked.
+// - A parked link is its block's only holder.
+// - A used link views some bytes of its own block, and no others.
+spec fn Pool.is_sound(self) -> Bool {
+  opaque
+  @links.is_sound()
+    and (every block: BlockId { @blocks.holder_count(block) == @links.holder_count(block) })
+    and (every id: LinkId {
+      if @links.role(id) == :parked { @blocks.holder_count(@link(id).block) == 1 }
+    })
+    and every id: LinkId {
+      if @is_used(id) { @lies_in_its_block(@link(id)) }
+    }
+}
+
+spec fn Pool.lies_in_its_block(self, link: Link) -> Bool {
+  link.size > 0
+    and link.start + link.size <= @blocks.bytes.size
+    and @blocks.contains(link.block, link.start, link.start + link.size)
+}
+
+// Whether all that has changed since `before` is that the links in `given`, which were used, have
+// been exchanged for those in `gotten`. A link that's in both may have been edited. Every other
+// used link is as it was, and views the same bytes.
+spec fn Pool.has_exchanged(self, before: Pool, given: [LinkId], gotten: [LinkId]) -> Bool {
+  @is_sound()
+    and @has_shape_of(before)
+    and @free_links() + gotten.size == before.free_links() + given.size
+    and every id: LinkId {
+      if before.is_used(id) and not given.has(id) {
+        @is_used(id)
+          and not gotten.has(id)
+          and @link(id) == before.link(id)
+          and @view(id) == before.view(id)
+      } else {
+        @is_used(id) == gotten.has(id)
+      }
+    }
+}
+
+spec fn Pool.has_shape_of(self, before: Pool) -> Bool {
+  @id == before.id
+    and @blocks.block_size == before.blocks.block_size
+    and @blocks.holders.size == before.blocks.holders.size
+    and @links.capacity() == before.links.capacity()
+}
