@@ -57,6 +57,12 @@ pub fn Links.free_count(self) -> Size { Int(@parked_count) + @bare_count + @unto
 pub fn Links.at(self, id: LinkId) -> edit Link { @slots[Int(id)] }
 
 pub inline fn Links.connect(edit self, first: LinkId, second: LinkId) {
+  claim if (old self).is_sound()
+      and (old self).role(first) == :taken
+      and (old self).role(second) == :taken {
+    @has_connected(old self, first, second)
+  }
+
   @at(first).next = second
   @at(second).previous = first
 }
@@ -191,6 +197,16 @@ pub spec fn has_no_repeats(ids: [LinkId]) -> Bool {
 
 spec fn below_top(stack: [LinkId]) -> [LinkId] { stack[min(1, stack.size)..] }
 
+// The first `count` links that `next` leads through.
+pub spec fn Links.follow(self, first: LinkId, count: Int) -> [LinkId] {
+  opaque
+
+  decreases count
+  claim result.size == max(count, 0) and (count <= 0 or result[0] == first)
+
+  if count <= 0 { [] } else { [first] + @follow(@link(first).next, count - 1) }
+}
+
 // Whether one link has changed its role, and nothing else has changed but its `next`.
 pub spec fn Links.has_moved(self, before: Links, id: LinkId, from: Role, to: Role) -> Bool {
   @is_sound()
@@ -203,6 +219,23 @@ pub spec fn Links.has_moved(self, before: Links, id: LinkId, from: Role, to: Rol
 pub spec fn Links.differs_only_at(self, before: Links, id: LinkId) -> Bool {
   @capacity() == before.capacity() and every other: LinkId {
     other == id or (@role(other) == before.role(other) and @link(other) == before.link(other))
+  }
+}
+
+// Whether two links have been tied together, and nothing else has changed.
+pub spec fn Links.has_connected(self, before: Links, first: LinkId, second: LinkId) -> Bool {
+  @is_sound()
+    and @has_views_of(before)
+    and @free_count() == before.free_count()
+    and every id: LinkId {
+      @link(id).next == (if id == first { second } else { before.link(id).next })
+        and @link(id).previous == (if id == second { first } else { before.link(id).previous })
+    }
+}
+
+pub spec fn Links.has_views_of(self, other: Links) -> Bool {
+  @capacity() == other.capacity() and every id: LinkId {
+    @role(id) == other.role(id) and @link(id).has_view_of(other.link(id))
   }
 }
 
@@ -277,4 +310,25 @@ pub spec fn Links.has_edited(self, before: Links, id: LinkId) -> Bool {
 pub proof fn taken_link_edited(before: Links, after: Links, id: LinkId) {
   require before.is_sound(), before.role(id) == :taken, after.has_edited(before, id)
   claim after.is_sound() and after.differs_only_at(before, id) and after.role(id) == :taken
+}
+
+pub proof fn follow_finds(links: Links, first: LinkId, ids: [LinkId]) {
+  require ids.size == 0 or ids[0] == first
+  require every i in 1..ids.size { links.link(ids[i - 1]).next == ids[i] }
+  decreases ids.size
+  claim links.follow(first, ids.size) == ids
+
+  unfold links.follow(first, ids.size)
+  if ids.size > 0 { follow_finds(links, links.link(first).next, ids[1..]) }
+}
+
+pub proof fn same_counts(before: Links, after: Links) {
+  require after.has_views_of(before)
+  claim every block: BlockId { after.holder_count(block) == before.holder_count(block) } by {
+    count_same(
+      range_list(0, before.slots.size),
+      at => before.holds(LinkId(u32.wrap(at)), block),
+      at => after.holds(LinkId(u32.wrap(at)), block),
+    )
+  }
 }

@@ -9,13 +9,16 @@
 
 pub module
 
-part rules, proofs/pool
+part rules, proofs/pool, proofs/chains
 
 // A caller may ask this of its whole program, so each loop here is bounded by a count of links.
 must terminate
 
 import ./blocks { BlockId, Blocks, other_blocks_are_kept }
-import ./links { Link, LinkId, Links, count_covers_holders, recount, taken_link_edited }
+import ./links {
+  Link, LinkId, Links, count_covers_holders, follow_finds, has_no_repeats, recount, same_counts,
+  taken_link_edited,
+}
 
 // Blocks, links and the bytes of a block are numbered in 32 bits, which keeps a link to 24 bytes.
 pub type Capacity = Int where 1 <= it < 1 << 32
@@ -65,13 +68,18 @@ pub fn Pool.bytes_written(self) -> Int { @blocks.bytes_written }
 pub fn Pool.owns(self, message: Message) -> Bool { message.pool_id == @id }
 
 // Returns a message of no bytes, which takes nothing from the pool.
-pub fn Pool.empty(self) -> Message { Message { pool_id: @id } }
+pub fn Pool.empty(self) -> Message {
+  claim @is_made_of(result, []) and @chain(result) == [] and @bytes_of(result) == []
+
+  Message { pool_id: @id }
+}
 
 // Copies a payload into the pool, and leaves `headroom` bytes in front of it for headers.
 pub inline fn Pool.create(edit self, payload: [u8], headroom: Size = 0) -> Message fails Exhausted {
   require headroom < @block_size()
   claim fails == not (old self).has_room_for(payload.size, headroom)
   claim if fails { identical(self, old self) }
+  claim if succeeds and (old self).is_sound() { @has_made(old self, result, payload) }
   claim never allocates
 
   if payload.is_empty() {
@@ -86,6 +94,10 @@ pub inline fn Pool.create(edit self, payload: [u8], headroom: Size = 0) -> Messa
 // Lets go of a message. Each block that nothing else holds returns to the pool.
 pub inline fn Pool.release(edit self, take message: Message) {
   require @owns(message)
+  claim if (old self).has(old message) {
+    @has_exchanged(old self, (old self).chain(old message), [])
+  }
+
   claim @blocks.bytes == old @blocks.bytes
   claim never allocates
 
@@ -418,13 +430,25 @@ inline fn Pool.has_block_ready(self, size: Int) -> Bool {
 }
 
 inline fn Pool.create_in_block(edit self, payload: [u8], headroom: Size) -> Message {
+  spec is_proper = (old self).is_sound() and payload.size > 0
+
+  claim if is_proper { @has_made(old self, result, payload) }
+
   id = @fill_block(headroom, payload)
+  proof if is_proper {
+    chain_of_one(self, id)
+    follow_finds(@links, id, [id])
+  }
+
   Message { pool_id: @id, head: id, tail: id, link_count: 1, size: payload.size }
 }
 
 // Does the work of `create` for a payload that may need several blocks.
 fn Pool.create_chain(edit self, payload: [u8], headroom: Size) -> Message fails Exhausted {
+  spec is_proper = (old self).is_sound()
+
   require headroom < @block_size(), not payload.is_empty()
+  claim if succeeds and is_proper { @has_made(old self, result, payload) }
 
   count = (headroom + payload.size).ceil_div(@block_size())
   if count > @links.parked_count { @park_links(count) }
@@ -432,14 +456,33 @@ fn Pool.create_chain(edit self, payload: [u8], headroom: Size) -> Message fails 
   part = payload.first_items(@block_size() - headroom)
   head = @fill_block(headroom, part)
   var tail = head, rest = payload[part.size..]
+  spec var ids: [LinkId] = [head]
+  proof if is_proper { chain_of_one(self, head) }
   while not rest.is_empty() {
+    invariant @blocks.block_size == old @blocks.block_size
+    invariant ids.size > 0 and ids[0] == head and ids[ids.size - 1] == tail
+    invariant count == ids.size + rest.size.ceil_div(@block_size())
+    invariant if is_proper {
+      @has_exchanged(old self, [], ids) and @is_chain(ids) and @bytes_in(ids) + rest == payload
+    }
+
+    spec before = self
     next_part = rest.first_items(@block_size())
     id = @fill_block(0, next_part)
+    spec filled = self
     @links.connect(tail, id)
+    proof if is_proper {
+      chain_kept(before, filled, [], [id], ids)
+      chain_of_one(filled, id)
+      chains_connected(filled, self, ids, [id])
+    }
+
+    spec ids = ids + [id]
     tail = id
     rest = rest[next_part.size..]
   }
 
+  proof if is_proper { follow_finds(@links, head, ids) }
   Message { pool_id: @id, head, tail, link_count: count, size: payload.size }
 }
 
@@ -524,8 +567,19 @@ inline fn Pool.release_link(edit self, id: LinkId) {
 }
 
 fn Pool.release_links(edit self, first: LinkId, count: Size) {
+  spec ids = (old @links).follow(first, count)
+  spec is_proper = (old self).is_sound() and (old self).is_chain(ids)
+
+  claim if is_proper { @has_exchanged(old self, ids, []) }
+
   var id = first
-  for _ in 0..count { @release_link(replace(edit id, @links.at(id).next)) }
+  for done in 0..count {
+    invariant if is_proper {
+      @has_exchanged(old self, ids[..done], []) and (done == count or id == ids[done])
+    }
+
+    @release_link(replace(edit id, @links.at(id).next))
+  }
 }
 
 // Drops a chain's first `count` bytes, and returns the link after them and how many links it freed.

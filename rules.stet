@@ -60,3 +60,41 @@ spec fn Pool.has_shape_of(self, before: Pool) -> Bool {
     and @blocks.holders.size == before.blocks.holders.size
     and @links.capacity() == before.links.capacity()
 }
+
+// The links of a message, and the bytes that they view.
+spec fn Pool.chain(self, message: Message) -> [LinkId] {
+  @links.follow(message.head, message.link_count)
+}
+
+spec fn Pool.bytes_of(self, message: Message) -> [u8] { @bytes_in(@chain(message)) }
+
+spec fn Pool.bytes_in(self, ids: [LinkId]) -> [u8] {
+  opaque
+  ids.flat_map(id => @view(id))
+}
+
+// Whether the pool is sound, and a message is a whole chain of its used links, of the right size.
+spec fn Pool.has(self, message: Message) -> Bool {
+  @is_sound() and @is_made_of(message, @chain(message))
+}
+
+spec fn Pool.is_made_of(self, message: Message, ids: [LinkId]) -> Bool {
+  message.pool_id == @id
+    and @is_chain(ids)
+    and message.link_count == ids.size
+    and message.size == @bytes_in(ids).size
+    and (ids.size == 0 or (message.head == ids[0] and message.tail == ids[ids.size - 1]))
+}
+
+// Whether these are different used links, each of which is tied both ways to the one before it.
+spec fn Pool.is_chain(self, ids: [LinkId]) -> Bool {
+  opaque
+  has_no_repeats(ids) and (every id in ids { @is_used(id) }) and every i in 1..ids.size {
+    @link(ids[i - 1]).next == ids[i] and @link(ids[i]).previous == ids[i - 1]
+  }
+}
+
+// Whether a message has been made of links that were free, and has these bytes.
+spec fn Pool.has_made(self, before: Pool, message: Message, bytes: [u8]) -> Bool {
+  @has(message) and @bytes_of(message) == bytes and @has_exchanged(before, [], @chain(message))
+}

@@ -62,3 +62,18 @@ proof fn write_is_private(before: Pool, after: Pool, id: LinkId) {
     )
   }
 }
+
+spec fn Pool.has_connected(self, before: Pool, first: LinkId, second: LinkId) -> Bool {
+  @id == before.id
+    and identical(@blocks, before.blocks)
+    and @links.has_connected(before.links, first, second)
+}
+
+// A pool's soundness and bytes don't depend on how its used links are chained.
+proof fn views_unchanged(before: Pool, after: Pool) {
+  require before.is_sound(), after.links.is_sound(), identical(after.blocks, before.blocks)
+  require after.links.has_views_of(before.links)
+  claim after.is_sound() and every id: LinkId { after.view(id) == before.view(id) }
+
+  same_counts(before.links, after.links)
+}

@@ -1,0 +1,46 @@
+// How edits to links add up to edits to chains and their bytes.
+
+part of radiobuf
+
+spec fn are_apart(a: [LinkId], b: [LinkId]) -> Bool {
+  every id in a { not b.has(id) }
+}
+
+proof fn bytes_join(pool: Pool, a: [LinkId], b: [LinkId]) {
+  claim pool.bytes_in(a + b) == pool.bytes_in(a) + pool.bytes_in(b)
+}
+
+proof fn same_views(before: Pool, a: [LinkId], after: Pool, b: [LinkId]) {
+  require a.size == b.size, every i in 0..a.size { after.view(b[i]) == before.view(a[i]) }
+  claim after.bytes_in(b) == before.bytes_in(a)
+
+  flat_map_same(a, id => before.view(id), b, id => after.view(id))
+}
+
+// A chain that has no part in an exchange is as it was.
+proof fn chain_kept(before: Pool, after: Pool, given: [LinkId], gotten: [LinkId], ids: [LinkId]) {
+  require after.has_exchanged(before, given, gotten), before.is_chain(ids), are_apart(ids, given)
+  claim after.is_chain(ids)
+    and after.bytes_in(ids) == before.bytes_in(ids)
+    and are_apart(ids, gotten)
+
+  same_views(before, ids, after, ids)
+}
+
+proof fn chain_of_one(pool: Pool, id: LinkId) {
+  require pool.is_sound(), pool.is_used(id)
+  claim pool.is_chain([id]) and pool.bytes_in([id]) == pool.view(id)
+  claim pool.view(id).size == pool.link(id).size > 0
+}
+
+// Connecting the ends of two chains makes one of them.
+proof fn chains_connected(before: Pool, after: Pool, a: [LinkId], b: [LinkId]) {
+  require a.size > 0, b.size > 0, before.is_chain(a), before.is_chain(b), are_apart(a, b)
+  require before.is_sound(), after.has_connected(before, a[a.size - 1], b[0])
+  claim after.has_exchanged(before, a + b, a + b) and after.is_chain(a + b)
+  claim after.bytes_in(a + b) == before.bytes_in(a) + before.bytes_in(b)
+
+  views_unchanged(before, after)
+  same_views(before, a + b, after, a + b)
+  bytes_join(before, a, b)
+}
