@@ -5,7 +5,7 @@
 
 part proofs/links
 
-import ./blocks { BlockId }
+import ./blocks { BlockId, Blocks }
 
 pub type LinkId = distinct u32
 
@@ -127,30 +127,61 @@ pub inline fn Links.split(edit self, id: LinkId, kept: Size) -> LinkId {
   rest
 }
 
-// Copies a chain of `count` links into bare ones, and returns the copy's first and last links.
+// Copies a chain of `count` links into bare ones, each of which becomes a holder of its block, and
+// returns the copy's first and last links.
 pub inline fn Links.copy_chain(
   edit self,
   first: LinkId,
   count: Size,
-  on_view: fn(BlockId),
+  edit blocks: Blocks,
 ) -> (LinkId, LinkId) {
+  spec sources = (old self).follow(first, count)
+  spec copies = (old self).next_bare(count)
+  spec is_proper = (old self).is_sound() and every id in sources { (old self).role(id) == :taken }
+
   require 0 < count <= @bare_count
+  claim if is_proper {
+    @has_copied(old self, sources, copies) and result == (copies[0], copies[count - 1])
+  }
+
+  claim if is_proper {
+    every block: BlockId {
+      blocks.holder_count(block)
+        == (old blocks).holder_count(block) + (old self).count_in(sources, block)
+    }
+  }
 
   // The bare links already have each other as their `next`.
   @bare_count -= u32(count)
   head = @first_bare
   var source = first, id = head, previous = head, remaining: Size = count
   loop {
+    spec done = count - remaining
+
+    invariant 0 < remaining <= count and @slots.size == old @slots.size
+    invariant if is_proper {
+      source == sources[done] and id == copies[done] and (done == 0 or previous == copies[done - 1])
+    }
+
+    invariant if is_proper { @has_filled(old self, sources[..done], copies[..done]) }
+    invariant if is_proper {
+      every block: BlockId {
+        blocks.holder_count(block)
+          == (old blocks).holder_count(block) + (old self).count_in(sources[..done], block)
+      }
+    }
+
     Link { start, size, block, next, .. } = @at(source)
     edit link = @at(id)
     (link.start, link.size, link.block, link.previous) = (start, size, block, previous)
     (source, previous, id) = (next, id, link.next)
-    on_view(block)
+    blocks.add_holder(block)
     if remaining <= 1 { break }
     remaining -= 1
   }
 
   @first_bare = id
+  @bare = proof_only(@bare[min(count, @bare.size)..])
   (head, previous)
 }
 
@@ -205,6 +236,7 @@ pub spec fn Links.follow(self, first: LinkId, count: Int) -> [LinkId] {
 
   decreases count
   claim result.size == max(count, 0) and (count <= 0 or result[0] == first)
+  claim every i in 1..result.size { @link(result[i - 1]).next == result[i] }
 
   if count <= 0 { [] } else { [first] + @follow(@link(first).next, count - 1) }
 }
@@ -252,4 +284,39 @@ pub spec fn Links.holds(self, id: LinkId, block: BlockId) -> Bool {
 pub spec fn Links.holder_count(self, block: BlockId) -> Int {
   opaque
   range_list(0, @slots.size).count(at => @holds(LinkId(u32.wrap(at)), block))
+}
+
+pub spec fn Links.count_in(self, ids: [LinkId], block: BlockId) -> Int {
+  ids.count(id => @link(id).block == block)
+}
+
+// The links that the next `count` pops would give.
+pub spec fn Links.next_bare(self, count: Int) -> [LinkId] {
+  @bare[..min(max(count, 0), @bare.size)]
+}
+
+// Whether some bare links have been taken, and are now a chain with the same views as `sources`.
+pub spec fn Links.has_copied(self, before: Links, sources: [LinkId], copies: [LinkId]) -> Bool {
+  @is_sound()
+    and @capacity() == before.capacity()
+    and @free_count() + copies.size == before.free_count()
+    and has_no_repeats(copies)
+    and @has_filled(before, sources, copies)
+    and (every i in 1..copies.size { before.link(copies[i - 1]).next == copies[i] })
+    and every id: LinkId {
+      if copies.has(id) {
+        before.role(id) == :bare and @role(id) == :taken
+      } else {
+        @role(id) == before.role(id)
+      }
+    }
+}
+
+spec fn Links.has_filled(self, before: Links, sources: [LinkId], copies: [LinkId]) -> Bool {
+  copies.size == sources.size
+    and (every i in 0..copies.size { @link(copies[i]).has_view_of(before.link(sources[i])) })
+    and (every i in 1..copies.size { @link(copies[i]).previous == copies[i - 1] })
+    and every id: LinkId {
+      @link(id).next == before.link(id).next and (copies.has(id) or @link(id) == before.link(id))
+    }
 }

@@ -16,8 +16,8 @@ must terminate
 
 import ./blocks { BlockId, Blocks, other_blocks_are_kept }
 import ./links {
-  Link, LinkId, Links, count_covers_holders, follow_finds, has_no_repeats, recount, same_counts,
-  taken_link_edited,
+  Link, LinkId, Links, count_covers_holders, follow_finds, has_no_repeats, recount, recount_copies,
+  same_counts, taken_link_edited,
 }
 
 // Blocks, links and the bytes of a block are numbered in 32 bits, which keeps a link to 24 bytes.
@@ -115,6 +115,10 @@ pub inline fn Pool.hold(edit self, message: Message) -> Message fails Exhausted 
   require @owns(message)
   claim fails == (message.link_count > old @free_links())
   claim if fails { identical(self, old self) }
+  claim if succeeds and (old self).has(message) {
+    @has_made(old self, result, (old self).bytes_of(message))
+  }
+
   claim @blocks.bytes == old @blocks.bytes
   claim never allocates
 
@@ -540,10 +544,32 @@ inline fn Pool.attach_back(edit self, edit message: Message, take back: Message)
 
 // Returns the first and last links of a new chain with the same views as `count` from `first` on.
 fn Pool.share_links(edit self, first: LinkId, count: Size) -> (LinkId, LinkId) fails Exhausted {
+  spec sources = (old @links).follow(first, count)
+  spec is_proper = (old self).is_sound() and (old self).is_chain(sources)
+
   require count > 0
+  claim if succeeds and is_proper {
+    copies = @links.follow(result.0, count)
+    @has_exchanged(old self, [], copies)
+      and @is_chain(copies)
+      and result.1 == copies[count - 1]
+      and @bytes_in(copies) == (old self).bytes_in(sources)
+  }
 
   @stock_links(count)
-  @links.copy_chain(first, count, block => @blocks.add_holder(block))
+  spec stocked = self
+  proof if is_proper {
+    chain_kept(old self, stocked, [], [], sources)
+    follow_finds(@links, first, sources)
+  }
+
+  ends = @links.copy_chain(first, count, edit @blocks)
+  proof if is_proper {
+    chain_copied(stocked, self, sources, stocked.links.next_bare(count))
+    follow_finds(@links, ends.0, stocked.links.next_bare(count))
+  }
+
+  ends
 }
 
 // Frees a link, and its block too if nothing else holds that.

@@ -44,3 +44,29 @@ proof fn chains_connected(before: Pool, after: Pool, a: [LinkId], b: [LinkId]) {
   same_views(before, a + b, after, a + b)
   bytes_join(before, a, b)
 }
+
+// A copy of a chain has the same bytes.
+proof fn chain_copied(before: Pool, after: Pool, sources: [LinkId], copies: [LinkId]) {
+  require before.is_sound(), before.is_chain(sources), after.has_shape_of(before)
+  require after.blocks.bytes == before.blocks.bytes
+  require after.links.has_copied(before.links, sources, copies)
+  require every block: BlockId {
+    after.blocks.holder_count(block)
+      == before.blocks.holder_count(block) + before.links.count_in(sources, block)
+  }
+
+  claim after.has_exchanged(before, [], copies) and after.is_chain(copies)
+  claim after.bytes_in(copies) == before.bytes_in(sources)
+
+  recount_copies(before.links, after.links, sources, copies)
+  prove every id: LinkId {
+    if before.links.role(id) == :parked {
+      before.links.count_in(sources, before.link(id).block) == 0
+    }
+  } by {
+    count_covers_holders(before.links, id)
+  }
+
+  prove after.is_sound()
+  same_views(before, sources, after, copies)
+}

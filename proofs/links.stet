@@ -82,3 +82,48 @@ pub proof fn same_counts(before: Links, after: Links) {
     )
   }
 }
+
+spec fn Links.holders_outside(self, ids: [LinkId], block: BlockId) -> Int {
+  range_list(0, @slots.size)
+    .count(at => @holds(LinkId(u32.wrap(at)), block) and not ids.has(LinkId(u32.wrap(at))))
+}
+
+proof fn count_in_and_outside(links: Links, ids: [LinkId], block: BlockId) {
+  require links.is_sound(), has_no_repeats(ids), every id in ids { links.role(id) == :taken }
+  decreases ids.size
+  claim links.holder_count(block) == links.holders_outside(ids, block) + links.count_in(ids, block)
+
+  all = range_list(0, links.slots.size)
+  if ids.size == 0 {
+    count_same(
+      all,
+      at => links.holds(LinkId(u32.wrap(at)), block),
+      at => links.holds(LinkId(u32.wrap(at)), block) and not ids.has(LinkId(u32.wrap(at))),
+    )
+  } else {
+    rest = ids[1..]
+    count_in_and_outside(links, rest, block)
+    count_differs_at(
+      all,
+      Int(ids[0]),
+      at => links.holds(LinkId(u32.wrap(at)), block) and not rest.has(LinkId(u32.wrap(at))),
+      at => links.holds(LinkId(u32.wrap(at)), block) and not ids.has(LinkId(u32.wrap(at))),
+    )
+  }
+}
+
+// Copying a chain adds its links to the counts.
+pub proof fn recount_copies(before: Links, after: Links, sources: [LinkId], copies: [LinkId]) {
+  require after.has_copied(before, sources, copies)
+  claim every block: BlockId {
+    after.holder_count(block) == before.holder_count(block) + before.count_in(sources, block)
+  } by {
+    count_in_and_outside(after, copies, block)
+    count_same(
+      range_list(0, before.slots.size),
+      at => before.holds(LinkId(u32.wrap(at)), block),
+      at => after.holds(LinkId(u32.wrap(at)), block) and not copies.has(LinkId(u32.wrap(at))),
+    )
+    prove after.count_in(copies, block) == before.count_in(sources, block)
+  }
+}
