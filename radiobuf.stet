@@ -139,7 +139,13 @@ pub fn Pool.headroom(self, message: Message) -> Size {
 // Puts a header in front of a message: in its headroom if all of it fits there, and otherwise at
 // the very end of fresh blocks, which leaves headroom for the next layer.
 pub inline fn Pool.prepend(edit self, edit message: Message, header: [u8]) fails Exhausted {
+  spec is_proper = (old self).has(old message)
+
   require @owns(message)
+  claim if succeeds and is_proper {
+    @has_rewritten(old self, old message, message, header + (old self).bytes_of(old message))
+  }
+
   claim fails
     == (header.size > (old self).headroom(old message)
       and not (old self).has_room_for(header.size, 0))
@@ -157,12 +163,15 @@ pub inline fn Pool.prepend(edit self, edit message: Message, header: [u8]) fails
     first.start = @blocks.write(first.block, room - header.size, header)
     first.size += u32(header.size)
     message.size += header.size
+    proof if is_proper {
+      chain_resized(old self, self, (old self).chain(old message), 0)
+    }
   } else if @has_block_ready(header.size) {
     front = @create_in_block(header, headroom: @block_size() - header.size)
-    @attach_front(edit message, front)
+    @attach_front(edit message, front, proof_only(old self))
   } else {
     front = @create_chain(header, headroom: header.size.round_up(@block_size()) - header.size)
-    @attach_front(edit message, front)
+    @attach_front(edit message, front, proof_only(old self))
   }
 }
 
@@ -200,7 +209,13 @@ pub fn Pool.tailroom(self, message: Message) -> Size {
 // Puts a trailer, such as a checksum, after a message: in its tailroom if all of it fits there, and
 // otherwise in fresh blocks.
 pub inline fn Pool.append(edit self, edit message: Message, trailer: [u8]) fails Exhausted {
+  spec is_proper = (old self).has(old message)
+
   require @owns(message)
+  claim if succeeds and is_proper {
+    @has_rewritten(old self, old message, message, (old self).bytes_of(old message) + trailer)
+  }
+
   claim fails
     == (trailer.size > (old self).tailroom(old message)
       and not (old self).has_room_for(trailer.size, 0))
@@ -218,12 +233,15 @@ pub inline fn Pool.append(edit self, edit message: Message, trailer: [u8]) fails
     _ = @blocks.write(last.block, @blocks.block_size - room, trailer)
     last.size += u32(trailer.size)
     message.size += trailer.size
+    proof if is_proper {
+      chain_resized(old self, self, (old self).chain(old message), message.link_count - 1)
+    }
   } else if @has_block_ready(trailer.size) {
     back = @create_in_block(trailer, headroom: 0)
-    @attach_back(edit message, back)
+    @attach_back(edit message, back, proof_only(old self))
   } else {
     back = @create_chain(trailer, headroom: 0)
-    @attach_back(edit message, back)
+    @attach_back(edit message, back, proof_only(old self))
   }
 }
 
@@ -452,6 +470,8 @@ fn Pool.create_chain(edit self, payload: [u8], headroom: Size) -> Message fails 
   spec is_proper = (old self).is_sound()
 
   require headroom < @block_size(), not payload.is_empty()
+  claim fails == not (old self).has_room_for(payload.size, headroom)
+  claim if fails { identical(self, old self) }
   claim if succeeds and is_proper { @has_made(old self, result, payload) }
 
   count = (headroom + payload.size).ceil_div(@block_size())
@@ -525,21 +545,56 @@ inline fn Pool.room_behind(self, message: Message) -> Int {
   @blocks.start_of(last.block) + @block_size() - last.end()
 }
 
-// These two chain on a message that isn't empty, and whose views don't meet the other's.
-inline fn Pool.attach_front(edit self, edit message: Message, take front: Message) {
+// These two chain on a message that isn't empty, and whose views don't meet the other's. It was
+// made by the call that found the pool as `before`.
+inline fn Pool.attach_front(
+  edit self,
+  edit message: Message,
+  take front: Message,
+  before: ProofOnly<Pool>,
+) {
+  spec header = (old self).bytes_of(old front)
+  spec is_proper =
+    before.has(old message) and (old self).has_made(before, old front, header) and header.size > 0
+
+  claim if is_proper {
+    @has_rewritten(before, old message, message, header + before.bytes_of(old message))
+  }
+
+  proof if is_proper { message_kept(before, self, [], @chain(front), message) }
   Message { head, tail, link_count, size, .. } = take front
   if message.link_count == 0 { message.tail = tail } else { @links.connect(tail, message.head) }
   message.head = head
   message.link_count += link_count
   message.size += size
+  proof if is_proper and old message.link_count > 0 {
+    chains_connected(old self, self, (old self).chain(old front), (old self).chain(old message))
+  }
 }
 
-inline fn Pool.attach_back(edit self, edit message: Message, take back: Message) {
+inline fn Pool.attach_back(
+  edit self,
+  edit message: Message,
+  take back: Message,
+  before: ProofOnly<Pool>,
+) {
+  spec trailer = (old self).bytes_of(old back)
+  spec is_proper =
+    before.has(old message) and (old self).has_made(before, old back, trailer) and trailer.size > 0
+
+  claim if is_proper {
+    @has_rewritten(before, old message, message, before.bytes_of(old message) + trailer)
+  }
+
+  proof if is_proper { message_kept(before, self, [], @chain(back), message) }
   Message { head, tail, link_count, size, .. } = take back
   if message.link_count == 0 { message.head = head } else { @links.connect(message.tail, head) }
   message.tail = tail
   message.link_count += link_count
   message.size += size
+  proof if is_proper and old message.link_count > 0 {
+    chains_connected(old self, self, (old self).chain(old message), (old self).chain(old back))
+  }
 }
 
 // Returns the first and last links of a new chain with the same views as `count` from `first` on.

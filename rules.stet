@@ -98,3 +98,12 @@ spec fn Pool.is_chain(self, ids: [LinkId]) -> Bool {
 spec fn Pool.has_made(self, before: Pool, message: Message, bytes: [u8]) -> Bool {
   @has(message) and @bytes_of(message) == bytes and @has_exchanged(before, [], @chain(message))
 }
+
+// Whether a message has been edited to have these bytes, at no cost to any link but its own.
+spec fn Pool.has_rewritten(self, before: Pool, was: Message, now: Message, bytes: [u8]) -> Bool {
+  @has(now) and @bytes_of(now) == bytes and @has_exchanged(before, before.chain(was), @chain(now))
+}
+
+spec fn are_apart(a: [LinkId], b: [LinkId]) -> Bool {
+  every id in a { not b.has(id) }
+}

@@ -2,10 +2,6 @@
 
 part of radiobuf
 
-spec fn are_apart(a: [LinkId], b: [LinkId]) -> Bool {
-  every id in a { not b.has(id) }
-}
-
 proof fn bytes_join(pool: Pool, a: [LinkId], b: [LinkId]) {
   claim pool.bytes_in(a + b) == pool.bytes_in(a) + pool.bytes_in(b)
 }
@@ -39,10 +35,12 @@ proof fn chains_connected(before: Pool, after: Pool, a: [LinkId], b: [LinkId]) {
   require before.is_sound(), after.has_connected(before, a[a.size - 1], b[0])
   claim after.has_exchanged(before, a + b, a + b) and after.is_chain(a + b)
   claim after.bytes_in(a + b) == before.bytes_in(a) + before.bytes_in(b)
+  claim after.links.follow(a[0], a.size + b.size) == a + b
 
   views_unchanged(before, after)
   same_views(before, a + b, after, a + b)
   bytes_join(before, a, b)
+  follow_finds(after.links, a[0], a + b)
 }
 
 // A copy of a chain has the same bytes.
@@ -69,4 +67,55 @@ proof fn chain_copied(before: Pool, after: Pool, sources: [LinkId], copies: [Lin
 
   prove after.is_sound()
   same_views(before, sources, after, copies)
+}
+
+// A chain's bytes are those before a link, then its own, and then those after it.
+proof fn bytes_around(pool: Pool, ids: [LinkId], at: Int) {
+  require 0 <= at < ids.size
+  claim pool.bytes_in(ids)
+    == pool.bytes_in(ids[..at]) + pool.view(ids[at]) + pool.bytes_in(ids[at + 1..])
+
+  prove ids == ids[..at] + [ids[at]] + ids[at + 1..]
+}
+
+// Resizing one of a chain's links changes just that link's bytes.
+proof fn chain_resized(before: Pool, after: Pool, ids: [LinkId], at: Int) {
+  spec front = before.bytes_in(ids[..at])
+  spec back = before.bytes_in(ids[at + 1..])
+
+  require 0 <= at < ids.size,
+    before.is_sound(),
+    before.is_chain(ids),
+    after.has_resized(before, ids[at])
+
+  claim after.has_exchanged(before, ids, ids) and after.is_chain(ids)
+  claim after.links.follow(ids[0], ids.size) == ids
+  claim before.bytes_in(ids) == front + before.view(ids[at]) + back
+  claim after.bytes_in(ids) == front + after.view(ids[at]) + back
+
+  link_resized(before, after, ids[at])
+  same_views(before, ids[..at], after, ids[..at])
+  same_views(before, ids[at + 1..], after, ids[at + 1..])
+  bytes_around(before, ids, at)
+  bytes_around(after, ids, at)
+  follow_finds(after.links, ids[0], ids)
+}
+
+// A message that has no part in an exchange is as it was.
+proof fn message_kept(
+  before: Pool,
+  after: Pool,
+  given: [LinkId],
+  gotten: [LinkId],
+  message: Message,
+) {
+  spec ids = before.chain(message)
+
+  require after.has_exchanged(before, given, gotten), before.has(message), are_apart(ids, given)
+
+  claim after.has(message) and after.chain(message) == ids and are_apart(ids, gotten)
+  claim after.bytes_of(message) == before.bytes_of(message)
+
+  chain_kept(before, after, given, gotten, ids)
+  follow_finds(after.links, message.head, ids)
 }

@@ -77,3 +77,26 @@ proof fn views_unchanged(before: Pool, after: Pool) {
 
   same_counts(before.links, after.links)
 }
+
+// Whether one link's view has been moved within its block, which may have been written to if the
+// link is its only holder.
+spec fn Pool.has_resized(self, before: Pool, id: LinkId) -> Bool {
+  was = before.link(id)
+  @has_shape_of(before)
+    and @links.has_edited(before.links, id)
+    and @link(id) == Link { ..was, start: @link(id).start, size: @link(id).size }
+    and @lies_in_its_block(@link(id))
+    and @blocks.holders == before.blocks.holders
+    and (@blocks.bytes == before.blocks.bytes
+      or (before.blocks.holder_count(was.block) == 1
+        and @blocks.differs_only_in(before.blocks, was.block)))
+}
+
+proof fn link_resized(before: Pool, after: Pool, id: LinkId) {
+  require before.is_sound(), before.is_used(id), after.has_resized(before, id)
+  claim after.has_exchanged(before, [id], [id])
+
+  taken_link_edited(before.links, after.links, id)
+  one_link_changed(before, after, id)
+  if after.blocks.bytes != before.blocks.bytes { write_is_private(before, after, id) }
+}
