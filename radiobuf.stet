@@ -177,25 +177,36 @@ pub inline fn Pool.prepend(edit self, edit message: Message, header: [u8]) fails
 
 // Discards the first `count` bytes of a message, such as a header that has been read.
 pub inline fn Pool.drop_front(edit self, edit message: Message, count: Size) {
+  spec is_proper = (old self).has(old message)
+  spec ids = (old self).chain(old message)
+
   require @owns(message), count <= message.size
+  claim if is_proper {
+    @has_rewritten(old self, old message, message, (old self).bytes_of(old message)[count..])
+  }
+
   claim @blocks.bytes == old @blocks.bytes
   claim never allocates
 
   if message.link_count == 0 { return }
 
+  proof if is_proper { first_link(self, ids) }
   message.size -= count
   head = message.head
   edit first = @links.at(head)
   if count < first.size {
     first.skip(count)
+    proof if is_proper { chain_resized(old self, self, ids, 0) }
   } else if count == first.size {
     message.head = first.next
     message.link_count -= 1
     @release_link(head)
+    proof if is_proper { first_link_freed(old self, self, ids) }
   } else {
     (rest, links_gone) = @drop_links_front(head, message.link_count, count)
     message.head = rest
     message.link_count -= links_gone
+    proof if is_proper { follow_finds(@links, rest, ids[links_gone..]) }
   }
 }
 
@@ -247,25 +258,39 @@ pub inline fn Pool.append(edit self, edit message: Message, trailer: [u8]) fails
 
 // Discards the last `count` bytes of a message.
 pub inline fn Pool.drop_back(edit self, edit message: Message, count: Size) {
+  spec is_proper = (old self).has(old message)
+  spec ids = (old self).chain(old message)
+
   require @owns(message), count <= message.size
+  claim if is_proper {
+    kept = (old self).bytes_of(old message)[..old message.size - count]
+    @has_rewritten(old self, old message, message, kept)
+  }
+
   claim @blocks.bytes == old @blocks.bytes
   claim never allocates
 
   if message.link_count == 0 { return }
 
+  proof if is_proper { last_link(self, ids) }
   message.size -= count
   tail = message.tail
   edit last = @links.at(tail)
   if count < last.size {
     last.size -= u32(count)
+    proof if is_proper { chain_resized(old self, self, ids, ids.size - 1) }
   } else if count == last.size {
     message.tail = last.previous
     message.link_count -= 1
     @release_link(tail)
+    proof if is_proper { last_link_freed(old self, self, ids) }
   } else {
-    (rest, links_gone) = @drop_links_back(tail, message.link_count, count)
+    (rest, links_gone) = @drop_links_back(tail, message.link_count, count, proof_only(ids))
     message.tail = rest
     message.link_count -= links_gone
+    proof if is_proper {
+      follow_finds(@links, message.head, ids[..message.link_count])
+    }
   }
 }
 
@@ -665,31 +690,83 @@ fn Pool.release_links(edit self, first: LinkId, count: Size) {
 
 // Drops a chain's first `count` bytes, and returns the link after them and how many links it freed.
 fn Pool.drop_links_front(edit self, head: LinkId, link_count: Size, count: Size) -> (LinkId, Int) {
+  spec ids = (old @links).follow(head, link_count)
+  spec bytes = (old self).bytes_in(ids)
+  spec is_proper = (old self).is_sound() and (old self).is_chain(ids) and count <= bytes.size
+
+  claim 0 <= result.1 <= link_count
+  claim if is_proper {
+    @has_left(old self, ids, ids[result.1..], bytes[count..])
+      and (result.1 == link_count or result.0 == ids[result.1])
+  }
+
   var id = head, remaining: Size = count
   for links_gone in 0..link_count {
+    invariant remaining <= count
+    invariant if is_proper {
+      @has_left(old self, ids, ids[links_gone..], bytes[count - remaining..])
+        and (links_gone == link_count or id == ids[links_gone])
+    }
+
+    spec before = self
+    proof if is_proper { first_link(self, ids[links_gone..]) }
     if remaining < @links.at(id).size {
       @links.at(id).skip(remaining)
+      proof if is_proper { chain_resized(before, self, ids[links_gone..], 0) }
       return (id, links_gone)
     }
 
     remaining -= @links.at(id).size
     @release_link(replace(edit id, @links.at(id).next))
+    proof if is_proper { first_link_freed(before, self, ids[links_gone..]) }
   }
 
   (id, link_count)
 }
 
 // Drops a chain's last `count` bytes, and returns the link before them and how many links it freed.
-fn Pool.drop_links_back(edit self, tail: LinkId, link_count: Size, count: Size) -> (LinkId, Int) {
+fn Pool.drop_links_back(
+  edit self,
+  tail: LinkId,
+  link_count: Size,
+  count: Size,
+  ids: ProofOnly<List<LinkId>>,
+) -> (LinkId, Int) {
+  spec bytes = (old self).bytes_in(ids)
+  spec is_proper = (old self).is_sound()
+    and (old self).is_chain(ids)
+    and count <= bytes.size
+    and ids.size == link_count
+    and ids.last() == tail
+
+  claim 0 <= result.1 <= link_count
+  claim if is_proper {
+    kept = link_count - result.1
+    @has_left(old self, ids, ids[..kept], bytes[..bytes.size - count])
+      and (kept == 0 or result.0 == ids[kept - 1])
+  }
+
   var id = tail, remaining: Size = count
   for links_gone in 0..link_count {
+    spec kept = link_count - links_gone
+
+    invariant remaining <= count
+    invariant if is_proper {
+      @has_left(old self, ids, ids[..kept], bytes[..bytes.size - count + remaining])
+        and (kept == 0 or id == ids[kept - 1])
+    }
+
+    spec before = self
+    proof if is_proper { last_link(self, ids[..kept]) }
     if remaining < @links.at(id).size {
       @links.at(id).size -= u32(remaining)
+      proof if is_proper { chain_resized(before, self, ids[..kept], kept - 1) }
       return (id, links_gone)
     }
 
     remaining -= @links.at(id).size
     @release_link(replace(edit id, @links.at(id).previous))
+    proof if is_proper { last_link_freed(before, self, ids[..kept]) }
   }
 
   (id, link_count)

@@ -119,3 +119,72 @@ proof fn message_kept(
   chain_kept(before, after, given, gotten, ids)
   follow_finds(after.links, message.head, ids)
 }
+
+// A chain can be cut in two anywhere.
+proof fn chain_cut(pool: Pool, ids: [LinkId], at: Int) {
+  require pool.is_chain(ids), 0 <= at <= ids.size
+  claim pool.is_chain(ids[..at]) and pool.is_chain(ids[at..]) and are_apart(ids[..at], ids[at..])
+  claim pool.bytes_in(ids) == pool.bytes_in(ids[..at]) + pool.bytes_in(ids[at..])
+
+  bytes_join(pool, ids[..at], ids[at..])
+  prove ids == ids[..at] + ids[at..]
+}
+
+// Whether all that's left of the chain `ids` is `rest`, which has these bytes.
+spec fn Pool.has_left(self, before: Pool, ids: [LinkId], rest: [LinkId], bytes: [u8]) -> Bool {
+  @has_exchanged(before, ids, rest) and @is_chain(rest) and @bytes_in(rest) == bytes
+}
+
+// These two say what's at each end of a chain.
+proof fn first_link(pool: Pool, ids: [LinkId]) {
+  require pool.is_sound(), pool.is_chain(ids), ids.size > 0
+  claim pool.is_used(ids[0]) and pool.view(ids[0]).size == pool.link(ids[0]).size
+  claim pool.bytes_in(ids) == pool.view(ids[0]) + pool.bytes_in(ids[1..])
+  claim ids.size == 1 or pool.link(ids[0]).next == ids[1]
+
+  bytes_around(pool, ids, 0)
+}
+
+proof fn last_link(pool: Pool, ids: [LinkId]) {
+  spec last = ids.size - 1
+
+  require pool.is_sound(), pool.is_chain(ids), ids.size > 0
+
+  claim pool.is_used(ids[last]) and pool.view(ids[last]).size == pool.link(ids[last]).size
+  claim pool.bytes_in(ids) == pool.bytes_in(ids[..last]) + pool.view(ids[last])
+  claim last == 0 or pool.link(ids[last]).previous == ids[last - 1]
+
+  bytes_around(pool, ids, last)
+}
+
+proof fn first_link_freed(before: Pool, after: Pool, ids: [LinkId]) {
+  require ids.size > 0,
+    before.is_sound(),
+    before.is_chain(ids),
+    after.has_exchanged(before, [ids[0]], [])
+  claim after.has_left(before, ids, ids[1..], before.bytes_in(ids)[before.link(ids[0]).size..])
+  claim after.links.follow(before.link(ids[0]).next, ids.size - 1) == ids[1..]
+
+  first_link(before, ids)
+  chain_cut(before, ids, 1)
+  chain_kept(before, after, [ids[0]], [], ids[1..])
+  follow_finds(after.links, before.link(ids[0]).next, ids[1..])
+}
+
+proof fn last_link_freed(before: Pool, after: Pool, ids: [LinkId]) {
+  spec last = ids.size - 1
+  spec bytes = before.bytes_in(ids)
+
+  require ids.size > 0,
+    before.is_sound(),
+    before.is_chain(ids),
+    after.has_exchanged(before, [ids[last]], [])
+
+  claim after.has_left(before, ids, ids[..last], bytes[..bytes.size - before.link(ids[last]).size])
+  claim after.links.follow(ids[0], last) == ids[..last]
+
+  last_link(before, ids)
+  chain_cut(before, ids, last)
+  chain_kept(before, after, [ids[last]], [], ids[..last])
+  follow_finds(after.links, ids[0], ids[..last])
+}
