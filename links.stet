@@ -115,18 +115,6 @@ pub inline fn Links.push_bare(edit self, id: LinkId) {
   @bare_count += 1
 }
 
-// Moves all but the first `kept` bytes of a link's view to a bare link, and returns that.
-pub inline fn Links.split(edit self, id: LinkId, kept: Size) -> LinkId {
-  require kept < @at(id).size
-
-  Link { start, size, block, .. } = @at(id)
-  @at(id).size = u32(kept)
-  rest = @pop_bare()
-  edit link = @at(rest)
-  (link.start, link.size, link.block) = (start + kept, size - u32(kept), block)
-  rest
-}
-
 // Copies a chain of `count` links into bare ones, each of which becomes a holder of its block, and
 // returns the copy's first and last links.
 pub inline fn Links.copy_chain(

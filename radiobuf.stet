@@ -298,7 +298,11 @@ pub inline fn Pool.drop_back(edit self, edit message: Message, count: Size) {
 // needs a free link if the cut falls inside one.
 pub inline fn Pool.split_front(edit self, edit message: Message, count: Size) -> Message
     fails Exhausted {
+  spec is_proper = (old self).has(old message)
+  spec ids = (old self).chain(old message)
+
   require @owns(message), count <= message.size
+  claim if succeeds and is_proper { @has_split(old self, old message, count, result, message) }
   claim if fails { old @free_links() == 0 }
   claim if fails {
     identical(self, old self) and identical(message, old message)
@@ -319,25 +323,42 @@ pub inline fn Pool.split_front(edit self, edit message: Message, count: Size) ->
   // This finds the link that has the last of those bytes, and how many of them it has.
   var tail = head, link_count: Size = 1, kept: Size = count
   while kept > @links.at(tail).size {
+    invariant link_count > 0 and kept > 0
+    invariant if is_proper {
+      link_count <= ids.size
+        and tail == ids[link_count - 1]
+        and @bytes_in(ids[..link_count - 1]).size + kept == count
+    }
+
+    proof if is_proper { bytes_up_to(self, ids, link_count - 1) }
     if link_count >= message.link_count { panic("a message's size is the sum of its links' sizes") }
     kept -= @links.at(tail).size
     tail = @links.at(tail).next
     link_count += 1
   }
 
+  proof if is_proper { bytes_up_to(self, ids, link_count - 1) }
   next = @links.at(tail).next
   if kept == @links.at(tail).size {
     message.head = next
     message.link_count -= link_count
+    proof if is_proper {
+      chain_cut(self, ids, link_count)
+      follow_finds(@links, next, ids[link_count..])
+    }
   } else {
-    @stock_links(1)
-    rest = @links.split(tail, kept)
-    @blocks.add_holder(@links.at(rest).block)
+    rest = @split_link(tail, kept)
+    spec split = self
     message.head = rest
     if message.tail == tail { message.tail = rest } else { @links.connect(rest, next) }
     message.link_count -= link_count - 1
+    proof if is_proper {
+      chain_split(old self, split, self, ids, link_count - 1, kept, rest)
+      follow_finds(@links, rest, [rest] + ids[link_count..])
+    }
   }
 
+  proof if is_proper { follow_finds(@links, head, ids[..link_count]) }
   message.size -= count
   Message { pool_id: @id, head, tail, link_count, size: count }
 }
@@ -345,7 +366,12 @@ pub inline fn Pool.split_front(edit self, edit message: Message, count: Size) ->
 // Moves all of `back` to the end of `front`. Views that meet inside a block become one link, so
 // joining the halves of a split gives back the link that it took.
 pub inline fn Pool.join(edit self, edit front: Message, take back: Message) {
+  spec is_proper = (old self).has_both(old front, old back)
+  spec a = (old self).chain(old front)
+  spec b = (old self).chain(old back)
+
   require @owns(front), @owns(back)
+  claim if is_proper { @has_joined(old self, old front, old back, front) }
   claim @blocks.bytes == old @blocks.bytes
   claim never allocates
 
@@ -363,17 +389,31 @@ pub inline fn Pool.join(edit self, edit front: Message, take back: Message) {
   if @links.at(front.tail).block == block and @links.at(front.tail).end() == start {
     more = @links.at(head).size
     @links.at(front.tail).size += more
+    spec grown = self
+    proof if is_proper {
+      first_link(old self, b)
+      last_link(old self, a)
+      link_resized(old self, self, front.tail)
+    }
+
     if link_count > 1 {
       @links.connect(front.tail, @links.at(head).next)
       front.tail = tail
       front.link_count += link_count - 1
     }
 
+    spec connected = self
+    proof if is_proper and link_count > 1 { views_unchanged(grown, self) }
     @release_link(head)
+    proof if is_proper {
+      chains_merged(old self, grown, connected, self, a, b)
+      follow_finds(@links, front.head, a + b[1..])
+    }
   } else {
     @links.connect(front.tail, head)
     front.tail = tail
     front.link_count += link_count
+    proof if is_proper { chains_connected(old self, self, a, b) }
   }
 }
 
@@ -650,6 +690,35 @@ fn Pool.share_links(edit self, first: LinkId, count: Size) -> (LinkId, LinkId) f
   }
 
   ends
+}
+
+// Moves all but the first `kept` bytes of a link's view to a free link, and returns that.
+inline fn Pool.split_link(edit self, id: LinkId, kept: Size) -> LinkId fails Exhausted {
+  spec is_proper = (old self).is_sound() and (old self).is_used(id) and kept > 0
+
+  require kept < @links.at(id).size
+  claim fails == (old @free_links() == 0)
+  claim if fails { identical(self, old self) }
+  claim if succeeds and is_proper { @has_split_link(old self, id, kept, result) }
+
+  @stock_links(1)
+  spec stocked = self
+  Link { start, size, block, .. } = @links.at(id)
+  @links.at(id).size = u32(kept)
+  spec shortened = self
+  rest = @links.pop_bare()
+  spec popped = @links
+  edit link = @links.at(rest)
+  (link.start, link.size, link.block) = (start + kept, size - u32(kept), block)
+  @blocks.add_holder(block)
+  proof if is_proper {
+    link_resized(stocked, shortened, id)
+    taken_link_edited(popped, @links, rest)
+    count_covers_holders(shortened.links, id)
+    one_link_changed(shortened, self, rest)
+  }
+
+  rest
 }
 
 // Frees a link, and its block too if nothing else holds that.

@@ -107,3 +107,30 @@ spec fn Pool.has_rewritten(self, before: Pool, was: Message, now: Message, bytes
 spec fn are_apart(a: [LinkId], b: [LinkId]) -> Bool {
   every id in a { not b.has(id) }
 }
+
+// Whether the pool has two messages, and they have no link in common.
+spec fn Pool.has_both(self, a: Message, b: Message) -> Bool {
+  @has(a) and @has(b) and are_apart(@chain(a), @chain(b))
+}
+
+// Whether two messages have been made into one, at no cost to any link but theirs.
+spec fn Pool.has_joined(self, before: Pool, front: Message, back: Message, whole: Message) -> Bool {
+  @has(whole)
+    and @bytes_of(whole) == before.bytes_of(front) + before.bytes_of(back)
+    and @has_exchanged(before, before.chain(front) + before.chain(back), @chain(whole))
+}
+
+// Whether a message has been cut in two after `count` bytes, at no cost to any link but its own.
+spec fn Pool.has_split(
+  self,
+  before: Pool,
+  whole: Message,
+  count: Int,
+  front: Message,
+  back: Message,
+) -> Bool {
+  @has_both(front, back)
+    and front.size == count
+    and @bytes_of(front) + @bytes_of(back) == before.bytes_of(whole)
+    and @has_exchanged(before, before.chain(whole), @chain(front) + @chain(back))
+}

@@ -188,3 +188,130 @@ proof fn last_link_freed(before: Pool, after: Pool, ids: [LinkId]) {
   chain_kept(before, after, [ids[last]], [], ids[..last])
   follow_finds(after.links, ids[0], ids[..last])
 }
+
+// Whether the chain `ids` has become two, the first of which has `count` bytes.
+spec fn Pool.has_cut(
+  self,
+  before: Pool,
+  ids: [LinkId],
+  count: Int,
+  front: [LinkId],
+  back: [LinkId],
+) -> Bool {
+  @has_exchanged(before, ids, front + back)
+    and @is_chain(front)
+    and @is_chain(back)
+    and are_apart(front, back)
+    and @bytes_in(front).size == count
+    and @bytes_in(front) + @bytes_in(back) == before.bytes_in(ids)
+}
+
+// Whether a link has given all but the first `kept` bytes of its view to one that was free.
+spec fn Pool.has_split_link(self, before: Pool, id: LinkId, kept: Int, rest: LinkId) -> Bool {
+  @has_exchanged(before, [id], [id, rest])
+    and rest != id
+    and @link(id).previous == before.link(id).previous
+    and @view(id).size == kept
+    and @view(id) + @view(rest) == before.view(id)
+}
+
+// Once a link is split, its chain is in three pieces: up to it, the new link, and those after it.
+// They're two as soon as the last two pieces are connected.
+proof fn chain_split(
+  before: Pool,
+  split: Pool,
+  after: Pool,
+  ids: [LinkId],
+  at: Int,
+  kept: Int,
+  rest: LinkId,
+) {
+  spec front = ids[..at + 1]
+  spec later = ids[at + 1..]
+
+  require 0 <= at < ids.size,
+    before.is_chain(ids),
+    split.has_split_link(before, ids[at], kept, rest)
+  require if later.size == 0 {
+    identical(after, split)
+  } else {
+    after.has_connected(split, rest, later[0])
+  }
+
+  claim after.has_cut(before, ids, before.bytes_in(ids[..at]).size + kept, front, [rest] + later)
+
+  chain_cut(before, ids, at + 1)
+  chain_kept(before, split, [ids[at]], [ids[at], rest], later)
+  same_views(before, ids[..at], split, ids[..at])
+  bytes_around(before, ids, at)
+  bytes_around(split, front, at)
+  chain_of_one(split, rest)
+  prove split.is_chain(front)
+  prove split.bytes_in(front) == before.bytes_in(ids[..at]) + split.view(ids[at])
+  prove split.has_exchanged(before, ids, front + ([rest] + later))
+  prove are_apart(front, [rest] + later)
+  if later.size > 0 {
+    chains_connected(split, after, [rest], later)
+    chain_kept(split, after, [rest] + later, [rest] + later, front)
+  }
+}
+
+// Whether the chains `a` and `b` have become the one chain `whole`.
+spec fn Pool.has_merged(self, before: Pool, a: [LinkId], b: [LinkId], whole: [LinkId]) -> Bool {
+  @has_left(before, a + b, whole, before.bytes_in(a) + before.bytes_in(b))
+}
+
+// The last link of `a` grows over the first of `b`, is connected to the rest, and that one is
+// freed.
+proof fn chains_merged(
+  before: Pool,
+  grown: Pool,
+  connected: Pool,
+  after: Pool,
+  a: [LinkId],
+  b: [LinkId],
+) {
+  spec last = a[a.size - 1]
+
+  require a.size > 0,
+    b.size > 0,
+    before.is_sound(),
+    before.is_chain(a),
+    before.is_chain(b),
+    are_apart(a, b)
+  require grown.has_resized(before, last), grown.view(last) == before.view(last) + before.view(b[0])
+  require if b.size == 1 {
+    identical(connected, grown)
+  } else {
+    connected.has_connected(grown, last, b[1])
+  }
+
+  require after.has_exchanged(connected, [b[0]], [])
+
+  claim after.has_merged(before, a, b, a + b[1..])
+
+  chain_resized(before, grown, a, a.size - 1)
+  first_link(before, b)
+  chain_cut(before, b, 1)
+  chain_kept(before, grown, a, a, b[1..])
+  prove grown.bytes_in(a) == before.bytes_in(a) + before.view(b[0])
+  if b.size > 1 { chains_connected(grown, connected, a, b[1..]) }
+  prove connected.has_exchanged(before, a + b[1..], a + b[1..])
+  chain_kept(connected, after, [b[0]], [], a + b[1..])
+}
+
+// What a walk along a chain learns at each link.
+proof fn bytes_up_to(pool: Pool, ids: [LinkId], at: Int) {
+  require pool.is_sound(), pool.is_chain(ids), 0 <= at < ids.size
+  claim pool.is_used(ids[at]) and pool.view(ids[at]).size == pool.link(ids[at]).size > 0
+  claim pool.bytes_in(ids[..at + 1]) == pool.bytes_in(ids[..at]) + pool.view(ids[at])
+  claim pool.bytes_in(ids) == pool.bytes_in(ids[..at + 1]) + pool.bytes_in(ids[at + 1..])
+  claim if at + 1 < ids.size {
+    pool.link(ids[at]).next == ids[at + 1] and ids[at] != ids[ids.size - 1]
+  } else {
+    pool.bytes_in(ids[..at + 1]) == pool.bytes_in(ids)
+  }
+
+  bytes_around(pool, ids[..at + 1], at)
+  chain_cut(pool, ids, at + 1)
+}
