@@ -278,6 +278,16 @@ pub spec fn Links.count_in(self, ids: [LinkId], block: BlockId) -> Int {
   ids.count(id => @link(id).block == block)
 }
 
+pub spec fn Links.parked_links(self) -> [LinkId] {
+  claim if @is_sound() {
+    result.size == @parked_count
+      and has_no_repeats(result)
+      and every id: LinkId { result.has(id) == (@role(id) == :parked) }
+  }
+
+  @parked
+}
+
 // The links that the next `count` pops would give.
 pub spec fn Links.next_bare(self, count: Int) -> [LinkId] {
   @bare[..min(max(count, 0), @bare.size)]

@@ -16,8 +16,8 @@ must terminate
 
 import ./blocks { BlockId, Blocks, other_blocks_are_kept }
 import ./links {
-  Link, LinkId, Links, count_covers_holders, follow_finds, has_no_repeats, recount, recount_copies,
-  same_counts, taken_link_edited,
+  Link, LinkId, Links, count_covers_holders, count_has_holders, follow_finds, has_no_repeats,
+  recount, recount_copies, same_counts, taken_link_edited,
 }
 
 // Blocks, links and the bytes of a block are numbered in 32 bits, which keeps a link to 24 bytes.
@@ -59,7 +59,17 @@ pub fn Pool.new(block_size: Capacity, block_count: Capacity, link_count: Capacit
 }
 
 pub fn Pool.block_size(self) -> Size { @blocks.block_size }
-pub fn Pool.free_blocks(self) -> Size { @blocks.free_count + @links.parked_count }
+
+pub fn Pool.free_blocks(self) -> Size {
+  // A block is free exactly when no message views it.
+  claim if @is_sound() {
+    result == range_list(0, @blocks.holders.size).count(at => not @is_viewed(BlockId(u32.wrap(at))))
+  }
+
+  proof if @is_sound() { count_unviewed_blocks(self) }
+  @blocks.free_count + @links.parked_count
+}
+
 pub fn Pool.free_links(self) -> Size { @links.free_count() }
 
 // How many bytes have ever been copied into the pool's blocks.
@@ -132,6 +142,15 @@ pub inline fn Pool.hold(edit self, message: Message) -> Message fails Exhausted 
 // block that's shared, since another holder may view those bytes.
 pub fn Pool.headroom(self, message: Message) -> Size {
   require @owns(message)
+  claim if @has(message) {
+    result
+      == if message.size > 0 and @is_alone(message.head) { @offset_of(message.head) } else { 0 }
+  }
+
+  proof if @has(message) and message.link_count > 0 {
+    first_link(self, @chain(message))
+    alone_is_one(self, message.head)
+  }
 
   @room_in_front(message)
 }
@@ -213,6 +232,15 @@ pub inline fn Pool.drop_front(edit self, edit message: Message, count: Size) {
 // How large a trailer can go after a message without a fresh block.
 pub fn Pool.tailroom(self, message: Message) -> Size {
   require @owns(message)
+  claim if @has(message) {
+    behind = @block_size() - @offset_of(message.tail) - @link(message.tail).size
+    result == if message.size > 0 and @is_alone(message.tail) { behind } else { 0 }
+  }
+
+  proof if @has(message) and message.link_count > 0 {
+    last_link(self, @chain(message))
+    alone_is_one(self, message.tail)
+  }
 
   @room_behind(message)
 }

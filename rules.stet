@@ -20,6 +20,7 @@ spec fn Pool.view(self, id: LinkId) -> [u8] {
 spec fn Pool.is_sound(self) -> Bool {
   opaque
   @links.is_sound()
+    and @blocks.holders.size < 1 << 32
     and (every block: BlockId { @blocks.holder_count(block) == @links.holder_count(block) })
     and (every id: LinkId {
       if @links.role(id) == :parked { @blocks.holder_count(@link(id).block) == 1 }
@@ -133,4 +134,22 @@ spec fn Pool.has_split(
     and front.size == count
     and @bytes_of(front) + @bytes_of(back) == before.bytes_of(whole)
     and @has_exchanged(before, before.chain(whole), @chain(front) + @chain(back))
+}
+
+spec fn Pool.views_block(self, id: LinkId, block: BlockId) -> Bool {
+  @is_used(id) and @link(id).block == block
+}
+
+spec fn Pool.is_viewed(self, block: BlockId) -> Bool {
+  any id: LinkId { @views_block(id, block) }
+}
+
+// Whether no other link of any message views this link's block.
+spec fn Pool.is_alone(self, id: LinkId) -> Bool {
+  every other: LinkId { other == id or not @views_block(other, @link(id).block) }
+}
+
+// How many of its block's bytes come before a link's view.
+spec fn Pool.offset_of(self, id: LinkId) -> Int {
+  @link(id).start - Int(@link(id).block) * @block_size()
 }

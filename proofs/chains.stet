@@ -138,7 +138,7 @@ spec fn Pool.has_left(self, before: Pool, ids: [LinkId], rest: [LinkId], bytes: 
 // These two say what's at each end of a chain.
 proof fn first_link(pool: Pool, ids: [LinkId]) {
   require pool.is_sound(), pool.is_chain(ids), ids.size > 0
-  claim pool.is_used(ids[0]) and pool.view(ids[0]).size == pool.link(ids[0]).size
+  claim pool.is_used(ids[0]) and pool.view(ids[0]).size == pool.link(ids[0]).size > 0
   claim pool.bytes_in(ids) == pool.view(ids[0]) + pool.bytes_in(ids[1..])
   claim ids.size == 1 or pool.link(ids[0]).next == ids[1]
 
@@ -150,7 +150,7 @@ proof fn last_link(pool: Pool, ids: [LinkId]) {
 
   require pool.is_sound(), pool.is_chain(ids), ids.size > 0
 
-  claim pool.is_used(ids[last]) and pool.view(ids[last]).size == pool.link(ids[last]).size
+  claim pool.is_used(ids[last]) and pool.view(ids[last]).size == pool.link(ids[last]).size > 0
   claim pool.bytes_in(ids) == pool.bytes_in(ids[..last]) + pool.view(ids[last])
   claim last == 0 or pool.link(ids[last]).previous == ids[last - 1]
 

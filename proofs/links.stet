@@ -127,3 +127,30 @@ pub proof fn recount_copies(before: Links, after: Links, sources: [LinkId], copi
     prove after.count_in(copies, block) == before.count_in(sources, block)
   }
 }
+
+// A count of at least one has a holder, and a count of at least two has another besides any link.
+pub proof fn count_has_holders(links: Links, block: BlockId) {
+  require links.is_sound()
+  claim if links.holder_count(block) != 0 {
+    any id: LinkId { links.holds(id, block) }
+  }
+
+  claim every id: LinkId {
+    if links.holds(id, block) and links.holder_count(block) != 1 {
+      any other: LinkId { other != id and links.holds(other, block) }
+    }
+  } by {
+    if links.holds(id, block) {
+      all = range_list(0, links.slots.size)
+      count_differs_at(
+        all,
+        Int(id),
+        at => links.holds(LinkId(u32.wrap(at)), block),
+        at => at != Int(id) and links.holds(LinkId(u32.wrap(at)), block),
+      )
+      count_range(all, at => at != Int(id) and links.holds(LinkId(u32.wrap(at)), block))
+    }
+  }
+
+  count_range(range_list(0, links.slots.size), at => links.holds(LinkId(u32.wrap(at)), block))
+}

@@ -100,3 +100,86 @@ proof fn link_resized(before: Pool, after: Pool, id: LinkId) {
   one_link_changed(before, after, id)
   if after.blocks.bytes != before.blocks.bytes { write_is_private(before, after, id) }
 }
+
+// A used link is alone in its block exactly when that block's count is one.
+proof fn alone_is_one(pool: Pool, id: LinkId) {
+  require pool.is_sound(), pool.is_used(id)
+  claim pool.is_alone(id) == (pool.blocks.holder_count(pool.link(id).block) == 1)
+
+  count_covers_holders(pool.links, id)
+  count_has_holders(pool.links, pool.link(id).block)
+}
+
+spec fn Pool.parked_blocks(self) -> [Int] { @links.parked_links().map(id => Int(@link(id).block)) }
+
+// Each block is just one of these: viewed by messages, parked, or held by nothing.
+proof fn block_has_one_state(pool: Pool, block: BlockId) {
+  require pool.is_sound()
+  claim Int(pool.is_viewed(block))
+      + Int(pool.parked_blocks().has(Int(block)))
+      + Int(pool.blocks.holder_count(block) == 0)
+    == 1
+
+  ids = pool.links.parked_links()
+  count_has_holders(pool.links, block)
+  prove every id: LinkId {
+    if pool.links.holds(id, block) { pool.blocks.holder_count(block) > 0 }
+  } by {
+    count_covers_holders(pool.links, id)
+  }
+
+  prove pool.parked_blocks().has(Int(block)) == any id in ids { pool.link(id).block == block }
+  if ids.first_where(id => pool.link(id).block == block) is some(parked) {
+    prove pool.links.role(parked) == :parked and pool.links.holds(parked, block)
+    count_covers_holders(pool.links, parked)
+    prove not pool.is_viewed(block)
+  } else {
+    prove every id: LinkId { pool.links.holds(id, block) == pool.views_block(id, block) }
+  }
+}
+
+// The blocks that no message views are those with a count of zero, and one for each parked link.
+proof fn count_unviewed_blocks(pool: Pool) {
+  spec all = range_list(0, pool.blocks.holders.size)
+
+  require pool.is_sound()
+
+  claim all.count(at => not pool.is_viewed(BlockId(u32.wrap(at))))
+    == pool.blocks.free_count + pool.links.parked_count
+
+  ids = pool.links.parked_links()
+  parked = pool.parked_blocks()
+  prove every j in 0..ids.size {
+    every i in 0..j { parked[i] != parked[j] }
+  } by {
+    count_covers_holders(pool.links, ids[j])
+  }
+
+  count_members(parked, all.size)
+  prove every at in 0..all.size {
+    Int(not pool.is_viewed(BlockId(u32.wrap(at))))
+      == Int(pool.blocks.holders[at] == 0) + Int(parked.has(at))
+  } by {
+    block_has_one_state(pool, BlockId(u32.wrap(at)))
+  }
+
+  prove all.count(at => pool.blocks.holders[at] == 0)
+    == pool.blocks.holders.count(count => count == 0)
+}
+
+// A range has as many members of a list as that has items, if they're all different and inside it.
+proof fn count_members(items: [Int], end: Int) {
+  require every item in items { 0 <= item < end }
+  require every j in 0..items.size {
+    every i in 0..j { items[i] != items[j] }
+  }
+
+  decreases items.size
+  claim range_list(0, end).count(at => items.has(at)) == items.size
+
+  if items.size > 0 {
+    rest = items[1..]
+    count_members(rest, end)
+    count_differs_at(range_list(0, end), items[0], at => rest.has(at), at => items.has(at))
+  }
+}
