@@ -88,6 +88,7 @@ pub fn Pool.empty(self) -> Message {
 pub inline fn Pool.create(edit self, payload: [u8], headroom: Size = 0) -> Message fails Exhausted {
   require headroom < @block_size()
   claim fails == not (old self).has_room_for(payload.size, headroom)
+  claim if fails reason { reason == (old self).shortage(headroom + payload.size) }
   claim if fails { identical(self, old self) }
   claim if succeeds and (old self).is_sound() { @has_made(old self, result, payload) }
   claim never allocates
@@ -124,6 +125,7 @@ pub inline fn Pool.release(edit self, take message: Message) {
 pub inline fn Pool.hold(edit self, message: Message) -> Message fails Exhausted {
   require @owns(message)
   claim fails == (message.link_count > old @free_links())
+  claim never fails :blocks
   claim if fails { identical(self, old self) }
   claim if succeeds and (old self).has(message) {
     @has_made(old self, result, (old self).bytes_of(message))
@@ -168,6 +170,7 @@ pub inline fn Pool.prepend(edit self, edit message: Message, header: [u8]) fails
   claim fails
     == (header.size > (old self).headroom(old message)
       and not (old self).has_room_for(header.size, 0))
+  claim if fails reason { reason == (old self).shortage(header.size) }
   claim if fails {
     identical(self, old self) and identical(message, old message)
   }
@@ -258,6 +261,7 @@ pub inline fn Pool.append(edit self, edit message: Message, trailer: [u8]) fails
   claim fails
     == (trailer.size > (old self).tailroom(old message)
       and not (old self).has_room_for(trailer.size, 0))
+  claim if fails reason { reason == (old self).shortage(trailer.size) }
   claim if fails {
     identical(self, old self) and identical(message, old message)
   }
@@ -332,6 +336,11 @@ pub inline fn Pool.split_front(edit self, edit message: Message, count: Size) ->
   require @owns(message), count <= message.size
   claim if succeeds and is_proper { @has_split(old self, old message, count, result, message) }
   claim if fails { old @free_links() == 0 }
+  claim if is_proper {
+    fails == (old @free_links() == 0 and not (old self).is_between_links(old message, count))
+  }
+
+  claim never fails :blocks
   claim if fails {
     identical(self, old self) and identical(message, old message)
   }
@@ -339,6 +348,7 @@ pub inline fn Pool.split_front(edit self, edit message: Message, count: Size) ->
   claim @blocks.bytes == old @blocks.bytes
   claim never allocates
 
+  proof if is_proper { ends_are_between_links(self, message) }
   if count == 0 { return @empty() }
 
   head = message.head
@@ -365,7 +375,11 @@ pub inline fn Pool.split_front(edit self, edit message: Message, count: Size) ->
     link_count += 1
   }
 
-  proof if is_proper { bytes_up_to(self, ids, link_count - 1) }
+  proof if is_proper {
+    bytes_up_to(self, ids, link_count - 1)
+    cut_in_link(self, old message, link_count - 1, kept)
+  }
+
   next = @links.at(tail).next
   if kept == @links.at(tail).size {
     message.head = next
@@ -564,6 +578,7 @@ fn Pool.create_chain(edit self, payload: [u8], headroom: Size) -> Message fails 
 
   require headroom < @block_size(), not payload.is_empty()
   claim fails == not (old self).has_room_for(payload.size, headroom)
+  claim if fails reason { reason == (old self).shortage(headroom + payload.size) }
   claim if fails { identical(self, old self) }
   claim if succeeds and is_proper { @has_made(old self, result, payload) }
 
@@ -726,6 +741,7 @@ inline fn Pool.split_link(edit self, id: LinkId, kept: Size) -> LinkId fails Exh
 
   require kept < @links.at(id).size
   claim fails == (old @free_links() == 0)
+  claim never fails :blocks
   claim if fails { identical(self, old self) }
   claim if succeeds and is_proper { @has_split_link(old self, id, kept, result) }
 

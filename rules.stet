@@ -153,3 +153,14 @@ spec fn Pool.is_alone(self, id: LinkId) -> Bool {
 spec fn Pool.offset_of(self, id: LinkId) -> Int {
   @link(id).start - Int(@link(id).block) * @block_size()
 }
+
+// Whether the first `count` bytes of a message are just those of some whole links.
+spec fn Pool.is_between_links(self, message: Message, count: Int) -> Bool {
+  ids = @chain(message)
+  any taken in 0..=ids.size { @bytes_in(ids[..taken]).size == count }
+}
+
+// What a call that can't put this many bytes in fresh blocks is short of.
+spec fn Pool.shortage(self, size: Int) -> Exhausted {
+  if size > @free_blocks() * @block_size() { :blocks } else { :links }
+}

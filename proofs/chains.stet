@@ -315,3 +315,44 @@ proof fn bytes_up_to(pool: Pool, ids: [LinkId], at: Int) {
   bytes_around(pool, ids[..at + 1], at)
   chain_cut(pool, ids, at + 1)
 }
+
+proof fn ends_are_between_links(pool: Pool, message: Message) {
+  spec ids = pool.chain(message)
+
+  require pool.has(message)
+
+  claim pool.is_between_links(message, 0) and pool.is_between_links(message, message.size)
+
+  prove pool.bytes_in(ids[..0]).size == 0 and pool.bytes_in(ids[..ids.size]).size == message.size
+}
+
+// A cut after some of a link's bytes is between links only if those are all of its bytes.
+proof fn cut_in_link(pool: Pool, message: Message, at: Int, kept: Int) {
+  spec ids = pool.chain(message)
+  spec count = pool.bytes_in(ids[..at]).size + kept
+
+  require pool.has(message), 0 <= at < ids.size, 0 < kept <= pool.link(ids[at]).size
+
+  claim pool.is_between_links(message, count) == (kept == pool.link(ids[at]).size)
+
+  bytes_up_to(pool, ids, at)
+  prove every taken in 0..=ids.size {
+    pool.bytes_in(ids[..taken]).size <= pool.bytes_in(ids[..at]).size
+      or pool.bytes_in(ids[..taken]).size >= pool.bytes_in(ids[..at + 1]).size
+  } by {
+    if taken <= at {
+      prefix_is_no_larger(pool, ids, taken, at)
+    } else {
+      prefix_is_no_larger(pool, ids, at + 1, taken)
+    }
+  }
+}
+
+proof fn prefix_is_no_larger(pool: Pool, ids: [LinkId], fewer: Int, more: Int) {
+  require 0 <= fewer <= more <= ids.size
+  claim pool.bytes_in(ids[..fewer]).size <= pool.bytes_in(ids[..more]).size
+
+  prove ids[..more] == ids[..fewer] + ids[fewer..more]
+
+  bytes_join(pool, ids[..fewer], ids[fewer..more])
+}
