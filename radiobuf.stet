@@ -463,6 +463,9 @@ pub inline fn Pool.join(edit self, edit front: Message, take back: Message) {
 pub inline fn Pool.views(self, message: Message) -> Views {
   from self
   require @owns(message)
+  claim if @has(message) {
+    result.is_proper() and result.bytes_left() == @bytes_of(message)
+  }
 
   Views { pool: self, link: message.head, remaining: message.link_count }
 }
@@ -471,7 +474,17 @@ pub type Views { pool: read Pool, link: LinkId, remaining: Size }
 
 pub Views is Iterator {
   inline fn next(edit self) -> [u8]? {
+    claim if (old self).is_proper() {
+      @is_proper()
+        and if result is some(view) {
+          view.size > 0 and (old self).bytes_left() == view + @bytes_left()
+        } else {
+          (old self).bytes_left() == []
+        }
+    }
+
     if @remaining == 0 { return none }
+    proof if @is_proper() { views_step(self) }
     link = @pool.links.at(@link)
     @link = link.next
     @remaining -= 1
@@ -483,6 +496,8 @@ pub Views is Iterator {
 // reading a header, which may lie across several links.
 pub inline fn Pool.peek<n>(self, message: Message, at: Int = 0) -> [u8; n]? {
   require @owns(message)
+  claim (result is not none) == (0 <= at <= message.size - n)
+  claim if @has(message) and result is some(found) { found[..] == @bytes_of(message)[at..at + n] }
   claim never allocates
 
   if not 0 <= at <= message.size - n { return none }
@@ -499,6 +514,18 @@ pub inline fn Pool.peek<n>(self, message: Message, at: Int = 0) -> [u8; n]? {
 // Says where some of a message's bytes lie, if they're all in its last link, as a trailer usually
 // is, or all in its first.
 inline fn Pool.locate(self, message: Message, at: Int, size: Size) -> Int? {
+  spec is_proper = @has(message) and size > 0 and 0 <= at <= message.size - size
+
+  claim if is_proper and result is some(start) {
+    0 <= start <= @blocks.bytes.size - size
+      and @blocks.bytes[start..start + size] == @bytes_of(message)[at..at + size]
+  }
+
+  proof if is_proper {
+    first_link(self, @chain(message))
+    last_link(self, @chain(message))
+  }
+
   if at > 0 {
     last = @links.at(message.tail)
     from_end = message.size - at
@@ -513,8 +540,14 @@ inline fn Pool.locate(self, message: Message, at: Int, size: Size) -> Int? {
 // from it would have to wait for those stores to reach the cache.
 inline fn copy_by_words<n>(source: [u8], edit target: [u8; n]) {
   require source.size == n
+  claim target[..] == source
 
-  for word in 0..n / 4 { target.store_le32(4 * word, source.load_le32(4 * word)) }
+  for word in 0..n / 4 {
+    invariant every at in 0..4 * word { target[at] == source[at] }
+
+    target.store_le32(4 * word, source.load_le32(4 * word))
+  }
+
   if n % 4 >= 2 { target.store_le16(n - n % 4, source.load_le16(n - n % 4)) }
   if n % 2 == 1 { target[n - 1] = source[n - 1] }
 }
@@ -522,15 +555,29 @@ inline fn copy_by_words<n>(source: [u8], edit target: [u8; n]) {
 // Fills `target` with a message's bytes from position `at` on.
 pub fn Pool.copy_to(self, message: Message, at: Size, edit target: [u8]) {
   require @owns(message), at + target.size <= message.size
+  claim if @has(message) { target == @bytes_of(message)[at..at + target.size] }
   claim never allocates
 
   @copy_out(message.head, message.link_count, at, edit target)
 }
 
 fn Pool.copy_out(self, head: LinkId, link_count: Size, at: Size, edit target: [u8]) {
+  spec ids = @links.follow(head, link_count)
+  spec bytes = @bytes_in(ids)
+  spec is_proper = @is_sound() and @is_chain(ids) and at + old target.size <= bytes.size
+
+  claim if is_proper { target == bytes[at..at + target.size] }
+
   var id = head, skip = at, filled = 0
-  for _ in 0..link_count {
+  for done in 0..link_count {
+    invariant skip >= 0 and 0 <= filled <= target.size and (skip == 0 or filled == 0)
+    invariant if is_proper { target[..filled] == bytes[at..at + filled] }
+    invariant if is_proper and filled < target.size {
+      @bytes_in(ids[..done]).size + skip == at + filled and (done == link_count or id == ids[done])
+    }
+
     if filled == target.size { return }
+    proof if is_proper { bytes_up_to(self, ids, done) }
     link = @links.at(id)
     id = link.next
     if skip >= link.size {
@@ -547,9 +594,18 @@ fn Pool.copy_out(self, head: LinkId, link_count: Size, at: Size, edit target: [u
 
 // Copies a whole message to a new list, on the heap.
 pub fn Pool.to_list(self, message: Message) -> List<u8> {
+  claim if @has(message) { result == @bytes_of(message) }
+
   var bytes = List<u8>()
   bytes.reserve(message.size)
-  for view in @views(message) { bytes.extend(view) }
+  for view in @views(message) {
+    invariant if @has(message) {
+      _rest.is_proper() and bytes + _rest.bytes_left() == @bytes_of(message)
+    }
+
+    bytes.extend(view)
+  }
+
   bytes
 }
 

@@ -164,3 +164,7 @@ spec fn Pool.is_between_links(self, message: Message, count: Int) -> Bool {
 spec fn Pool.shortage(self, size: Int) -> Exhausted {
   if size > @free_blocks() * @block_size() { :blocks } else { :links }
 }
+
+spec fn Views.chain(self) -> [LinkId] { @pool.links.follow(@link, @remaining) }
+spec fn Views.is_proper(self) -> Bool { @pool.is_sound() and @pool.is_chain(@chain()) }
+spec fn Views.bytes_left(self) -> [u8] { @pool.bytes_in(@chain()) }

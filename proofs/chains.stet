@@ -356,3 +356,19 @@ proof fn prefix_is_no_larger(pool: Pool, ids: [LinkId], fewer: Int, more: Int) {
 
   bytes_join(pool, ids[..fewer], ids[fewer..more])
 }
+
+proof fn views_step(views: Views) {
+  spec ids = views.chain()
+  spec pool = views.pool
+
+  require views.is_proper(), views.remaining > 0
+
+  claim pool.links.follow(pool.link(views.link).next, ids.size - 1) == ids[1..]
+    and pool.is_chain(ids[1..])
+  claim pool.view(views.link).size > 0
+    and views.bytes_left() == pool.view(views.link) + pool.bytes_in(ids[1..])
+
+  first_link(pool, ids)
+  chain_cut(pool, ids, 1)
+  follow_finds(pool.links, pool.link(views.link).next, ids[1..])
+}
