@@ -9,7 +9,7 @@
 
 pub module
 
-part rules, proofs/pool, proofs/chains
+part rules, proofs/pool, proofs/chains, proofs/messages
 
 // A caller may ask this of its whole program, so each loop here is bounded by a count of links.
 must terminate
@@ -48,8 +48,10 @@ Exhausted is Shown {
 // it views, so a pool needs a few times as many links as blocks if its messages share them.
 pub fn Pool.new(block_size: Capacity, block_count: Capacity, link_count: Capacity) -> Pool
     uses Random {
-  claim result.is_sound()
-  claim every id: LinkId { not result.is_used(id) }
+  claim result.has_just([])
+  claim result.block_size() == block_size
+    and result.block_count() == block_count
+    and result.link_count() == link_count
 
   Pool {
     id: Random.below(Int.max_value()),

@@ -168,3 +168,33 @@ spec fn Pool.shortage(self, size: Int) -> Exhausted {
 spec fn Views.chain(self) -> [LinkId] { @pool.links.follow(@link, @remaining) }
 spec fn Views.is_proper(self) -> Bool { @pool.is_sound() and @pool.is_chain(@chain()) }
 spec fn Views.bytes_left(self) -> [u8] { @pool.bytes_in(@chain()) }
+
+// Whether these are all of the pool's messages: each used link is in just one of them, and every
+// other link is free.
+internal spec fn Pool.has_just(self, messages: [Message]) -> Bool {
+  @is_sound()
+    and (every message in messages { @has(message) })
+    and (every j in 0..messages.size {
+      every i in 0..j { are_apart(@chain(messages[i]), @chain(messages[j])) }
+    })
+    and (every id: LinkId {
+      if @is_used(id) {
+        any message in messages { @chain(message).has(id) }
+      }
+    })
+    and @free_links() + messages.sum(message => message.link_count) == @link_count()
+}
+
+internal spec fn Pool.bytes_of_each(self, messages: [Message]) -> [[u8]] {
+  messages.map(message => @bytes_of(message))
+}
+
+// Whether any of these messages has bytes in the block with this number.
+internal spec fn Pool.is_viewed_by(self, messages: [Message], block: Int) -> Bool {
+  any message in messages {
+    any id in @chain(message) { Int(@link(id).block) == block }
+  }
+}
+
+internal spec fn Pool.block_count(self) -> Int { @blocks.holders.size }
+internal spec fn Pool.link_count(self) -> Int { @links.capacity() }

@@ -1,0 +1,206 @@
+// Proves that the pool's rules hold after any series of calls, and not just across one.
+//
+// radiobuf.stet's claims suppose that the pool is sound and that it has the messages that it's
+// given. A Caller shows that both are always so. It stands for any program: it has a pool, and all
+// the messages that the pool has made and not taken back, since none can be copied or dropped.
+// Each method makes one real call on the last message or two, and `choose` can put any one last.
+
+import ./radiobuf {
+  Capacity, Exhausted, Message, Pool, messages_exchanged, message_moved_last, viewed_by_messages,
+}
+
+pub unique type Caller { pool: Pool, messages: List<Message> }
+  // Each used link is in just one of these messages, and the rest are what `free_links` counts.
+  claim @pool.has_just(@messages)
+
+// The bytes of each message.
+spec fn Caller.contents(self) -> [[u8]] { @pool.bytes_of_each(@messages) }
+
+pub fn Caller.new(block_size: Capacity, block_count: Capacity, link_count: Capacity) -> Caller
+    uses Random {
+  claim result.contents() == []
+
+  Caller { pool: Pool.new(block_size, block_count, link_count), messages: [] }
+}
+
+pub fn Caller.choose(edit self, which: Size) {
+  spec was = (old self).contents()
+
+  require which < @messages.size
+  claim @contents() == was.without(which) + [was[which]]
+
+  proof message_moved_last(@pool, @messages, which)
+  message = @messages.remove(which)
+  @messages.push(message)
+}
+
+pub fn Caller.read(self, which: Size) -> List<u8> {
+  require which < @messages.size
+  claim result == @contents()[which] and result.size == @messages[which].size
+
+  @pool.to_list(@messages[which])
+}
+
+pub fn Caller.empty(edit self) {
+  claim @contents() == (old self).contents() + [[]]
+
+  message = @pool.empty()
+  proof messages_exchanged(@pool, @pool, @messages, [], [message])
+  @messages.push(message)
+}
+
+pub fn Caller.create(edit self, payload: [u8], headroom: Size) fails Exhausted {
+  require headroom < @pool.block_size()
+  claim @contents() == (old self).contents() + if succeeds { [payload] } else { [] }
+
+  message = @pool.create(payload, headroom)
+  proof messages_exchanged(old @pool, @pool, @messages, [], [message])
+  @messages.push(message)
+}
+
+pub fn Caller.hold(edit self) fails Exhausted {
+  spec was = (old self).contents()
+
+  require @messages.size >= 1
+  claim @contents() == was + if succeeds { [was[was.size - 1]] } else { [] }
+
+  message = @pool.hold(@messages[@messages.size - 1])
+  proof messages_exchanged(old @pool, @pool, @messages, [], [message])
+  @messages.push(message)
+}
+
+pub fn Caller.release(edit self) {
+  spec was = (old self).contents()
+
+  require @messages.size >= 1
+  claim @contents() == was[..was.size - 1]
+
+  @pool.release(@messages.remove(@messages.size - 1))
+  proof messages_exchanged(old @pool, @pool, @messages, (old @messages)[@messages.size..], [])
+}
+
+pub fn Caller.prepend(edit self, header: [u8]) fails Exhausted {
+  spec was = (old self).contents()
+  spec last = was.size - 1
+
+  require @messages.size >= 1
+  claim @contents() == if succeeds { was[..last] + [header + was[last]] } else { was }
+
+  @pool.prepend(edit @messages[@messages.size - 1], header)
+  proof messages_exchanged(
+    old @pool,
+    @pool,
+    @messages[..last],
+    (old @messages)[last..],
+    @messages[last..],
+  )
+}
+
+pub fn Caller.append(edit self, trailer: [u8]) fails Exhausted {
+  spec was = (old self).contents()
+  spec last = was.size - 1
+
+  require @messages.size >= 1
+  claim @contents() == if succeeds { was[..last] + [was[last] + trailer] } else { was }
+
+  @pool.append(edit @messages[@messages.size - 1], trailer)
+  proof messages_exchanged(
+    old @pool,
+    @pool,
+    @messages[..last],
+    (old @messages)[last..],
+    @messages[last..],
+  )
+}
+
+pub fn Caller.drop_front(edit self, count: Size) {
+  spec was = (old self).contents()
+  spec last = was.size - 1
+
+  require @messages.size >= 1, count <= @messages[@messages.size - 1].size
+  claim @contents() == was[..last] + [was[last][count..]]
+
+  @pool.drop_front(edit @messages[@messages.size - 1], count)
+  proof messages_exchanged(
+    old @pool,
+    @pool,
+    @messages[..last],
+    (old @messages)[last..],
+    @messages[last..],
+  )
+}
+
+pub fn Caller.drop_back(edit self, count: Size) {
+  spec was = (old self).contents()
+  spec last = was.size - 1
+
+  require @messages.size >= 1, count <= @messages[@messages.size - 1].size
+  claim @contents() == was[..last] + [was[last][..was[last].size - count]]
+
+  @pool.drop_back(edit @messages[@messages.size - 1], count)
+  proof messages_exchanged(
+    old @pool,
+    @pool,
+    @messages[..last],
+    (old @messages)[last..],
+    @messages[last..],
+  )
+}
+
+pub fn Caller.split_front(edit self, count: Size) fails Exhausted {
+  spec was = (old self).contents()
+  spec last = was.size - 1
+
+  require @messages.size >= 1, count <= @messages[@messages.size - 1].size
+  claim @contents()
+    == if succeeds { was[..last] + [was[last][count..], was[last][..count]] } else { was }
+
+  front = @pool.split_front(edit @messages[@messages.size - 1], count)
+  @messages.push(front)
+  proof messages_exchanged(
+    old @pool,
+    @pool,
+    @messages[..last],
+    (old @messages)[last..],
+    @messages[last..],
+  )
+}
+
+pub fn Caller.join(edit self) {
+  spec was = (old self).contents()
+  spec front = was.size - 2
+
+  require @messages.size >= 2
+  claim @contents() == was[..front] + [was[front] + was[front + 1]]
+
+  back = @messages.remove(@messages.size - 1)
+  @pool.join(edit @messages[@messages.size - 1], back)
+  proof messages_exchanged(
+    old @pool,
+    @pool,
+    @messages[..front],
+    (old @messages)[front..],
+    @messages[front..],
+  )
+}
+
+// A block is free exactly when no message has a byte in it: never sooner, and never later.
+pub proof fn blocks_return_with_their_last_holder(caller: Caller) {
+  spec pool = caller.pool
+
+  claim pool.free_blocks() == range_list(0, pool.block_count())
+    .count(block => not pool.is_viewed_by(caller.messages, block))
+
+  viewed_by_messages(pool, caller.messages)
+}
+
+// Once every message has been released, the whole pool is free again.
+pub proof fn nothing_leaks(caller: Caller) {
+  spec pool = caller.pool
+
+  require caller.messages.size == 0
+
+  claim pool.free_blocks() == pool.block_count() and pool.free_links() == pool.link_count()
+
+  blocks_return_with_their_last_holder(caller)
+}
