@@ -12,6 +12,12 @@ import ./radiobuf {
 pub unique type Caller { pool: Pool, messages: List<Message> }
   // Each used link is in just one of these messages, and the rest are what `free_links` counts.
   claim @pool.has_just(@messages)
+  // The pool never grows or shrinks.
+  claim every method {
+    @pool.block_size() == old @pool.block_size()
+      and @pool.block_count() == old @pool.block_count()
+      and @pool.link_count() == old @pool.link_count()
+  }
 
 // The bytes of each message.
 spec fn Caller.contents(self) -> [[u8]] { @pool.bytes_of_each(@messages) }
@@ -19,6 +25,7 @@ spec fn Caller.contents(self) -> [[u8]] { @pool.bytes_of_each(@messages) }
 pub fn Caller.new(block_size: Capacity, block_count: Capacity, link_count: Capacity) -> Caller
     uses Random {
   claim result.contents() == []
+  claim result.pool.free_blocks() == block_count and result.pool.free_links() == link_count
 
   Caller { pool: Pool.new(block_size, block_count, link_count), messages: [] }
 }
@@ -203,4 +210,20 @@ pub proof fn nothing_leaks(caller: Caller) {
   claim pool.free_blocks() == pool.block_count() and pool.free_links() == pool.link_count()
 
   blocks_return_with_their_last_holder(caller)
+}
+
+// A generic function is proved for the sizes that it's called with, so this calls `peek` with each
+// size of up to eight bytes, and two larger ones.
+pub fn peek_at_many_sizes(pool: Pool, message: Message, at: Int) {
+  _ = pool.peek<0>(message, at)
+  _ = pool.peek<1>(message, at)
+  _ = pool.peek<2>(message, at)
+  _ = pool.peek<3>(message, at)
+  _ = pool.peek<4>(message, at)
+  _ = pool.peek<5>(message, at)
+  _ = pool.peek<6>(message, at)
+  _ = pool.peek<7>(message, at)
+  _ = pool.peek<8>(message, at)
+  _ = pool.peek<12>(message, at)
+  _ = pool.peek<16>(message, at)
 }

@@ -91,6 +91,7 @@ pub inline fn Pool.create(edit self, payload: [u8], headroom: Size = 0) -> Messa
   require headroom < @block_size()
   claim fails == not (old self).has_room_for(payload.size, headroom)
   claim if fails reason { reason == (old self).shortage(headroom + payload.size) }
+  claim if succeeds { @bytes_written() == old @bytes_written() + payload.size }
   claim if fails { identical(self, old self) }
   claim if succeeds and (old self).is_sound() { @has_made(old self, result, payload) }
   claim never allocates
@@ -173,6 +174,7 @@ pub inline fn Pool.prepend(edit self, edit message: Message, header: [u8]) fails
     == (header.size > (old self).headroom(old message)
       and not (old self).has_room_for(header.size, 0))
   claim if fails reason { reason == (old self).shortage(header.size) }
+  claim if succeeds { @bytes_written() == old @bytes_written() + header.size }
   claim if fails {
     identical(self, old self) and identical(message, old message)
   }
@@ -264,6 +266,7 @@ pub inline fn Pool.append(edit self, edit message: Message, trailer: [u8]) fails
     == (trailer.size > (old self).tailroom(old message)
       and not (old self).has_room_for(trailer.size, 0))
   claim if fails reason { reason == (old self).shortage(trailer.size) }
+  claim if succeeds { @bytes_written() == old @bytes_written() + trailer.size }
   claim if fails {
     identical(self, old self) and identical(message, old message)
   }
@@ -637,6 +640,7 @@ fn Pool.create_chain(edit self, payload: [u8], headroom: Size) -> Message fails 
   require headroom < @block_size(), not payload.is_empty()
   claim fails == not (old self).has_room_for(payload.size, headroom)
   claim if fails reason { reason == (old self).shortage(headroom + payload.size) }
+  claim if succeeds { @bytes_written() == old @bytes_written() + payload.size }
   claim if fails { identical(self, old self) }
   claim if succeeds and is_proper { @has_made(old self, result, payload) }
 
@@ -650,6 +654,7 @@ fn Pool.create_chain(edit self, payload: [u8], headroom: Size) -> Message fails 
   proof if is_proper { chain_of_one(self, head) }
   while not rest.is_empty() {
     invariant @blocks.block_size == old @blocks.block_size
+    invariant @bytes_written() + rest.size == old @bytes_written() + payload.size
     invariant ids.size > 0 and ids[0] == head and ids[ids.size - 1] == tail
     invariant count == ids.size + rest.size.ceil_div(@block_size())
     invariant if is_proper {
