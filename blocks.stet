@@ -119,21 +119,3 @@ pub spec fn Blocks.differs_only_in(self, before: Blocks, block: BlockId) -> Bool
       0 <= at - Int(block) * @block_size < @block_size or @bytes[at] == before.bytes[at]
     }
 }
-
-pub proof fn other_blocks_are_kept(
-  before: Blocks,
-  after: Blocks,
-  written: BlockId,
-  other: BlockId,
-  start: Int,
-  end: Int,
-) {
-  require after.differs_only_in(before, written), other != written
-  require before.contains(other, start, end), end <= before.bytes.size
-  claim after.bytes.size == before.bytes.size
-    and after.bytes[start..end] == before.bytes[start..end]
-
-  size = Int(before.block_size)
-  prove if Int(other) < Int(written) { Int(other) * size + size <= Int(written) * size }
-  prove if Int(other) > Int(written) { Int(written) * size + size <= Int(other) * size }
-}

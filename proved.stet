@@ -5,9 +5,7 @@
 // the messages that the pool has made and not taken back, since none can be copied or dropped.
 // Each method makes one real call on the last message or two, and `choose` can put any one last.
 
-import ./radiobuf {
-  Capacity, Exhausted, Message, Pool, messages_exchanged, message_moved_last, viewed_by_messages,
-}
+import ./radiobuf { Capacity, Exhausted, Message, Pool, messages_exchanged, viewed_by_messages }
 
 pub unique type Caller { pool: Pool, messages: List<Message> }
   // Each used link is in just one of these messages, and the rest are what `free_links` counts.
@@ -36,7 +34,6 @@ pub fn Caller.choose(edit self, which: Size) {
   require which < @messages.size
   claim @contents() == was.without(which) + [was[which]]
 
-  proof message_moved_last(@pool, @messages, which)
   message = @messages.remove(which)
   @messages.push(message)
 }
@@ -52,7 +49,6 @@ pub fn Caller.empty(edit self) {
   claim @contents() == (old self).contents() + [[]]
 
   message = @pool.empty()
-  proof messages_exchanged(@pool, @pool, @messages, [], [message])
   @messages.push(message)
 }
 

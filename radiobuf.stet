@@ -14,7 +14,7 @@ part rules, proofs/pool, proofs/chains, proofs/messages
 // A caller may ask this of its whole program, so each loop here is bounded by a count of links.
 must terminate
 
-import ./blocks { BlockId, Blocks, other_blocks_are_kept }
+import ./blocks { BlockId, Blocks }
 import ./links {
   Link, LinkId, Links, count_covers_holders, count_has_holders, follow_finds, has_no_repeats,
   recount, recount_copies, same_counts, taken_link_edited,
@@ -152,10 +152,7 @@ pub fn Pool.headroom(self, message: Message) -> Size {
       == if message.size > 0 and @is_alone(message.head) { @offset_of(message.head) } else { 0 }
   }
 
-  proof if @has(message) and message.link_count > 0 {
-    first_link(self, @chain(message))
-    alone_is_one(self, message.head)
-  }
+  proof if @has(message) and message.link_count > 0 { alone_is_one(self, message.head) }
 
   @room_in_front(message)
 }
@@ -244,10 +241,7 @@ pub fn Pool.tailroom(self, message: Message) -> Size {
     result == if message.size > 0 and @is_alone(message.tail) { behind } else { 0 }
   }
 
-  proof if @has(message) and message.link_count > 0 {
-    last_link(self, @chain(message))
-    alone_is_one(self, message.tail)
-  }
+  proof if @has(message) and message.link_count > 0 { alone_is_one(self, message.tail) }
 
   @room_behind(message)
 }
@@ -391,7 +385,8 @@ pub inline fn Pool.split_front(edit self, edit message: Message, count: Size) ->
     message.link_count -= link_count
     proof if is_proper {
       chain_cut(self, ids, link_count)
-      follow_finds(@links, next, ids[link_count..])
+      chain_is_followed(self, head, ids[..link_count])
+      chain_is_followed(self, next, ids[link_count..])
     }
   } else {
     rest = @split_link(tail, kept)
@@ -401,11 +396,11 @@ pub inline fn Pool.split_front(edit self, edit message: Message, count: Size) ->
     message.link_count -= link_count - 1
     proof if is_proper {
       chain_split(old self, split, self, ids, link_count - 1, kept, rest)
-      follow_finds(@links, rest, [rest] + ids[link_count..])
+      chain_is_followed(self, head, ids[..link_count])
+      chain_is_followed(self, rest, [rest] + ids[link_count..])
     }
   }
 
-  proof if is_proper { follow_finds(@links, head, ids[..link_count]) }
   message.size -= count
   Message { pool_id: @id, head, tail, link_count, size: count }
 }
@@ -438,8 +433,9 @@ pub inline fn Pool.join(edit self, edit front: Message, take back: Message) {
     @links.at(front.tail).size += more
     spec grown = self
     proof if is_proper {
-      first_link(old self, b)
+      // The two views that meet are these links', so the grown one has the bytes of both.
       last_link(old self, a)
+      first_link(old self, b)
       link_resized(old self, self, front.tail)
     }
 
@@ -526,10 +522,7 @@ inline fn Pool.locate(self, message: Message, at: Int, size: Size) -> Int? {
       and @blocks.bytes[start..start + size] == @bytes_of(message)[at..at + size]
   }
 
-  proof if is_proper {
-    first_link(self, @chain(message))
-    last_link(self, @chain(message))
-  }
+  proof if is_proper { first_link(self, @chain(message)) }
 
   if at > 0 {
     last = @links.at(message.tail)
@@ -548,6 +541,7 @@ inline fn copy_by_words<n>(source: [u8], edit target: [u8; n]) {
   claim target[..] == source
 
   for word in 0..n / 4 {
+    // The prover only unrolls short loops, so a caller's large peek needs this.
     invariant every at in 0..4 * word { target[at] == source[at] }
 
     target.store_le32(4 * word, source.load_le32(4 * word))
@@ -575,7 +569,6 @@ fn Pool.copy_out(self, head: LinkId, link_count: Size, at: Size, edit target: [u
 
   var id = head, skip = at, filled = 0
   for done in 0..link_count {
-    invariant skip >= 0 and 0 <= filled <= target.size and (skip == 0 or filled == 0)
     invariant if is_proper { target[..filled] == bytes[at..at + filled] }
     invariant if is_proper and filled < target.size {
       @bytes_in(ids[..done]).size + skip == at + filled and (done == link_count or id == ids[done])
@@ -625,10 +618,7 @@ inline fn Pool.create_in_block(edit self, payload: [u8], headroom: Size) -> Mess
   claim if is_proper { @has_made(old self, result, payload) }
 
   id = @fill_block(headroom, payload)
-  proof if is_proper {
-    chain_of_one(self, id)
-    follow_finds(@links, id, [id])
-  }
+  proof if is_proper { chain_of_one(self, id) }
 
   Message { pool_id: @id, head: id, tail: id, link_count: 1, size: payload.size }
 }
@@ -651,9 +641,7 @@ fn Pool.create_chain(edit self, payload: [u8], headroom: Size) -> Message fails 
   head = @fill_block(headroom, part)
   var tail = head, rest = payload[part.size..]
   spec var ids: [LinkId] = [head]
-  proof if is_proper { chain_of_one(self, head) }
   while not rest.is_empty() {
-    invariant @blocks.block_size == old @blocks.block_size
     invariant @bytes_written() + rest.size == old @bytes_written() + payload.size
     invariant ids.size > 0 and ids[0] == head and ids[ids.size - 1] == tail
     invariant count == ids.size + rest.size.ceil_div(@block_size())
@@ -926,7 +914,6 @@ fn Pool.drop_links_back(
   for links_gone in 0..link_count {
     spec kept = link_count - links_gone
 
-    invariant remaining <= count
     invariant if is_proper {
       @has_left(old self, ids, ids[..kept], bytes[..bytes.size - count + remaining])
         and (kept == 0 or id == ids[kept - 1])

@@ -2,15 +2,18 @@
 
 part of radiobuf
 
-proof fn bytes_join(pool: Pool, a: [LinkId], b: [LinkId]) {
-  claim pool.bytes_in(a + b) == pool.bytes_in(a) + pool.bytes_in(b)
-}
-
 proof fn same_views(before: Pool, a: [LinkId], after: Pool, b: [LinkId]) {
   require a.size == b.size, every i in 0..a.size { after.view(b[i]) == before.view(a[i]) }
   claim after.bytes_in(b) == before.bytes_in(a)
 
   flat_map_same(a, id => before.view(id), b, id => after.view(id))
+}
+
+proof fn chain_is_followed(pool: Pool, head: LinkId, ids: [LinkId]) {
+  require pool.is_chain(ids), ids.size == 0 or ids[0] == head
+  claim pool.links.follow(head, ids.size) == ids
+
+  follow_finds(pool.links, head, ids)
 }
 
 // A chain that has no part in an exchange is as it was.
@@ -39,7 +42,6 @@ proof fn chains_connected(before: Pool, after: Pool, a: [LinkId], b: [LinkId]) {
 
   views_unchanged(before, after)
   same_views(before, a + b, after, a + b)
-  bytes_join(before, a, b)
   follow_finds(after.links, a[0], a + b)
 }
 
@@ -74,8 +76,6 @@ proof fn bytes_around(pool: Pool, ids: [LinkId], at: Int) {
   require 0 <= at < ids.size
   claim pool.bytes_in(ids)
     == pool.bytes_in(ids[..at]) + pool.view(ids[at]) + pool.bytes_in(ids[at + 1..])
-
-  prove ids == ids[..at] + [ids[at]] + ids[at + 1..]
 }
 
 // Resizing one of a chain's links changes just that link's bytes.
@@ -97,7 +97,6 @@ proof fn chain_resized(before: Pool, after: Pool, ids: [LinkId], at: Int) {
   same_views(before, ids[..at], after, ids[..at])
   same_views(before, ids[at + 1..], after, ids[at + 1..])
   bytes_around(before, ids, at)
-  bytes_around(after, ids, at)
   follow_finds(after.links, ids[0], ids)
 }
 
@@ -125,9 +124,6 @@ proof fn chain_cut(pool: Pool, ids: [LinkId], at: Int) {
   require pool.is_chain(ids), 0 <= at <= ids.size
   claim pool.is_chain(ids[..at]) and pool.is_chain(ids[at..]) and are_apart(ids[..at], ids[at..])
   claim pool.bytes_in(ids) == pool.bytes_in(ids[..at]) + pool.bytes_in(ids[at..])
-
-  bytes_join(pool, ids[..at], ids[at..])
-  prove ids == ids[..at] + ids[at..]
 }
 
 // Whether all that's left of the chain `ids` is `rest`, which has these bytes.
@@ -141,8 +137,6 @@ proof fn first_link(pool: Pool, ids: [LinkId]) {
   claim pool.is_used(ids[0]) and pool.view(ids[0]).size == pool.link(ids[0]).size > 0
   claim pool.bytes_in(ids) == pool.view(ids[0]) + pool.bytes_in(ids[1..])
   claim ids.size == 1 or pool.link(ids[0]).next == ids[1]
-
-  bytes_around(pool, ids, 0)
 }
 
 proof fn last_link(pool: Pool, ids: [LinkId]) {
@@ -153,8 +147,6 @@ proof fn last_link(pool: Pool, ids: [LinkId]) {
   claim pool.is_used(ids[last]) and pool.view(ids[last]).size == pool.link(ids[last]).size > 0
   claim pool.bytes_in(ids) == pool.bytes_in(ids[..last]) + pool.view(ids[last])
   claim last == 0 or pool.link(ids[last]).previous == ids[last - 1]
-
-  bytes_around(pool, ids, last)
 }
 
 proof fn first_link_freed(before: Pool, after: Pool, ids: [LinkId]) {
@@ -166,7 +158,6 @@ proof fn first_link_freed(before: Pool, after: Pool, ids: [LinkId]) {
   claim after.links.follow(before.link(ids[0]).next, ids.size - 1) == ids[1..]
 
   first_link(before, ids)
-  chain_cut(before, ids, 1)
   chain_kept(before, after, [ids[0]], [], ids[1..])
   follow_finds(after.links, before.link(ids[0]).next, ids[1..])
 }
@@ -184,7 +175,6 @@ proof fn last_link_freed(before: Pool, after: Pool, ids: [LinkId]) {
   claim after.links.follow(ids[0], last) == ids[..last]
 
   last_link(before, ids)
-  chain_cut(before, ids, last)
   chain_kept(before, after, [ids[last]], [], ids[..last])
   follow_finds(after.links, ids[0], ids[..last])
 }
@@ -311,9 +301,6 @@ proof fn bytes_up_to(pool: Pool, ids: [LinkId], at: Int) {
   } else {
     pool.bytes_in(ids[..at + 1]) == pool.bytes_in(ids)
   }
-
-  bytes_around(pool, ids[..at + 1], at)
-  chain_cut(pool, ids, at + 1)
 }
 
 proof fn ends_are_between_links(pool: Pool, message: Message) {
@@ -340,21 +327,13 @@ proof fn cut_in_link(pool: Pool, message: Message, at: Int, kept: Int) {
     pool.bytes_in(ids[..taken]).size <= pool.bytes_in(ids[..at]).size
       or pool.bytes_in(ids[..taken]).size >= pool.bytes_in(ids[..at + 1]).size
   } by {
-    if taken <= at {
-      prefix_is_no_larger(pool, ids, taken, at)
-    } else {
-      prefix_is_no_larger(pool, ids, at + 1, taken)
-    }
+    if taken > at { prefix_is_no_larger(pool, ids, at + 1, taken) }
   }
 }
 
 proof fn prefix_is_no_larger(pool: Pool, ids: [LinkId], fewer: Int, more: Int) {
   require 0 <= fewer <= more <= ids.size
   claim pool.bytes_in(ids[..fewer]).size <= pool.bytes_in(ids[..more]).size
-
-  prove ids[..more] == ids[..fewer] + ids[fewer..more]
-
-  bytes_join(pool, ids[..fewer], ids[fewer..more])
 }
 
 proof fn views_step(views: Views) {
@@ -367,8 +346,4 @@ proof fn views_step(views: Views) {
     and pool.is_chain(ids[1..])
   claim pool.view(views.link).size > 0
     and views.bytes_left() == pool.view(views.link) + pool.bytes_in(ids[1..])
-
-  first_link(pool, ids)
-  chain_cut(pool, ids, 1)
-  follow_finds(pool.links, pool.link(views.link).next, ids[1..])
 }

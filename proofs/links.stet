@@ -36,14 +36,6 @@ pub proof fn count_covers_holders(links: Links, id: LinkId) {
 
   all = range_list(0, links.slots.size)
   if links.holds(id, block) {
-    prove all[Int(id)] == Int(id)
-    count_differs_at(
-      all,
-      Int(id),
-      at => links.holds(LinkId(u32.wrap(at)), block),
-      at => at != Int(id) and links.holds(LinkId(u32.wrap(at)), block),
-    )
-    count_range(all, at => at != Int(id) and links.holds(LinkId(u32.wrap(at)), block))
     prove every other: LinkId {
       if links.holds(other, block) { all[Int(other)] == Int(other) }
     }
@@ -68,7 +60,6 @@ pub proof fn follow_finds(links: Links, first: LinkId, ids: [LinkId]) {
   decreases ids.size
   claim links.follow(first, ids.size) == ids
 
-  unfold links.follow(first, ids.size)
   if ids.size > 0 { follow_finds(links, links.link(first).next, ids[1..]) }
 }
 
@@ -94,13 +85,7 @@ proof fn count_in_and_outside(links: Links, ids: [LinkId], block: BlockId) {
   claim links.holder_count(block) == links.holders_outside(ids, block) + links.count_in(ids, block)
 
   all = range_list(0, links.slots.size)
-  if ids.size == 0 {
-    count_same(
-      all,
-      at => links.holds(LinkId(u32.wrap(at)), block),
-      at => links.holds(LinkId(u32.wrap(at)), block) and not ids.has(LinkId(u32.wrap(at))),
-    )
-  } else {
+  if ids.size > 0 {
     rest = ids[1..]
     count_in_and_outside(links, rest, block)
     count_differs_at(
@@ -139,18 +124,5 @@ pub proof fn count_has_holders(links: Links, block: BlockId) {
     if links.holds(id, block) and links.holder_count(block) != 1 {
       any other: LinkId { other != id and links.holds(other, block) }
     }
-  } by {
-    if links.holds(id, block) {
-      all = range_list(0, links.slots.size)
-      count_differs_at(
-        all,
-        Int(id),
-        at => links.holds(LinkId(u32.wrap(at)), block),
-        at => at != Int(id) and links.holds(LinkId(u32.wrap(at)), block),
-      )
-      count_range(all, at => at != Int(id) and links.holds(LinkId(u32.wrap(at)), block))
-    }
   }
-
-  count_range(range_list(0, links.slots.size), at => links.holds(LinkId(u32.wrap(at)), block))
 }

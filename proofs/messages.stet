@@ -45,11 +45,6 @@ internal proof fn messages_exchanged(
   prove gotten.sum(message => message.link_count) == after.chains(gotten).size
 }
 
-internal proof fn message_moved_last(pool: Pool, messages: [Message], which: Int) {
-  require pool.has_just(messages), 0 <= which < messages.size
-  claim pool.has_just(messages.without(which) + [messages[which]])
-}
-
 internal proof fn viewed_by_messages(pool: Pool, messages: [Message]) {
   spec all = range_list(0, pool.block_count())
 

@@ -47,20 +47,6 @@ proof fn write_is_private(before: Pool, after: Pool, id: LinkId) {
   }
 
   count_covers_holders(before.links, id)
-  prove every other: LinkId {
-    if other != id and before.is_used(other) { after.view(other) == before.view(other) }
-  } by {
-    prove before.link(other).block != block
-    link = before.link(other)
-    other_blocks_are_kept(
-      before.blocks,
-      after.blocks,
-      block,
-      link.block,
-      link.start,
-      link.start + link.size,
-    )
-  }
 }
 
 spec fn Pool.has_connected(self, before: Pool, first: LinkId, second: LinkId) -> Bool {
@@ -96,7 +82,6 @@ proof fn link_resized(before: Pool, after: Pool, id: LinkId) {
   require before.is_sound(), before.is_used(id), after.has_resized(before, id)
   claim after.has_exchanged(before, [id], [id])
 
-  taken_link_edited(before.links, after.links, id)
   one_link_changed(before, after, id)
   if after.blocks.bytes != before.blocks.bytes { write_is_private(before, after, id) }
 }
@@ -132,9 +117,6 @@ proof fn block_has_one_state(pool: Pool, block: BlockId) {
   if ids.first_where(id => pool.link(id).block == block) is some(parked) {
     prove pool.links.role(parked) == :parked and pool.links.holds(parked, block)
     count_covers_holders(pool.links, parked)
-    prove not pool.is_viewed(block)
-  } else {
-    prove every id: LinkId { pool.links.holds(id, block) == pool.views_block(id, block) }
   }
 }
 
