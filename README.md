@@ -57,7 +57,7 @@ A `Message` is a chain of *links*, each of which views part of a *block*. It can
 | `block_size()`, `free_blocks()`, `free_links()`, `bytes_written()` | Describes the pool. | |
 
 - A call that runs out fails with `Exhausted`, which is `:blocks` or `:links`, and changes nothing.
-- A count beyond `message.size` panics, so test a length that came off the air first. So does passing a message to another pool.
+- A count beyond `message.size` panics, so test a length that came off the air first. So does passing a message to another pool, or asking for a whole block of headroom.
 - A pool takes `block_size + 8` bytes for each block and 24 for each link. Blocks and links that it has never needed are left untouched, so most of a roomy pool takes no real memory. No call's time depends on the pool's size, only on the links that it passes and the bytes that it copies.
 - Keep a few blocks and links in reserve. If held messages take the whole pool, a retry has nowhere to put its header. demo/simulation.stet shows one way.
 
@@ -83,14 +83,26 @@ bench/ passes 20 million messages through a stack with a window of 2,048 segment
 Each program keeps under 2 MB in memory, or 3 to 5 MB in a run where Linux backs part of the pool with huge pages.
 
 ## What's proved, and what's tested
-Proved, for calls that don't panic:
+Proved, for a pool of any size and after any series of calls that don't panic:
+- **A message reads back as the bytes put into it, whatever happens to others.** Each call leaves just the bytes and the size that the table above says, and every other message keeps its own. `views`, `copy_to`, `to_list` and `peek` give those bytes. `peek<n>` is proved for n from 0 to 8, 12 and 16.
+- **A block is free exactly when no message has a byte in it.** `free_blocks()` is the number of such blocks, and `free_links()` is the number of links that are in no message. So once every message is released, the whole pool is free.
+- Underneath that, each link is in just one message, or in one stack of free links, or has never been used. Each block's count equals the links that hold it. A released block usually stays *parked* with its last link, ready for the next header or payload, and then it belongs to no message.
+- `headroom` and `tailroom` are all of the block's bytes beyond that end of the message if no other link of any message views the block, and otherwise zero.
+- `create`, `prepend` and `append` fail exactly when the bytes fit neither in place nor in the free blocks that have a free link to go with them. The failure is `:blocks` if the free blocks are too few, and otherwise `:links`.
+- `hold` fails exactly when fewer links are free than the message has. `split_front` fails exactly when the cut is inside a link and none is free. Both fail with `:links`.
 - A call that fails leaves the pool and the message exactly as they were.
-- `create`, `prepend`, `append` and `hold` fail exactly when `free_blocks()` or `free_links()` is too few, and `split_front` fails only if no link is free. Those two counts, and the room that they find at each end of a message, are only tested.
-- Holding, splitting, joining, dropping and releasing change no byte in any block.
-- Those calls, and `create`, `prepend`, `append`, `peek` and `copy_to`, never allocate, so the pool never grows.
-- The store of unheld blocks has exactly those whose count of holders is zero, and hands out no other. A released block usually isn't put there, but stays *parked* with its last link, ready for the next header or payload. That parked blocks belong to no message, and that each count equals the links that hold the block, is only tested.
-- A write to one block changes no other.
+- `create`, `prepend` and `append` add just the size of what they're given to `bytes_written()`. Holding, splitting, joining, dropping and releasing change no byte in any block.
+- Those calls, `peek` and `copy_to` never allocate, and the pool never grows.
 
-Checked on every call: a block is written to only while its count is one, a message is used with its own pool, and counts and positions are in range.
+radiobuf.stet has the claims about one call, in terms that rules.stet defines. proved.stet carries them through any series of calls, so **a new call that edits a pool needs a method there.** The lemmas are in proofs/.
 
-Only tested: that every message reads back as the bytes put into it, and that blocks and links come back exactly when their last holder lets go. tests/model.tests compares all that after each of thousands of random steps with a plain version that has no links or counts. The demo and the benchmark are only tested too.
+The proofs stop at two things that they take as given. One is that a message can't be copied or dropped, which the compiler checks, and test/misuse.sh tries. The other is that two pools have different ids. Those are random 63-bit numbers, so don't give two pools the same fake `Random`.
+
+Checked on every call: a block is written to only while its count is one, a message is used with its own pool, and counts and positions are in range. tests/panics.tests tries each of a caller's mistakes on each call.
+
+Only tested:
+- That a proper call doesn't panic.
+- Where bytes are put, and so how many blocks and links a call takes: that `create` leaves the headroom that it was asked for, that a header or trailer that fits in place goes there, that a header in a fresh block goes at its end, and that `join` makes one link of two views that meet.
+- The demo and the benchmark.
+
+tests/model.tests compares all of the package's answers, after each of thousands of random steps, with a plain version that has no links or counts. Its blocks are from 1 byte to 4 GiB, its writes up to 192 KiB, and its pools up to 8 GiB, of which it touches very little.

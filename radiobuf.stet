@@ -6,6 +6,9 @@
 // The public calls are inlined, so that a header's size is a constant in them. Each handles the
 // usual cases itself, and leaves the rest to a plain helper. Those helpers take link ids and not a
 // Message, which lets the caller keep the Message in registers.
+//
+// The claims are in the terms of rules.stet. Many suppose that the pool is sound and has the
+// messages that it's given, which they call `is_proper`. proved.stet shows that it always is.
 
 pub module
 
