@@ -126,6 +126,17 @@ test "owns tells a pool's messages from another's, without a panic" {
   pool.release(message)
 }
 
+// In a test with parameters, as a caller's may be, Stet generates the answers of `Random` too.
+test "each of several pools owns only its own messages, in a generated test" (count: u8) {
+  var pools = List<Pool>()
+  for _ in 0..count % 8 { pools.push(new_pool()) }
+  for maker in 0..pools.size {
+    message = pools[maker].empty()
+    for asked in 0..pools.size { expect pools[asked].owns(message) == (asked == maker) }
+    pools[maker].release(message)
+  }
+}
+
 fn create_with_headroom(text: Str, headroom: Size) {
   var pool = new_pool()
   pool.release(pool.create(text, headroom) catch _ { panic("no room") })
