@@ -17,6 +17,7 @@ part rules, proofs/pool, proofs/chains, proofs/messages
 // A caller may ask this of its whole program, so each loop here is bounded by a count of links.
 must terminate
 
+import clock
 import ./blocks { BlockId, Blocks }
 import ./links {
   Link, LinkId, Links, count_covers_holders, count_has_holders, follow_finds, has_no_repeats,
@@ -57,7 +58,7 @@ pub fn Pool.new(block_size: Capacity, block_count: Capacity, link_count: Capacit
     and result.link_count() == link_count
 
   Pool {
-    id: Random.below(Int.max_value()),
+    id: clock.random_id(Int.max_value()),
     blocks: Blocks.new(u32(block_size), u32(block_count)),
     links: Links.new(u32(link_count)),
   }
