@@ -1,5 +1,5 @@
 #!/bin/sh
-# Shows that a program that mishandles a message doesn't build, and for the right reason.
+# Shows that a program that mishandles a message or a pool doesn't build, and for the right reason.
 set -e
 
 mkdir -p tmp/misuse
@@ -32,3 +32,22 @@ refused not-finished 'pool.drop_front(edit message, 1)'
 refused not-finished 'pool.prepend(edit message, "header")' 'pool.release(message)'
 refused use-after-move 'pool.release(message)' 'pool.release(message)'
 refused use-after-move 'pool.release(message)' '_ = pool.to_list(message)'
+refused use-after-move 'pool.join(edit message, message)' 'pool.release(message)'
+refused not-finished 'message = pool.empty()' 'pool.release(message)'
+refused unmet-trait 'twin = copy message' 'pool.release(twin)' 'pool.release(message)'
+
+# A copy of a pool would have its id, and so would accept its messages.
+refused unmet-trait 'var twin = copy pool' 'twin.release(message)'
+
+# Only the pool may say which links and bytes a message has.
+refused private-field 'message.size = 9' 'pool.release(message)'
+refused private-field 'message.link_count = 0' 'pool.release(message)'
+for field in pool_id head tail; do
+  refused private-field 'other = pool.empty()' "message.$field = other.$field" \
+    'pool.release(other)' 'pool.release(message)'
+done
+
+# A view can't be read once its block may have been reused.
+build 'views = pool.views(message)' 'Console.print("{views.count()}")' 'pool.release(message)'
+refused borrow-conflict \
+  'views = pool.views(message)' 'pool.release(message)' 'Console.print("{views.count()}")'
