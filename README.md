@@ -94,7 +94,7 @@ Proved, for a pool of any size and after any series of calls that don't panic:
 - `create`, `prepend` and `append` add just the size of what they're given to `bytes_written()`. Holding, splitting, joining, dropping and releasing change no byte in any block.
 - Those calls, `peek` and `copy_to` never allocate, and the pool never grows.
 
-radiobuf.stet has the claims about one call, in terms that rules.stet defines. proved.stet carries them through any series of calls, so **a new call that edits a pool needs a method there.** The lemmas are in proofs/.
+radiobuf.stet has the claims about one call, in terms that rules.stet defines. proved.stet carries them through any series of calls, so **a new call that edits a pool or a message needs a method there,** which test/every_call.sh checks. The lemmas are in proofs/.
 
 The proofs stop at two things that they take as given. One is that a message can't be copied or dropped, which the compiler checks, and test/misuse.sh tries. The other is that two pools have different ids. Those are random 63-bit numbers, so don't give two pools the same fake `Random`.
 
