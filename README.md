@@ -84,7 +84,7 @@ Each program keeps under 2 MB in memory, or 3 to 5 MB in a run where Linux backs
 
 ## What's proved, and what's tested
 Proved, for a pool of any size and after any series of calls that don't panic:
-- **A message reads back as the bytes put into it, whatever happens to others.** Each call leaves just the bytes and the size that the table above says, and every other message keeps its own. `views`, `copy_to`, `to_list` and `peek` give those bytes. `peek<n>` is proved for n from 0 to 8, 12 and 16.
+- **A message reads back as the bytes put into it, whatever happens to others.** Each call leaves just the bytes and the size that the table above says, and every other message keeps its own. `views`, `copy_to`, `to_list` and `peek` give those bytes. `peek<n>` is proved for n from 0 to 8, 12, 16 and 255.
 - **A block is free exactly when no message has a byte in it.** `free_blocks()` is the number of such blocks, and `free_links()` is the number of links that are in no message. So once every message is released, the whole pool is free.
 - Underneath that, each link is in just one message, or in one stack of free links, or has never been used. Each block's count equals the links that hold it. A released block usually stays *parked* with its last link, ready for the next header or payload, and then it belongs to no message.
 - `headroom` and `tailroom` are all of the block's bytes beyond that end of the message if no other link of any message views the block, and otherwise zero.

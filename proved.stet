@@ -209,7 +209,7 @@ pub proof fn nothing_leaks(caller: Caller) {
 }
 
 // A generic function is proved for the sizes that it's called with, so this calls `peek` with each
-// size of up to eight bytes, and two larger ones.
+// size of up to eight bytes, and some larger ones.
 pub fn peek_at_many_sizes(pool: Pool, message: Message, at: Int) {
   _ = pool.peek<0>(message, at)
   _ = pool.peek<1>(message, at)
@@ -222,4 +222,5 @@ pub fn peek_at_many_sizes(pool: Pool, message: Message, at: Int) {
   _ = pool.peek<8>(message, at)
   _ = pool.peek<12>(message, at)
   _ = pool.peek<16>(message, at)
+  _ = pool.peek<255>(message, at)
 }

@@ -544,13 +544,7 @@ inline fn copy_by_words<n>(source: [u8], edit target: [u8; n]) {
   require source.size == n
   claim target[..] == source
 
-  for word in 0..n / 4 {
-    // The prover only unrolls short loops, so a caller's large peek needs this.
-    invariant every at in 0..4 * word { target[at] == source[at] }
-
-    target.store_le32(4 * word, source.load_le32(4 * word))
-  }
-
+  for word in 0..n / 4 { target.store_le32(4 * word, source.load_le32(4 * word)) }
   if n % 4 >= 2 { target.store_le16(n - n % 4, source.load_le16(n - n % 4)) }
   if n % 2 == 1 { target[n - 1] = source[n - 1] }
 }

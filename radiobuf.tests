@@ -231,6 +231,17 @@ test "a peek of any size finds its bytes in the first link, the last, or neither
   pool.release(message)
 }
 
+test "a large peek finds its bytes too, whatever is left over after its whole words" {
+  text = List.filled_by(200, number => "{number}").join(" ")
+  var pool = Pool.new(each(7, 300, 1000), 100, 100)
+  message = pool.create(text, headroom: 3)
+  pool.expect_peeks<20>(message, text)
+  pool.expect_peeks<41>(message, text)
+  pool.expect_peeks<130>(message, text)
+  pool.expect_peeks<259>(message, text)
+  pool.release(message)
+}
+
 test "trailers go into the tailroom until it's used up, and then into a fresh link" {
   var pool = small_pool(), message = pool.create("over")
   expect pool.append(edit message, "aaa") succeeds
