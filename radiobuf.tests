@@ -306,3 +306,29 @@ test "a message may have more than 4 GiB, in many views of one block" {
   expect pool.to_list(front) == [4, 5, 6, 7, 8] and pool.free_links() == 8192
   pool.release(front)
 }
+
+// Each call's walk passes more links than 16 bits could count, or stops megabytes into one link.
+test "megabytes can be read, dropped, split and joined, in tiny blocks or in one" {
+  size = 3 << 20
+  count = size - 1001
+  block_size = each(32, 2 * size)
+  payload = List.filled_by(size, at => u8(at % 251))
+  var pool = Pool.new(block_size, 2 * size / block_size, 1 << 18)
+  var message = pool.create(payload)
+  expect pool.peek<2>(message, count) == [payload[count], payload[count + 1]]
+
+  pool.drop_back(edit message, count)
+  expect pool.to_list(message) == payload[..size - count]
+  expect pool.append(edit message, payload[size - count..]) succeeds
+  pool.drop_front(edit message, count)
+  expect pool.to_list(message) == payload[count..]
+  expect pool.prepend(edit message, payload[..count]) succeeds
+
+  var front = pool.split_front(edit message, count - 1) catch _ { panic("no room") }
+  pool.join(edit front, message)
+  var copied = List.filled(count, u8(0))
+  pool.copy_to(front, size - count, edit copied)
+  expect copied == payload[size - count..] and pool.to_list(front) == payload
+  pool.release(front)
+  expect pool.free_blocks() == 2 * size / block_size and pool.free_links() == 1 << 18
+}
