@@ -98,6 +98,7 @@ pub inline fn Pool.create(edit self, payload: [u8], headroom: Size = 0) -> Messa
   claim if succeeds { @bytes_written() == old @bytes_written() + payload.size }
   claim if fails { identical(self, old self) }
   claim if succeeds and (old self).is_sound() { @has_made(old self, result, payload) }
+  claim if succeeds and (old self).is_sound() and payload.size > 0 { @is_packed(result, headroom) }
   claim never allocates
 
   if payload.is_empty() {
@@ -614,6 +615,7 @@ inline fn Pool.create_in_block(edit self, payload: [u8], headroom: Size) -> Mess
   spec is_proper = (old self).is_sound() and payload.size > 0
 
   claim if is_proper { @has_made(old self, result, payload) }
+  claim if is_proper { @is_packed(result, headroom) }
 
   id = @fill_block(headroom, payload)
   proof if is_proper { chain_of_one(self, id) }
@@ -631,6 +633,7 @@ fn Pool.create_chain(edit self, payload: [u8], headroom: Size) -> Message fails 
   claim if succeeds { @bytes_written() == old @bytes_written() + payload.size }
   claim if fails { identical(self, old self) }
   claim if succeeds and is_proper { @has_made(old self, result, payload) }
+  claim if succeeds and is_proper { @is_packed(result, headroom) }
 
   count = (headroom + payload.size).ceil_div(@block_size())
   if count > @links.parked_count { @park_links(count) }
@@ -645,6 +648,12 @@ fn Pool.create_chain(edit self, payload: [u8], headroom: Size) -> Message fails 
     invariant count == ids.size + rest.size.ceil_div(@block_size())
     invariant if is_proper {
       @has_exchanged(old self, [], ids) and @is_chain(ids) and @bytes_in(ids) + rest == payload
+    }
+
+    invariant if is_proper { @room_before(head) == headroom }
+    invariant if is_proper {
+      @room_after(tail) == ids.size * @block_size() - headroom - (payload.size - rest.size)
+        and (rest.size == 0 or @room_after(tail) == 0)
     }
 
     spec before = self
@@ -673,6 +682,10 @@ inline fn Pool.fill_block(edit self, offset: Size, source: [u8]) -> LinkId {
 
   claim if is_proper {
     @has_exchanged(old self, [], [result]) and @view(result) == source
+  }
+
+  claim if is_proper {
+    @room_before(result) == offset and @room_after(result) == @block_size() - offset - source.size
   }
 
   id = @links.pop_parked()

@@ -154,6 +154,23 @@ spec fn Pool.offset_of(self, id: LinkId) -> Int {
   @link(id).start - Int(@link(id).block) * @block_size()
 }
 
+// How many bytes could be written in place on each side of a link's view. At a message's ends,
+// these are its headroom and its tailroom.
+spec fn Pool.room_before(self, id: LinkId) -> Int {
+  if @blocks.holder_count(@link(id).block) == 1 { @offset_of(id) } else { 0 }
+}
+
+spec fn Pool.room_after(self, id: LinkId) -> Int {
+  behind = @block_size() - @offset_of(id) - @link(id).size
+  if @blocks.holder_count(@link(id).block) == 1 { behind } else { 0 }
+}
+
+// Whether a message has this headroom, and fills each of its blocks from there until its bytes end.
+spec fn Pool.is_packed(self, message: Message, headroom: Int) -> Bool {
+  @room_before(message.head) == headroom
+    and headroom + message.size + @room_after(message.tail) == message.link_count * @block_size()
+}
+
 // Whether the first `count` bytes of a message are just those of some whole links.
 spec fn Pool.is_between_links(self, message: Message, count: Int) -> Bool {
   ids = @chain(message)
