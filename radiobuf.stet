@@ -172,6 +172,11 @@ pub inline fn Pool.prepend(edit self, edit message: Message, header: [u8]) fails
     @has_rewritten(old self, old message, message, header + (old self).bytes_of(old message))
   }
 
+  claim if succeeds and is_proper {
+    @has_placed_header(old self, old message, message, header.size)
+  }
+
+  claim if succeeds and is_proper { @has_moved_no_bytes(old self) }
   claim fails
     == (header.size > (old self).headroom(old message)
       and not (old self).has_room_for(header.size, 0))
@@ -199,6 +204,10 @@ pub inline fn Pool.prepend(edit self, edit message: Message, header: [u8]) fails
     @attach_front(edit message, front, proof_only(old self))
   } else {
     front = @create_chain(header, headroom: header.size.round_up(@block_size()) - header.size)
+    prove if is_proper {
+      @room_before(front.head) == front.link_count * @block_size() - header.size
+    }
+
     @attach_front(edit message, front, proof_only(old self))
   }
 }
@@ -261,6 +270,11 @@ pub inline fn Pool.append(edit self, edit message: Message, trailer: [u8]) fails
     @has_rewritten(old self, old message, message, (old self).bytes_of(old message) + trailer)
   }
 
+  claim if succeeds and is_proper {
+    @has_placed_trailer(old self, old message, message, trailer.size)
+  }
+
+  claim if succeeds and is_proper { @has_moved_no_bytes(old self) }
   claim fails
     == (trailer.size > (old self).tailroom(old message)
       and not (old self).has_room_for(trailer.size, 0))
@@ -729,6 +743,7 @@ inline fn Pool.attach_front(
 
   claim if is_proper {
     @has_rewritten(before, old message, message, header + before.bytes_of(old message))
+      and @links.has_views_of(old @links)
   }
 
   proof if is_proper { message_kept(before, self, [], @chain(front), message) }
@@ -754,6 +769,7 @@ inline fn Pool.attach_back(
 
   claim if is_proper {
     @has_rewritten(before, old message, message, before.bytes_of(old message) + trailer)
+      and @links.has_views_of(old @links)
   }
 
   proof if is_proper { message_kept(before, self, [], @chain(back), message) }

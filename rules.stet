@@ -168,7 +168,42 @@ spec fn Pool.room_after(self, id: LinkId) -> Int {
 // Whether a message has this headroom, and fills each of its blocks from there until its bytes end.
 spec fn Pool.is_packed(self, message: Message, headroom: Int) -> Bool {
   @room_before(message.head) == headroom
+    and message.link_count == (headroom + message.size).ceil_div(max(@block_size(), 1))
     and headroom + message.size + @room_after(message.tail) == message.link_count * @block_size()
+}
+
+// Whether a header has gone into the headroom if it fitted there, and otherwise at the very end of
+// as few fresh links as could hold it.
+spec fn Pool.has_placed_header(self, before: Pool, was: Message, now: Message, size: Int) -> Bool {
+  room = if was.size > 0 { before.room_before(was.head) } else { 0 }
+  fresh = now.link_count - was.link_count
+  if size <= room {
+    fresh == 0 and (now.size == 0 or @room_before(now.head) == room - size)
+  } else {
+    @room_before(now.head) == fresh * @block_size() - size
+  }
+}
+
+// The same for a trailer, which goes at the very start of its fresh links.
+spec fn Pool.has_placed_trailer(self, before: Pool, was: Message, now: Message, size: Int) -> Bool {
+  room = if was.size > 0 { before.room_after(was.tail) } else { 0 }
+  fresh = now.link_count - was.link_count
+  if size <= room {
+    fresh == 0 and (now.size == 0 or @room_after(now.tail) == room - size)
+  } else {
+    @room_after(now.tail) == fresh * @block_size() - size
+  }
+}
+
+// Whether each link that was used still views all the places that it did, so that no payload has
+// been shifted to make room.
+spec fn Pool.has_moved_no_bytes(self, before: Pool) -> Bool {
+  every id: LinkId {
+    if before.is_used(id) {
+      (was, now) = (before.link(id), @link(id))
+      @is_used(id) and now.start <= was.start and now.start + now.size >= was.start + was.size
+    }
+  }
 }
 
 // Whether the first `count` bytes of a message are just those of some whole links.
