@@ -90,6 +90,7 @@ Proved, for a pool of any size and after any series of calls that don't panic:
 - `headroom` and `tailroom` are all of the block's bytes beyond that end of the message if no other link of any message views the block, and otherwise zero.
 - `create` leaves a payload just the headroom that it was asked for, and uses as few links as it then can.
 - A header or trailer that fits in place goes there. Otherwise it takes as few fresh links as could hold it, and a header goes at their very end and a trailer at their start. Either way, the bytes that were already there stay where they lie.
+- `hold` takes a link for each of the message's. `split_front` takes one only if it cuts inside a link, and `join` gives one back exactly when two views meet inside a block.
 - `create`, `prepend` and `append` fail exactly when the bytes fit neither in place nor in the free blocks that have a free link to go with them. The failure is `:blocks` if the free blocks are too few, and otherwise `:links`.
 - `hold` fails exactly when fewer links are free than the message has. `split_front` fails exactly when the cut is inside a link and none is free. Both fail with `:links`.
 - A call that fails leaves the pool and the message exactly as they were.
@@ -104,7 +105,6 @@ Checked on every call: a block is written to only while its count is one, a mess
 
 Only tested:
 - That a proper call doesn't panic.
-- That `join` makes one link of two views that meet.
 - The demo and the benchmark.
 
 tests/model.tests compares all of the package's answers, after each of thousands of random steps, with a plain version that has no links or counts. Its blocks are from 1 byte to 4 GiB, its writes up to 192 KiB, and its pools up to 8 GiB, of which it touches very little.

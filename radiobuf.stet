@@ -133,6 +133,7 @@ pub inline fn Pool.release(edit self, take message: Message) {
 pub inline fn Pool.hold(edit self, message: Message) -> Message fails Exhausted {
   require @owns(message)
   claim fails == (message.link_count > old @free_links())
+  claim if succeeds { result.link_count == message.link_count }
   claim never fails :blocks
   claim if fails { identical(self, old self) }
   claim if succeeds and (old self).has(message) {
@@ -353,6 +354,11 @@ pub inline fn Pool.split_front(edit self, edit message: Message, count: Size) ->
 
   require @owns(message), count <= message.size
   claim if succeeds and is_proper { @has_split(old self, old message, count, result, message) }
+  claim if succeeds and is_proper {
+    result.link_count + message.link_count
+      == ids.size + Int(not (old self).is_between_links(old message, count))
+  }
+
   claim if fails { old @free_links() == 0 }
   claim if is_proper {
     fails == (old @free_links() == 0 and not (old self).is_between_links(old message, count))
@@ -433,6 +439,10 @@ pub inline fn Pool.join(edit self, edit front: Message, take back: Message) {
 
   require @owns(front), @owns(back)
   claim if is_proper { @has_joined(old self, old front, old back, front) }
+  claim if is_proper {
+    front.link_count == a.size + b.size - Int((old self).meet_in_a_block(old front, old back))
+  }
+
   claim @blocks.bytes == old @blocks.bytes
   claim never allocates
 

@@ -206,6 +206,14 @@ spec fn Pool.has_moved_no_bytes(self, before: Pool) -> Bool {
   }
 }
 
+// Whether one message's first byte comes right after another's last, in the same block.
+spec fn Pool.meet_in_a_block(self, front: Message, back: Message) -> Bool {
+  front.size > 0
+    and back.size > 0
+    and @link(front.tail).block == @link(back.head).block
+    and @offset_of(front.tail) + @link(front.tail).size == @offset_of(back.head)
+}
+
 // Whether the first `count` bytes of a message are just those of some whole links.
 spec fn Pool.is_between_links(self, message: Message, count: Int) -> Bool {
   ids = @chain(message)
