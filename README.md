@@ -96,6 +96,7 @@ Proved, for a pool of any size and after any series of calls that don't panic:
 - A call that fails leaves the pool and the message exactly as they were.
 - `create`, `prepend` and `append` add just the size of what they're given to `bytes_written()`. Holding, splitting, joining, dropping and releasing change no byte in any block.
 - Those calls, `peek` and `copy_to` never allocate, and the pool never grows.
+- A proper call of `release`, `drop_front`, `drop_back`, `copy_to`, `to_list`, `headroom` or `tailroom` never panics, though `to_list` may run out of memory.
 
 radiobuf.stet has the claims about one call, in terms that rules.stet defines. proved.stet carries them through any series of calls, so **a new call that edits a pool or a message needs a method there,** which test/every_call.sh checks. The lemmas are in proofs/.
 
@@ -104,7 +105,7 @@ The proofs stop at two things that they take as given. One is that a message can
 Checked on every call: a block is written to only while its count is one, a message is used with its own pool, and counts and positions are in range. tests/panics.tests tries each of a caller's mistakes on each call.
 
 Only tested:
-- That a proper call doesn't panic.
+- That a proper call of any other function doesn't panic.
 - The demo and the benchmark.
 
 tests/model.tests compares all of the package's answers, after each of thousands of random steps, with a plain version that has no links or counts. Its blocks are from 1 byte to 4 GiB, its writes up to 192 KiB, and its pools up to 8 GiB, of which it touches very little.

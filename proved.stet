@@ -41,8 +41,24 @@ pub fn Caller.choose(edit self, which: Size) {
 pub fn Caller.read(self, which: Size) -> List<u8> {
   require which < @messages.size
   claim result == @contents()[which] and result.size == @messages[which].size
+  claim never panics
 
   @pool.to_list(@messages[which])
+}
+
+pub fn Caller.copy_to(self, which: Size, at: Size, edit target: [u8]) {
+  require which < @messages.size, at + target.size <= @messages[which].size
+  claim never panics
+
+  @pool.copy_to(@messages[which], at, edit target)
+}
+
+// The claims on when `prepend` and `append` fail suppose that these two calls return.
+pub fn Caller.room(self, which: Size) -> (Size, Size) {
+  require which < @messages.size
+  claim never panics
+
+  (@pool.headroom(@messages[which]), @pool.tailroom(@messages[which]))
 }
 
 pub fn Caller.empty(edit self) {
@@ -77,6 +93,7 @@ pub fn Caller.release(edit self) {
 
   require @messages.size >= 1
   claim @contents() == was[..was.size - 1]
+  claim never panics
 
   @pool.release(@messages.remove(@messages.size - 1))
   proof messages_exchanged(old @pool, @pool, @messages, (old @messages)[@messages.size..], [])
@@ -122,6 +139,7 @@ pub fn Caller.drop_front(edit self, count: Size) {
 
   require @messages.size >= 1, count <= @messages[@messages.size - 1].size
   claim @contents() == was[..last] + [was[last][count..]]
+  claim never panics
 
   @pool.drop_front(edit @messages[@messages.size - 1], count)
   proof messages_exchanged(
@@ -139,6 +157,7 @@ pub fn Caller.drop_back(edit self, count: Size) {
 
   require @messages.size >= 1, count <= @messages[@messages.size - 1].size
   claim @contents() == was[..last] + [was[last][..was[last].size - count]]
+  claim never panics
 
   @pool.drop_back(edit @messages[@messages.size - 1], count)
   proof messages_exchanged(

@@ -21,7 +21,7 @@ import clock
 import ./blocks { BlockId, Blocks }
 import ./links {
   Link, LinkId, Links, count_covers_holders, count_has_holders, follow_finds, has_no_repeats,
-  recount, recount_copies, same_counts, taken_link_edited,
+  recount, recount_copies, same_counts, taken_link_edited, taken_link_is_counted,
 }
 
 // Blocks, links and the bytes of a block are numbered in 32 bits, which keeps a link to 24 bytes.
@@ -859,6 +859,7 @@ inline fn Pool.release_link(edit self, id: LinkId) {
 
   claim if is_proper { @has_exchanged(old self, [id], []) }
 
+  proof if is_proper { taken_link_is_counted(@links, id) }
   block = @links.at(id).block
   if @blocks.is_shared(block) {
     @blocks.remove_holder(block)

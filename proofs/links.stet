@@ -126,3 +126,13 @@ pub proof fn count_has_holders(links: Links, block: BlockId) {
     }
   }
 }
+
+// While a link is taken, not all of them are free, so freeing it can't overflow a count.
+pub proof fn taken_link_is_counted(links: Links, id: LinkId) {
+  require links.is_sound(), links.role(id) == :taken
+  claim Int(id) < links.capacity() and links.free_count() < links.capacity() < 1 << 32
+
+  touched = [id] + links.parked + links.bare
+  prove has_no_repeats(touched)
+  pigeonhole_in_range(touched, each => Int(each), 0, links.slots.size - links.untouched_count)
+}
