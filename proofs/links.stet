@@ -133,6 +133,5 @@ pub proof fn taken_link_is_counted(links: Links, id: LinkId) {
   claim Int(id) < links.capacity() and links.free_count() < links.capacity() < 1 << 32
 
   touched = [id] + links.parked + links.bare
-  prove has_no_repeats(touched)
   pigeonhole_in_range(touched, each => Int(each), 0, links.slots.size - links.untouched_count)
 }
