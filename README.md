@@ -58,7 +58,8 @@ A `Message` is a chain of *links*, each of which views part of a *block*. It can
 
 - A call that runs out fails with `Exhausted`, which is `:blocks` or `:links`, and changes nothing.
 - A count beyond `message.size` panics, so test a length that came off the air first. So does passing a message to another pool, or asking for a whole block of headroom.
-- A pool takes `block_size + 8` bytes for each block and 24 for each link. Blocks and links that it has never needed are left untouched, so most of a roomy pool takes no real memory. No call's time depends on the pool's size, only on the links that it passes and the bytes that it copies.
+- A message can't grow past 2^56 bytes, which takes millions of views of a huge block, and a call that would make it do so panics.
+- A pool takes `block_size + 8` bytes for each block and 24 for each link, and `Pool.new` stops the program if it can't have them. Apart from 4 bytes a block, what it has never needed is left untouched, so most of a roomy pool takes no real memory. After `new`, no call's time depends on the pool's size, only on the links that it passes and the bytes that it copies.
 - Keep a few blocks and links in reserve. If held messages take the whole pool, a retry has nowhere to put its header. demo/simulation.stet shows one way.
 
 ## The demo
@@ -68,7 +69,7 @@ demo/ is a small walkie-talkie stack. It cuts messages into numbered segments, h
     tmp/demo
     tmp/demo --blocks 32 --loss 30 --messages 100000
 
-The first run carries 3 million messages in 24 million frames, from a pool of about 3 MB, in about 2.5 seconds on one core of our test machine. The second keeps running its pool dry. `--help` lists the options.
+The first run carries 3 million messages in 24 million frames, from a pool of 3.7 MB, in about 2.5 seconds on one core of our test machine. The second keeps running its pool dry. `--help` lists the options.
 
 demo/main.counts is a profile, which makes the demo about 5% faster. After a large change, take it again:
 
@@ -88,7 +89,7 @@ Proved, for a pool of any size and after any series of calls that don't panic:
 - **A block is free exactly when no message has a byte in it.** `free_blocks()` is the number of such blocks, and `free_links()` is the number of links that are in no message. So once every message is released, the whole pool is free.
 - Underneath that, each link is in just one message, or in one stack of free links, or has never been used. Each block's count equals the links that hold it. A released block usually stays *parked* with its last link, ready for the next header or payload, and then it belongs to no message.
 - `headroom` and `tailroom` are all of the block's bytes beyond that end of the message if no other link of any message views the block, and otherwise zero.
-- `create` leaves a payload just the headroom that it was asked for, and uses as few links as it then can.
+- `create` leaves a payload that isn't empty just the headroom that it was asked for, and uses as few links as it then can.
 - A header or trailer that fits in place goes there. Otherwise it takes as few fresh links as could hold it, and a header goes at their very end and a trailer at their start. Either way, the bytes that were already there stay where they lie.
 - `hold` takes a link for each of the message's. `split_front` takes one only if it cuts inside a link, and `join` gives one back exactly when two views meet inside a block.
 - `create`, `prepend` and `append` fail exactly when the bytes fit neither in place nor in the free blocks that have a free link to go with them. The failure is `:blocks` if the free blocks are too few, and otherwise `:links`.
@@ -100,12 +101,16 @@ Proved, for a pool of any size and after any series of calls that don't panic:
 
 radiobuf.stet has the claims about one call, in terms that rules.stet defines. proved.stet carries them through any series of calls, so **a new call that edits a pool or a message needs a method there,** which test/every_call.sh checks. The lemmas are in proofs/.
 
-The proofs stop at two things that they take as given. One is that a message can't be copied or dropped, which the compiler checks, and test/misuse.sh tries. The other is that two pools have different ids. Those are random 63-bit numbers, so don't give two pools the same fake `Random`.
+The proofs stop at two things that they take as given. One is that a message can't be copied, forged or dropped, nor a pool copied, which the compiler checks, and test/misuse.sh tries. The other is that two pools have different ids. Those are random 63-bit numbers, so a fake `Random` mustn't give two pools the same `bytes`.
 
 Checked on every call: a block is written to only while its count is one, a message is used with its own pool, and counts and positions are in range. tests/panics.tests tries each of a caller's mistakes on each call.
 
 Only tested:
 - That a proper call of any other function doesn't panic.
+- That two pools get different ids.
+- `peek<n>` for any other n.
 - The demo and the benchmark.
+
+What this page says of time and of real memory was only measured by hand.
 
 tests/model.tests compares all of the package's answers, after each of thousands of random steps, with a plain version that has no links or counts. Its blocks are from 1 byte to 4 GiB, its writes up to 192 KiB, and its pools up to 8 GiB, of which it touches very little.

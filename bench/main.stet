@@ -1,4 +1,4 @@
-// Times the package on the load in TICKET.md, written as an ordinary caller would write it.
+// Times the package on a protocol stack's load, written as an ordinary caller would write it.
 
 import cli
 import ./stack
