@@ -43,6 +43,7 @@ A `Message` is a chain of *links*, each of which views part of a *block*. It can
 | Call on a `Pool` | What it does | What it may run out of |
 |-|-|-|
 | `create(payload, headroom: 0)` | Copies a payload in. The headroom has to be less than a block. | blocks, links |
+| `blank(size, headroom: 0)` | Makes a message of zeros, which lies as a payload of that size would. | blocks, links |
 | `empty()` | Returns a message of no bytes, to join others to. | |
 | `hold(message)` | Returns a second message that shares the first one's blocks. | links |
 | `release(message)` | Lets go of a message. | |

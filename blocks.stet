@@ -75,24 +75,39 @@ pub inline fn Blocks.read(self, start: Int, size: Size) -> [u8] {
 // Where a block begins among all the pool's bytes.
 pub inline fn Blocks.start_of(self, block: BlockId) -> Int { Int(block) * @block_size }
 
-// This is the only way to change a block's bytes, and it refuses a block that's shared. It returns
-// where they now are among all the pool's bytes.
+// Each call that changes a block's bytes refuses a block that's shared. This one returns where they
+// now are among all the pool's bytes.
 pub inline fn Blocks.write(edit self, block: BlockId, offset: Size, source: [u8]) -> Size {
   require @holders[Int(block)] == 1, source.size <= Int(@block_size) - offset
-  claim @bytes.size == old @bytes.size
   claim result == Int(block) * @block_size + offset
-    and @contains(block, result, result + source.size)
-  claim result + source.size <= @bytes.size and @bytes[result..result + source.size] == source
-  claim every at in 0..@bytes.size {
-    result <= at < result + source.size or @bytes[at] == (old @bytes)[at]
-  }
-
-  claim @differs_only_in(old self, block)
+  claim @has_written(old self, block, result, result + source.size)
+    and @bytes[result..result + source.size] == source
 
   start = @start_of(block) + offset
   @bytes[start..start + source.size].copy_from(source)
   @bytes_written += source.size
   start
+}
+
+// Does as `write` would with `size` zeros, but doesn't count them as written.
+pub inline fn Blocks.clear(edit self, block: BlockId, offset: Size, size: Size) -> Size {
+  require @holders[Int(block)] == 1, size <= Int(@block_size) - offset
+  claim result == Int(block) * @block_size + offset
+  claim @has_written(old self, block, result, result + size)
+    and @bytes[result..result + size] == repeated_byte(0, size)
+
+  start = @start_of(block) + offset
+  @bytes[start..start + size].fill(0)
+  start
+}
+
+// Whether no byte has changed outside a range of the pool's bytes, which is inside this block.
+pub spec fn Blocks.has_written(self, before: Blocks, block: BlockId, start: Int, end: Int) -> Bool {
+  @bytes.size == before.bytes.size
+    and @contains(block, start, end)
+    and 0 <= start <= end <= @bytes.size
+    and (every at in 0..@bytes.size { start <= at < end or @bytes[at] == before.bytes[at] })
+    and @differs_only_in(before, block)
 }
 
 // Whether one block's count of holders has changed by `change`, and no other's has.

@@ -77,6 +77,15 @@ pub fn Caller.create(edit self, payload: [u8], headroom: Size) fails Exhausted {
   @messages.push(message)
 }
 
+pub fn Caller.blank(edit self, size: Size, headroom: Size) fails Exhausted {
+  require headroom < @pool.block_size()
+  claim @contents() == (old self).contents() + if succeeds { [repeated_byte(0, size)] } else { [] }
+
+  message = @pool.blank(size, headroom)
+  proof messages_exchanged(old @pool, @pool, @messages, [], [message])
+  @messages.push(message)
+}
+
 pub fn Caller.hold(edit self) fails Exhausted {
   spec was = (old self).contents()
 

@@ -23,6 +23,7 @@ import ./links {
   Link, LinkId, Links, count_covers_holders, count_has_holders, follow_finds, has_no_repeats,
   recount, recount_copies, same_counts, taken_link_edited, taken_link_is_counted,
 }
+import ./payload { Payload }
 
 // Blocks, links and the bytes of a block are numbered in 32 bits, which keeps a link to 24 bytes.
 pub type Capacity = Int where 1 <= it < 1 << 32
@@ -108,6 +109,23 @@ pub inline fn Pool.create(edit self, payload: [u8], headroom: Size = 0) -> Messa
   } else {
     @create_chain(payload, headroom)
   }
+}
+
+// Makes a message of zeros, for a driver to fill. It lies as a payload of that size would.
+pub fn Pool.blank(edit self, size: Size, headroom: Size = 0) -> Message fails Exhausted {
+  require headroom < @block_size()
+  claim fails == not (old self).has_room_for(size, headroom)
+  claim if fails reason { reason == (old self).shortage(headroom + size) }
+  claim @bytes_written() == old @bytes_written()
+  claim if fails { identical(self, old self) }
+  claim if succeeds and (old self).is_sound() {
+    @has_made(old self, result, repeated_byte(0, size))
+  }
+
+  claim if succeeds and (old self).is_sound() and size > 0 { @is_packed(result, headroom) }
+  claim never allocates
+
+  if size == 0 { @empty() } else { @fill_chain(:zeros(size), headroom) }
 }
 
 // Lets go of a message. Each block that nothing else holds returns to the pool.
@@ -641,7 +659,7 @@ inline fn Pool.create_in_block(edit self, payload: [u8], headroom: Size) -> Mess
   claim if is_proper { @has_made(old self, result, payload) }
   claim if is_proper { @is_packed(result, headroom) }
 
-  id = @fill_block(headroom, payload)
+  id = @fill_block(headroom, :given(payload))
   proof if is_proper { chain_of_one(self, id) }
 
   Message { pool_id: @id, head: id, tail: id, link_count: 1, size: payload.size }
@@ -649,39 +667,50 @@ inline fn Pool.create_in_block(edit self, payload: [u8], headroom: Size) -> Mess
 
 // Does the work of `create` for a payload that may need several blocks.
 fn Pool.create_chain(edit self, payload: [u8], headroom: Size) -> Message fails Exhausted {
+  @fill_chain(:given(payload), headroom)
+}
+
+// This is inlined so that its loop needn't ask which kind of payload it has.
+inline fn Pool.fill_chain(edit self, payload: Payload, headroom: Size) -> Message fails Exhausted {
   spec is_proper = (old self).is_sound()
 
-  require headroom < @block_size(), not payload.is_empty()
-  claim fails == not (old self).has_room_for(payload.size, headroom)
-  claim if fails reason { reason == (old self).shortage(headroom + payload.size) }
-  claim if succeeds { @bytes_written() == old @bytes_written() + payload.size }
+  require headroom < @block_size(), payload.size() > 0
+  claim fails == not (old self).has_room_for(payload.size(), headroom)
+  claim if fails reason { reason == (old self).shortage(headroom + payload.size()) }
+  claim if succeeds {
+    @bytes_written() == old @bytes_written() + payload.written_size()
+  }
+
   claim if fails { identical(self, old self) }
-  claim if succeeds and is_proper { @has_made(old self, result, payload) }
+  claim if succeeds and is_proper { @has_made(old self, result, payload.bytes()) }
   claim if succeeds and is_proper { @is_packed(result, headroom) }
 
-  count = (headroom + payload.size).ceil_div(@block_size())
+  count = (headroom + payload.size()).ceil_div(@block_size())
   if count > @links.parked_count { @park_links(count) }
 
-  part = payload.first_items(@block_size() - headroom)
+  (part, later) = payload.cut(@block_size() - headroom)
   head = @fill_block(headroom, part)
-  var tail = head, rest = payload[part.size..]
+  var tail = head, rest = later
   spec var ids: [LinkId] = [head]
-  while not rest.is_empty() {
-    invariant @bytes_written() + rest.size == old @bytes_written() + payload.size
+  while rest.size() > 0 {
+    invariant @bytes_written() + rest.written_size()
+      == old @bytes_written() + payload.written_size()
     invariant ids.size > 0 and ids[0] == head and ids[ids.size - 1] == tail
-    invariant count == ids.size + rest.size.ceil_div(@block_size())
+    invariant count == ids.size + rest.size().ceil_div(@block_size())
     invariant if is_proper {
-      @has_exchanged(old self, [], ids) and @is_chain(ids) and @bytes_in(ids) + rest == payload
+      @has_exchanged(old self, [], ids)
+        and @is_chain(ids)
+        and @bytes_in(ids) + rest.bytes() == payload.bytes()
     }
 
     invariant if is_proper { @room_before(head) == headroom }
     invariant if is_proper {
-      @room_after(tail) == ids.size * @block_size() - headroom - (payload.size - rest.size)
-        and (rest.size == 0 or @room_after(tail) == 0)
+      @room_after(tail) == ids.size * @block_size() - headroom - (payload.size() - rest.size())
+        and (rest.size() == 0 or @room_after(tail) == 0)
     }
 
     spec before = self
-    next_part = rest.first_items(@block_size())
+    (next_part, next_rest) = rest.cut(@block_size())
     id = @fill_block(0, next_part)
     spec filled = self
     @links.connect(tail, id)
@@ -693,30 +722,34 @@ fn Pool.create_chain(edit self, payload: [u8], headroom: Size) -> Message fails 
 
     spec ids = ids + [id]
     tail = id
-    rest = rest[next_part.size..]
+    rest = next_rest
   }
 
   proof if is_proper { follow_finds(@links, head, ids) }
-  Message { pool_id: @id, head, tail, link_count: count, size: payload.size }
+  Message { pool_id: @id, head, tail, link_count: count, size: payload.size() }
 }
 
 // Copies bytes into the block of a parked link, and returns that link, which now views them.
-inline fn Pool.fill_block(edit self, offset: Size, source: [u8]) -> LinkId {
-  spec is_proper = (old self).is_sound() and source.size > 0
+inline fn Pool.fill_block(edit self, offset: Size, source: Payload) -> LinkId {
+  spec is_proper = (old self).is_sound() and source.size() > 0
 
   claim if is_proper {
-    @has_exchanged(old self, [], [result]) and @view(result) == source
+    @has_exchanged(old self, [], [result]) and @view(result) == source.bytes()
   }
 
   claim if is_proper {
-    @room_before(result) == offset and @room_after(result) == @block_size() - offset - source.size
+    @room_before(result) == offset and @room_after(result) == @block_size() - offset - source.size()
   }
 
   id = @links.pop_parked()
   spec popped = @links
   edit link = @links.at(id)
-  link.start = @blocks.write(link.block, offset, source)
-  link.size = u32(source.size)
+  link.start = match source {
+    :given(bytes) => @blocks.write(link.block, offset, bytes)
+    :zeros(size) => @blocks.clear(link.block, offset, size)
+  }
+
+  link.size = u32(source.size())
   proof if is_proper {
     taken_link_edited(popped, @links, id)
     one_link_changed(old self, self, id)

@@ -332,3 +332,24 @@ test "megabytes can be read, dropped, split and joined, in tiny blocks or in one
   pool.release(front)
   expect pool.free_blocks() == 2 * size / block_size and pool.free_links() == 1 << 18
 }
+
+fn Pool.blank_and_release(edit self, size: Size, headroom: Size = 0) {
+  @release(@blank(size, headroom))
+}
+
+test "a blank is all zeros, whatever its blocks held before" {
+  var pool = Pool.new(8, 2, 2)
+  pool.create_and_release("S".repeat(16))
+  expect pool.blank_and_release(15, headroom: 2) fails :blocks
+  message = pool.blank(12, headroom: 2)
+  expect pool.views(message).map(view => copy view) == List.filled(2, List.filled(6, u8(0)))
+  expect pool.headroom(message) == 2 and pool.bytes_written() == 16
+  pool.release(message)
+}
+
+test "a blank that doesn't fit takes nothing from the pool, however large it is" {
+  var pool = small_pool(link_count: 3)
+  expect pool.blank_and_release(1 << 56, headroom: 7) fails :blocks
+  expect pool.blank_and_release(25) fails :links
+  expect pool.free_blocks() == 4 and pool.free_links() == 3
+}

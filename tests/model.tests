@@ -69,6 +69,7 @@ fn Model.place_in_fresh_blocks(edit self, values: [u8], offset: Int) -> List<Byt
 // and are taken modulo what there is.
 type Step =
   | create(size: Amount, headroom: Amount)
+  | blank(size: Amount, headroom: Amount)
   | release(which: Amount)
   | hold(which: Amount)
   | prepend(which: Amount, size: Amount)
@@ -86,6 +87,11 @@ fn Model.apply(edit self, step: Step, fresh: [u8]) {
   match step {
     :create(size, headroom) => {
       bytes = @place_in_fresh_blocks(fresh[..size], headroom)
+      @messages.push(bytes)
+    }
+    :blank(size, headroom) => {
+      bytes = @place_in_fresh_blocks(List.filled(size, u8(0)), headroom)
+      @bytes_written -= size
       @messages.push(bytes)
     }
     :release(which) => @messages.remove(which)
@@ -138,9 +144,10 @@ fn Model.attempt(edit self, step: Step, fresh: [u8]) -> Exhausted? {
 // Brings a step's numbers into range, or returns none if there are too few messages for it.
 fn Model.in_range(self, step: Step) -> Step? {
   total = @messages.size
-  if total == 0 and step is not :create(_, _) { return none }
+  if total == 0 and step is not :create(_, _) | :blank(_, _) { return none }
   match step {
     :create(size, headroom) => :create(size % @write_limit, headroom % @block_size)
+    :blank(size, headroom) => :blank(size % @write_limit, headroom % @block_size)
     :release(which) => :release(which % total)
     :hold(which) => :hold(which % total)
     :prepend(which, size) => :prepend(which % total, size % @write_limit)
@@ -157,6 +164,7 @@ fn Model.count_in(self, which: Int, count: Amount) -> Amount { count % (@message
 fn apply(edit pool: Pool, edit messages: List<Message>, step: Step, fresh: [u8]) {
   match step {
     :create(size, headroom) => messages.push(pool.create(fresh[..size], headroom))
+    :blank(size, headroom) => messages.push(pool.blank(size, headroom))
     :release(which) => pool.release(messages.remove(which))
     :hold(which) => {
       held = pool.hold(messages[which])
@@ -262,7 +270,7 @@ fn random_step(edit rng: random.Rng) -> Step {
 }
 
 fn step_of(edit rng: random.Rng, which: Amount, payload_size: Amount, amount: Amount) -> Step {
-  match rng.below(11) {
+  match rng.below(12) {
     0 => :create(payload_size, amount)
     1 | 2 => :release(which)
     3 => :hold(which)
@@ -271,6 +279,7 @@ fn step_of(edit rng: random.Rng, which: Amount, payload_size: Amount, amount: Am
     6 => :drop_front(which, amount)
     7 => :drop_back(which, amount)
     8 => :split_front(which, amount)
+    9 => :blank(payload_size, amount)
     else => :join(which, rng.below(24))
   }
 }
@@ -318,6 +327,7 @@ test "a pool of more than 4 GiB agrees with the plain version" {
   var rng = random.new(block_count)
   steps = List.filled_by(1500, _ => match random_step(edit rng) {
     :create(size, gap) if rng.chance(0.5) => Step.create(size, block_size - 1 - gap)
+    :blank(size, gap) if rng.chance(0.5) => Step.blank(size, block_size - 1 - gap)
     step => step
   })
 

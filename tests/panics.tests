@@ -148,6 +148,18 @@ test "headroom of a whole block panics" {
   expect panic_of(() => create_with_headroom(text, 8)) == "Requires"
 }
 
+fn make_blank(size: Int, headroom: Int) {
+  var pool = new_pool()
+  pool.release(pool.blank(size, headroom) catch _ { panic("no room") })
+}
+
+test "a blank panics for a whole block of headroom, or a negative size" {
+  size = each(0, 4, 22)
+  expect panic_of(() => make_blank(size, 7)) is none
+  expect panic_of(() => make_blank(size, 8)) == "Requires"
+  expect panic_of(() => make_blank(-1, 0)) == "Where"
+}
+
 fn create_pool(sizes: [Int; 3]) { _ = Pool.new(sizes[0], sizes[1], sizes[2]) }
 
 test "a pool with a size or a count outside its limits panics" {
