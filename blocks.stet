@@ -101,6 +101,14 @@ pub inline fn Blocks.clear(edit self, block: BlockId, offset: Size, size: Size) 
   start
 }
 
+// Does as `write` would with `size` of the pool's own bytes, from position `from` on.
+pub inline fn Blocks.copy_in(edit self, block: BlockId, offset: Size, from: Size, size: Size) {
+  require @holders[Int(block)] == 1, size <= Int(@block_size) - offset, from + size <= @bytes.size
+
+  @bytes.copy_items(from, @start_of(block) + offset, size)
+  @bytes_written += size
+}
+
 // Whether no byte has changed outside a range of the pool's bytes, which is inside this block.
 pub spec fn Blocks.has_written(self, before: Blocks, block: BlockId, start: Int, end: Int) -> Bool {
   @bytes.size == before.bytes.size

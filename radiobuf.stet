@@ -12,9 +12,9 @@
 
 pub module
 
-part rules, proofs/pool, proofs/chains, proofs/messages
+part pieces, rules, proofs/pool, proofs/chains, proofs/messages
 
-// A caller may ask this of its whole program, so each loop here is bounded by a count of links.
+// A caller may ask this of its whole program, so each loop here is bounded by links or bytes.
 must terminate
 
 import clock
@@ -504,6 +504,22 @@ pub inline fn Pool.join(edit self, edit front: Message, take back: Message) {
     front.tail = tail
     front.link_count += link_count
     proof if is_proper { chains_connected(old self, self, a, b) }
+  }
+}
+
+// Replaces a message's bytes from position `at` on. Those in shared blocks go to fresh ones.
+pub fn Pool.overwrite(edit self, edit message: Message, at: Size, bytes: [u8]) fails Exhausted {
+  require @owns(message), at + bytes.size <= message.size
+  claim never allocates
+
+  if bytes.is_empty() { return }
+
+  @unshare(edit message, at, bytes.size, keeps_bytes: false)
+  var span = @find_span(message, at, bytes.size)
+  while span.size > 0 {
+    part = bytes[bytes.size - span.size..][..@piece_size(span)]
+    _ = @blocks.write(@links.at(span.link).block, @piece_offset(span), part)
+    span = @after_piece(span)
   }
 }
 
@@ -1045,12 +1061,19 @@ fn Pool.bare_links(edit self, count: Int) fails Exhausted {
       @links.push_bare(id)
       proof if before.is_sound() { one_link_changed(before, self, id) }
     } else {
-      id = @links.pop_parked()
-      @blocks.remove_holder(@links.at(id).block)
-      @links.push_bare(id)
-      proof if before.is_sound() { one_link_changed(before, self, id) }
+      @unpark_link()
     }
   }
+}
+
+// Parts a parked link from its block. Both stay free.
+inline fn Pool.unpark_link(edit self) {
+  claim if (old self).is_sound() { @has_exchanged(old self, [], []) }
+
+  id = @links.pop_parked()
+  @blocks.remove_holder(@links.at(id).block)
+  @links.push_bare(id)
+  proof if (old self).is_sound() { one_link_changed(old self, self, id) }
 }
 
 // Whether the free blocks that have a free link to go with them can hold these bytes.

@@ -20,13 +20,15 @@ type Model {
   bytes_written: Int = 0,
 }
 
+fn starts_run(bytes: [Byte], at: Int) -> Bool {
+  at == 0 or bytes[at].block != bytes[at - 1].block or bytes[at].offset != bytes[at - 1].offset + 1
+}
+
 // Returns the first byte of each run.
 fn run_starts(bytes: [Byte]) -> List<Byte> {
   var starts = List<Byte>()
   for at, byte in bytes {
-    if at == 0 or byte.block != bytes[at - 1].block or byte.offset != bytes[at - 1].offset + 1 {
-      starts.push(byte)
-    }
+    if starts_run(bytes, at) { starts.push(byte) }
   }
 
   starts
@@ -65,6 +67,38 @@ fn Model.place_in_fresh_blocks(edit self, values: [u8], offset: Int) -> List<Byt
   @place(values, block, offset)
 }
 
+// Returns where each piece of a range starts and ends.
+fn Model.pieces(self, which: Int, at: Int, size: Int) -> List<(Int, Int)> {
+  var pieces = List<(Int, Int)>()
+  for position in at..at + size {
+    if position == at or starts_run(@messages[which], position) {
+      pieces.push((position, position))
+    }
+
+    pieces[pieces.size - 1].1 += 1
+  }
+
+  pieces
+}
+
+fn Model.move_to_fresh_block(edit self, which: Int, start: Int, end: Int) {
+  for position in start..end { @messages[which][position].block = @next_block }
+  @next_block += 1
+}
+
+// Moves each piece that's still shared when its turn comes, and returns how many bytes moved.
+fn Model.move_shared(edit self, which: Int, at: Int, size: Int) -> Int {
+  var moved = 0
+  for (start, end) in @pieces(which, at, size) {
+    if @is_shared(@messages[which][start].block) {
+      @move_to_fresh_block(which, start, end)
+      moved += end - start
+    }
+  }
+
+  moved
+}
+
 // Each step adds the messages that it makes to the end of the list. Its numbers may be too large,
 // and are taken modulo what there is.
 type Step =
@@ -78,6 +112,7 @@ type Step =
   | drop_back(which: Amount, count: Amount)
   | split_front(which: Amount, count: Amount)
   | join(which: Amount, back: Amount)
+  | overwrite(which: Amount, at: Amount, size: Amount)
 
 type Amount = Int where 0 <= it < 1 << 32
 type Few = Int where 1 <= it <= 24
@@ -128,15 +163,38 @@ fn Model.apply(edit self, step: Step, fresh: [u8]) {
       bytes = @messages.remove(back)
       @messages[which].append(bytes)
     }
+    :overwrite(which, at, size) => {
+      _ = @move_shared(which, at, size)
+      @bytes_written += size
+      for done in 0..size { @messages[which][at + done].value = fresh[done] }
+    }
   }
 }
 
-// A step is refused exactly if the pool couldn't hold what it would leave.
+fn Model.shortage(self) -> Exhausted? {
+  if @free_blocks() < 0 { :blocks } else if @free_links() < 0 { :links } else { none }
+}
+
+// What the pool would be short of if every piece of a range that's shared now were to move.
+fn Model.shortage_to_move(self, which: Int, at: Int, size: Int) -> Exhausted? {
+  var after = copy self
+  for (start, end) in @pieces(which, at, size) {
+    if @is_shared(@messages[which][start].block) { after.move_to_fresh_block(which, start, end) }
+  }
+
+  // A block that its last viewer leaves comes free too late to count.
+  if after.next_block - @next_block > @free_blocks() { :blocks } else { after.shortage() }
+}
+
+// A step is refused exactly if the pool couldn't hold what it would move, or what it would leave.
 fn Model.attempt(edit self, step: Step, fresh: [u8]) -> Exhausted? {
+  if step is :overwrite(which, at, size) and @shortage_to_move(which, at, size) is some(reason) {
+    return reason
+  }
+
   var after = copy self
   after.apply(step, fresh)
-  if after.free_blocks() < 0 { return :blocks }
-  if after.free_links() < 0 { return :links }
+  if after.shortage() is some(reason) { return reason }
   self = after
   none
 }
@@ -156,10 +214,19 @@ fn Model.in_range(self, step: Step) -> Step? {
     :drop_back(which, count) => :drop_back(which % total, @count_in(which % total, count))
     :split_front(which, count) => :split_front(which % total, @count_in(which % total, count))
     :join(which, back) => if total < 2 { none } else { :join(which % (total - 1), back % total) }
+    :overwrite(which, at, size) => {
+      (start, count) = @range_in(which % total, at, size)
+      :overwrite(which % total, start, count)
+    }
   }
 }
 
 fn Model.count_in(self, which: Int, count: Amount) -> Amount { count % (@messages[which].size + 1) }
+
+fn Model.range_in(self, which: Int, at: Amount, size: Amount) -> (Amount, Amount) {
+  count = @count_in(which, size % @write_limit)
+  (at % (@messages[which].size - count + 1), count)
+}
 
 fn apply(edit pool: Pool, edit messages: List<Message>, step: Step, fresh: [u8]) {
   match step {
@@ -182,6 +249,7 @@ fn apply(edit pool: Pool, edit messages: List<Message>, step: Step, fresh: [u8])
       message = messages.remove(back)
       pool.join(edit messages[which], message)
     }
+    :overwrite(which, at, size) => pool.overwrite(edit messages[which], at, fresh[..size])
   }
 }
 
@@ -270,7 +338,7 @@ fn random_step(edit rng: random.Rng) -> Step {
 }
 
 fn step_of(edit rng: random.Rng, which: Amount, payload_size: Amount, amount: Amount) -> Step {
-  match rng.below(12) {
+  match rng.below(13) {
     0 => :create(payload_size, amount)
     1 | 2 => :release(which)
     3 => :hold(which)
@@ -280,6 +348,7 @@ fn step_of(edit rng: random.Rng, which: Amount, payload_size: Amount, amount: Am
     7 => :drop_back(which, amount)
     8 => :split_front(which, amount)
     9 => :blank(payload_size, amount)
+    10 => :overwrite(which, amount, payload_size)
     else => :join(which, rng.below(24))
   }
 }

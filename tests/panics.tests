@@ -49,6 +49,31 @@ test "a negative count panics" {
   expect panic_of(() => call_with_count(call, "over", -1)) == "Where"
 }
 
+type Change = overwrite
+
+// The message is held in a dry pool, so a range that's allowed may fail, but mustn't panic.
+fn change_range(change: Change, at: Int, size: Int) {
+  var pool = Pool.new(8, 2, 4)
+  message = pool.create("ABCDEFGHIJ", headroom: 2) catch _ { panic("no room") }
+  var held = pool.hold(message) catch _ { panic("no room") }
+  match change {
+    :overwrite => pool.overwrite(edit held, at, "x".repeat(size)) catch _ {}
+  }
+
+  pool.release(held)
+  pool.release(message)
+}
+
+test "changing a range that isn't all inside the message panics" {
+  change = each(Change.all)
+  for (at, size) in [(8, 2), (10, 0), (0, 10)] {
+    expect panic_of(() => change_range(change, at, size)) is none
+    expect panic_of(() => change_range(change, at + 1, size)) == "Requires"
+    expect panic_of(() => change_range(change, at, size + 1)) == "Requires"
+    expect panic_of(() => change_range(change, -1, size)) == "Where"
+  }
+}
+
 type Call =
   | release
   | hold
@@ -59,6 +84,7 @@ type Call =
   | split_front
   | join_as_front
   | join_as_back
+  | overwrite
   | views
   | peek
   | copy_to
@@ -87,6 +113,7 @@ fn call_with_message(call: Call, edit pool: Pool, take message: Message) -> Mess
       pool.release(front)
       return none
     }
+    :overwrite => pool.overwrite(edit message, 0, "") catch _ { panic("no room") }
     :views => _ = pool.views(message)
     :peek => _ = pool.peek<1>(message)
     :copy_to => pool.copy_to(message, 0, edit nothing)
