@@ -52,6 +52,7 @@ A `Message` is a chain of *links*, each of which views part of a *block*. It can
 | `split_front(edit message, count)` | Takes off the first bytes, as a message of their own. | a link |
 | `join(edit front, back)` | Moves all of `back` to the end of `front`. | |
 | `overwrite(edit message, at, bytes)` | Replaces the bytes from position `at` on. | blocks, links |
+| `edit_bytes(edit message, at, count, change)` | Hands `change` those bytes as writable slices. | blocks, links |
 | `views(message)` | Goes through the bytes where they lie, as slices. | |
 | `peek<n>(message, at: 0)` | Returns n bytes as an array, or none if they aren't all there. | |
 | `copy_to(message, at, edit target)`, `to_list(message)` | Copies bytes out. | |

@@ -109,6 +109,20 @@ pub inline fn Blocks.copy_in(edit self, block: BlockId, offset: Size, from: Size
   @bytes_written += size
 }
 
+// Lets `change` edit some of a block's bytes, which doesn't count as writing them.
+pub inline fn Blocks.lend(
+  edit self,
+  block: BlockId,
+  offset: Size,
+  size: Size,
+  change: fn(edit [u8]),
+) {
+  require @holders[Int(block)] == 1, size <= Int(@block_size) - offset
+
+  start = @start_of(block) + offset
+  change(edit @bytes[start..start + size])
+}
+
 // Whether no byte has changed outside a range of the pool's bytes, which is inside this block.
 pub spec fn Blocks.has_written(self, before: Blocks, block: BlockId, start: Int, end: Int) -> Bool {
   @bytes.size == before.bytes.size

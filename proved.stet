@@ -252,3 +252,11 @@ pub fn peek_at_many_sizes(pool: Pool, message: Message, at: Int) {
   _ = pool.peek<16>(message, at)
   _ = pool.peek<255>(message, at)
 }
+
+// `edit_bytes` can't make this claim itself, since that would forbid a caller's code to allocate.
+pub fn edit_without_allocating(edit pool: Pool, edit message: Message, at: Size, count: Size)
+    fails Exhausted {
+  claim never allocates
+
+  pool.edit_bytes(edit message, at, count, (edit slice) => slice.reverse())
+}

@@ -523,6 +523,27 @@ pub fn Pool.overwrite(edit self, edit message: Message, at: Size, bytes: [u8]) f
   }
 }
 
+// Hands `change` the `count` bytes from position `at` on, in order, as a slice for each link. None
+// is empty. Those in shared blocks are first copied to fresh ones.
+pub fn Pool.edit_bytes(
+  edit self,
+  edit message: Message,
+  at: Size,
+  count: Size,
+  change: fn(edit [u8]),
+) fails Exhausted {
+  require @owns(message), at + count <= message.size
+
+  if count == 0 { return }
+
+  @unshare(edit message, at, count, keeps_bytes: true)
+  var span = @find_span(message, at, count)
+  while span.size > 0 {
+    @blocks.lend(@links.at(span.link).block, @piece_offset(span), @piece_size(span), change)
+    span = @after_piece(span)
+  }
+}
+
 // Goes through a message's bytes where they lie, with a slice for each link. None is empty.
 pub inline fn Pool.views(self, message: Message) -> Views {
   from self

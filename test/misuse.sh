@@ -51,3 +51,13 @@ done
 build 'views = pool.views(message)' 'Console.print("{views.count()}")' 'pool.release(message)'
 refused borrow-conflict \
   'views = pool.views(message)' 'pool.release(message)' 'Console.print("{views.count()}")'
+
+# An edit's code may keep a copy of a slice, but not the slice, and can't reach past it.
+edit() { echo "pool.edit_bytes(edit message, 1, 2, (edit slice) => $1) catch _ {}"; }
+build 'var kept = List<u8>()' "$(edit 'kept.extend(slice)')" 'pool.release(message)' \
+  'Console.print("{kept.size}")'
+refused borrow-escapes 'var kept: [u8] = ""' "$(edit 'kept = slice')" 'pool.release(message)' \
+  'Console.print("{kept.size}")'
+refused immutable "$(edit 'slice = "longer"')" 'pool.release(message)'
+refused unknown-member "$(edit 'slice.push(0)')" 'pool.release(message)'
+refused edit-overlap "$(edit 'slice.fill(u8(pool.free_links()))')" 'pool.release(message)'

@@ -20,6 +20,20 @@ fn create_and_hold(edit pool: Pool, text: Str = "ABCDEFGHIJ") -> (Message, Messa
   (message, held)
 }
 
+// Edits a message to have `text` from position `at` on, and returns the slices that it was handed.
+fn edit_to(edit pool: Pool, edit message: Message, at: Size, text: Str) -> List<Text> {
+  var handed = List<Text>(), done = 0
+  pool.edit_bytes(edit message, at, text.size, (edit slice) => {
+    handed.push(slice.utf8_lossy())
+    slice.copy_from(text.bytes[done..done + slice.size])
+    done += slice.size
+  }) catch _ {
+    panic("no room")
+  }
+
+  handed
+}
+
 test "bytes that aren't shared are overwritten where they lie, even in a dry pool" {
   var pool = new_pool(blocks: 2, links: 2), message = pool.create("ABCDEFGHIJ", headroom: 2)
   expect free(pool) == (0, 0)
@@ -55,7 +69,12 @@ test "a change that's short of blocks or links changes nothing" {
   var pool = new_pool(blocks, links), refusals = List<Exhausted>()
   var (message, held) = create_and_hold(edit pool)
   pool.overwrite(edit held, 4, "wxyz") catch refusal { refusals.push(refusal) }
-  expect refusals == [reason]
+  var calls = 0
+  pool.edit_bytes(edit held, 4, 4, (edit _slice) => calls += 1) catch refusal {
+    refusals.push(refusal)
+  }
+
+  expect refusals == [reason, reason] and calls == 0
   expect layout(pool, held) == "ABCDEF|GHIJ" and layout(pool, message) == "ABCDEF|GHIJ"
   expect free(pool) == (blocks - 2, links - 4) and pool.bytes_written() == 10
   pool.release(message)
@@ -76,7 +95,86 @@ test "an empty range takes nothing, even inside a shared link or at the very end
   var pool = new_pool(blocks: 2, links: 4)
   var (message, held) = create_and_hold(edit pool)
   expect pool.overwrite(edit held, at, "") succeeds
+  expect edit_to(edit pool, edit held, at, "").is_empty()
   expect layout(pool, held) == "ABCDEF|GHIJ" and free(pool) == (0, 0)
   pool.release(message)
   pool.release(held)
+}
+
+test "a hold that's wholly edited has room for a header and a trailer again" {
+  var pool = new_pool()
+  var (message, held) = create_and_hold(edit pool, "hello")
+  expect edit_to(edit pool, edit held, 0, "HELLO") == ["hello"]
+  expect layout(pool, message) == "hello" and layout(pool, held) == "HELLO"
+  expect pool.headroom(message) == 2 and pool.tailroom(message) == 1
+  expect pool.headroom(held) == 2 and pool.tailroom(held) == 1 and pool.bytes_written() == 10
+  expect pool.prepend(edit held, "#1") succeeds
+  expect pool.append(edit held, "!") succeeds
+  expect layout(pool, held) == "#1HELLO!" and free(pool) == (6, 14)
+  pool.release(message)
+  pool.release(held)
+}
+
+test "an edit copies its shared piece, and not its other one" {
+  var pool = new_pool()
+  var (message, held) = create_and_hold(edit pool, "ABCDEF")
+  expect pool.prepend(edit held, "123") succeeds
+  expect edit_to(edit pool, edit held, 1, "xxxx") == ["23", "AB"]
+  expect layout(pool, held) == "1xx|xx|CDEF" and layout(pool, message) == "ABCDEF"
+  expect free(pool) == (5, 12) and pool.bytes_written() == 11
+  pool.release(message)
+  pool.release(held)
+}
+
+test "two views of the same bytes are edited apart, and the second stays where it lies" {
+  var pool = new_pool(), handed = List<Text>(), step = u8(0)
+  var (message, held) = create_and_hold(edit pool, "ab")
+  pool.join(edit message, held)
+  expect pool.edit_bytes(edit message, 0, 4, (edit slice) => {
+    handed.push(slice.utf8_lossy())
+    for edit byte in slice {
+      step += 1
+      byte += step
+    }
+  }) succeeds
+
+  expect handed == ["ab", "ab"] and layout(pool, message) == "bd|df"
+  expect free(pool) == (6, 14) and pool.bytes_written() == 4
+  pool.release(message)
+}
+
+test "a driver can receive into a blank, and drop what it didn't fill" {
+  var pool = new_pool(blocks: 2, links: 2)
+  pool.release(pool.create("S".repeat(16)))
+  var message = pool.blank(12, headroom: 2)
+  expect edit_to(edit pool, edit message, 0, "hello") == ["\0".repeat(5)]
+  pool.drop_back(edit message, 7)
+  expect layout(pool, message) == "hello" and pool.headroom(message) == 2
+  expect free(pool) == (1, 1) and pool.bytes_written() == 16
+  pool.release(message)
+}
+
+// Each walk passes more links than 16 bits could count, or stops megabytes into one link.
+test "megabytes can be overwritten and edited, in tiny blocks or in one" {
+  (size, at, count) = (3 << 20, (1 << 20) + 21, (1 << 20) + 1001)
+  block_size = each(16, 2 * size)
+  payload = List.filled_by(count, position => u8(position % 251))
+  var pool = Pool.new(block_size, 3 * size.ceil_div(block_size), 1 << 20)
+  zeros = pool.blank(size)
+  var written = pool.hold(zeros) catch _ { panic("no room") }
+  expect pool.overwrite(edit written, at, payload) succeeds
+  var edited = pool.hold(written) catch _ { panic("no room") }
+  expect pool.edit_bytes(edit edited, at, count, (edit slice) => {
+    for edit byte in slice { byte += 1 }
+  }) succeeds
+
+  (front, back) = (List.filled(at, u8(0)), List.filled(size - at - count, u8(0)))
+  expect pool.to_list(zeros) == List.filled(size, u8(0))
+  expect pool.to_list(written) == front + payload + back
+  expect pool.to_list(edited) == front + payload.map(byte => byte + 1) + back
+  expect pool.bytes_written() == 2 * count
+  pool.release(zeros)
+  pool.release(written)
+  pool.release(edited)
+  expect free(pool) == (3 * size.ceil_div(block_size), 1 << 20)
 }

@@ -18,6 +18,8 @@ type Model {
   messages: List<List<Byte>>,
   next_block: Int = 0,
   bytes_written: Int = 0,
+  // The slices that the latest step handed to the caller's code.
+  handed: List<List<u8>> = [],
 }
 
 fn starts_run(bytes: [Byte], at: Int) -> Bool {
@@ -113,6 +115,7 @@ type Step =
   | split_front(which: Amount, count: Amount)
   | join(which: Amount, back: Amount)
   | overwrite(which: Amount, at: Amount, size: Amount)
+  | edit_bytes(which: Amount, at: Amount, size: Amount)
 
 type Amount = Int where 0 <= it < 1 << 32
 type Few = Int where 1 <= it <= 24
@@ -168,6 +171,15 @@ fn Model.apply(edit self, step: Step, fresh: [u8]) {
       @bytes_written += size
       for done in 0..size { @messages[which][at + done].value = fresh[done] }
     }
+    :edit_bytes(which, at, size) => {
+      for (start, end) in @pieces(which, at, size) {
+        @handed.push(@messages[which][start..end].map(byte => byte.value))
+      }
+
+      moved = @move_shared(which, at, size)
+      @bytes_written += moved
+      for done in 0..size { @messages[which][at + done].value ^= fresh[done] }
+    }
   }
 }
 
@@ -188,7 +200,9 @@ fn Model.shortage_to_move(self, which: Int, at: Int, size: Int) -> Exhausted? {
 
 // A step is refused exactly if the pool couldn't hold what it would move, or what it would leave.
 fn Model.attempt(edit self, step: Step, fresh: [u8]) -> Exhausted? {
-  if step is :overwrite(which, at, size) and @shortage_to_move(which, at, size) is some(reason) {
+  @handed.clear()
+  if step is :overwrite(which, at, size) | :edit_bytes(which, at, size)
+      and @shortage_to_move(which, at, size) is some(reason) {
     return reason
   }
 
@@ -218,6 +232,10 @@ fn Model.in_range(self, step: Step) -> Step? {
       (start, count) = @range_in(which % total, at, size)
       :overwrite(which % total, start, count)
     }
+    :edit_bytes(which, at, size) => {
+      (start, count) = @range_in(which % total, at, size)
+      :edit_bytes(which % total, start, count)
+    }
   }
 }
 
@@ -228,7 +246,13 @@ fn Model.range_in(self, which: Int, at: Amount, size: Amount) -> (Amount, Amount
   (at % (@messages[which].size - count + 1), count)
 }
 
-fn apply(edit pool: Pool, edit messages: List<Message>, step: Step, fresh: [u8]) {
+fn apply(
+  edit pool: Pool,
+  edit messages: List<Message>,
+  step: Step,
+  fresh: [u8],
+  edit handed: List<List<u8>>,
+) {
   match step {
     :create(size, headroom) => messages.push(pool.create(fresh[..size], headroom))
     :blank(size, headroom) => messages.push(pool.blank(size, headroom))
@@ -250,11 +274,27 @@ fn apply(edit pool: Pool, edit messages: List<Message>, step: Step, fresh: [u8])
       pool.join(edit messages[which], message)
     }
     :overwrite(which, at, size) => pool.overwrite(edit messages[which], at, fresh[..size])
+    :edit_bytes(which, at, size) => {
+      var done = 0
+      pool.edit_bytes(edit messages[which], at, size, (edit slice) => {
+        handed.push(copy slice)
+        for edit byte in slice {
+          byte ^= fresh[done]
+          done += 1
+        }
+      })
+    }
   }
 }
 
-fn attempt(edit pool: Pool, edit messages: List<Message>, step: Step, fresh: [u8]) -> Exhausted? {
-  apply(edit pool, edit messages, step, fresh) catch reason { return reason }
+fn attempt(
+  edit pool: Pool,
+  edit messages: List<Message>,
+  step: Step,
+  fresh: [u8],
+  edit handed: List<List<u8>>,
+) -> Exhausted? {
+  apply(edit pool, edit messages, step, fresh, edit handed) catch reason { return reason }
   none
 }
 
@@ -311,8 +351,10 @@ fn compare(
   for drawn in steps {
     step = model.in_range(drawn) else continue
     fresh = rng.bytes(write_limit)
-    refusal = attempt(edit pool, edit messages, step, fresh)
+    var handed = List<List<u8>>()
+    refusal = attempt(edit pool, edit messages, step, fresh, edit handed)
     expect refusal == model.attempt(step, fresh)
+    expect handed == model.handed
     expect_agreement(pool, messages, model)
     if refusal is some(reason) { refusals.push(reason) }
   }
@@ -331,6 +373,20 @@ test "any steps on any small pool agree with the plain version" (
   _ = compare(block_size, block_count, link_count, steps)
 }
 
+// Random steps seldom leave a message as the only one that views a block, and twice over.
+test "every change of a message that shares its blocks with itself agrees with the plain version" {
+  (block_count, link_count, size) = (each(2..=6), each(4..=6), each(0..=10))
+  at = each(0..=10 - size)
+  for change in [Step.overwrite(0, at, size), Step.edit_bytes(0, at, size)] {
+    _ = compare(block_size: 3, block_count, link_count, [
+      :create(5, 1),
+      :hold(0),
+      :join(0, 1),
+      change,
+    ])
+  }
+}
+
 fn random_step(edit rng: random.Rng) -> Step {
   which = rng.below(24)
   amount = rng.below(if rng.chance(0.7) { 5 } else { 24 })
@@ -338,7 +394,7 @@ fn random_step(edit rng: random.Rng) -> Step {
 }
 
 fn step_of(edit rng: random.Rng, which: Amount, payload_size: Amount, amount: Amount) -> Step {
-  match rng.below(13) {
+  match rng.below(14) {
     0 => :create(payload_size, amount)
     1 | 2 => :release(which)
     3 => :hold(which)
@@ -349,6 +405,7 @@ fn step_of(edit rng: random.Rng, which: Amount, payload_size: Amount, amount: Am
     8 => :split_front(which, amount)
     9 => :blank(payload_size, amount)
     10 => :overwrite(which, amount, payload_size)
+    11 => :edit_bytes(which, amount, payload_size)
     else => :join(which, rng.below(24))
   }
 }

@@ -49,7 +49,9 @@ test "a negative count panics" {
   expect panic_of(() => call_with_count(call, "over", -1)) == "Where"
 }
 
-type Change = overwrite
+type Change = overwrite | edit_bytes
+
+fn cross_out(edit slice: [u8]) { slice.fill('x') }
 
 // The message is held in a dry pool, so a range that's allowed may fail, but mustn't panic.
 fn change_range(change: Change, at: Int, size: Int) {
@@ -58,6 +60,7 @@ fn change_range(change: Change, at: Int, size: Int) {
   var held = pool.hold(message) catch _ { panic("no room") }
   match change {
     :overwrite => pool.overwrite(edit held, at, "x".repeat(size)) catch _ {}
+    :edit_bytes => pool.edit_bytes(edit held, at, size, cross_out) catch _ {}
   }
 
   pool.release(held)
@@ -74,6 +77,10 @@ test "changing a range that isn't all inside the message panics" {
   }
 }
 
+test "editing a negative count of bytes panics" {
+  expect panic_of(() => change_range(:edit_bytes, 4, -1)) == "Where"
+}
+
 type Call =
   | release
   | hold
@@ -85,6 +92,7 @@ type Call =
   | join_as_front
   | join_as_back
   | overwrite
+  | edit_bytes
   | views
   | peek
   | copy_to
@@ -114,6 +122,7 @@ fn call_with_message(call: Call, edit pool: Pool, take message: Message) -> Mess
       return none
     }
     :overwrite => pool.overwrite(edit message, 0, "") catch _ { panic("no room") }
+    :edit_bytes => pool.edit_bytes(edit message, 0, 0, cross_out) catch _ { panic("no room") }
     :views => _ = pool.views(message)
     :peek => _ = pool.peek<1>(message)
     :copy_to => pool.copy_to(message, 0, edit nothing)
