@@ -103,7 +103,11 @@ pub inline fn Blocks.clear(edit self, block: BlockId, offset: Size, size: Size) 
 
 // Does as `write` would with `size` of the pool's own bytes, from position `from` on.
 pub inline fn Blocks.copy_in(edit self, block: BlockId, offset: Size, from: Size, size: Size) {
+  spec to = Int(block) * old @block_size + offset
+
   require @holders[Int(block)] == 1, size <= Int(@block_size) - offset, from + size <= @bytes.size
+  claim @has_written(old self, block, to, to + size)
+    and @bytes[to..to + size] == (old @bytes)[from..from + size]
 
   @bytes.copy_items(from, @start_of(block) + offset, size)
   @bytes_written += size
@@ -118,6 +122,12 @@ pub inline fn Blocks.lend(
   change: fn(edit [u8]),
 ) {
   require @holders[Int(block)] == 1, size <= Int(@block_size) - offset
+  claim @has_written(
+    old self,
+    block,
+    Int(block) * @block_size + offset,
+    Int(block) * @block_size + offset + size,
+  )
 
   start = @start_of(block) + offset
   change(edit @bytes[start..start + size])

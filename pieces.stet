@@ -1,4 +1,4 @@
-// How a range of a message is made ready to be changed. A *piece* is the part of the range that
+// How a range of a message is changed. A *piece* is the part of the range that
 // lies in one link.
 
 part of radiobuf
@@ -11,8 +11,23 @@ type Needs { blocks: Size = 0, links: Size = 0 }
 
 // The range mustn't be empty.
 fn Pool.find_span(self, message: Message, at: Size, size: Size) -> Span {
+  spec is_proper = @has(message) and at + size <= message.size
+  spec ids = @chain(message)
+
+  claim result.size == size
+  claim if is_proper { @has_span(message, result, at + size) }
+
   var link = message.head, skip: Size = at
-  for _ in 0..message.link_count {
+  for done in 0..message.link_count {
+    invariant if is_proper {
+      @bytes_in(ids[..done]).size + skip == at and (done == ids.size or link == ids[done])
+    }
+
+    proof if is_proper {
+      bytes_up_to(self, ids, done)
+      index_is(self, message, done)
+    }
+
     if skip < @links.at(link).size { return Span { link, skip, size } }
     skip -= @links.at(link).size
     link = @links.at(link).next
@@ -45,14 +60,41 @@ inline fn Pool.after_piece(self, span: Span) -> Span {
 // moves has whatever its fresh block held, so the caller has to write all of the range.
 fn Pool.unshare(edit self, edit message: Message, at: Size, size: Size, keeps_bytes: Bool)
     fails Exhausted {
+  spec is_proper = (old self).has(old message) and at + size <= old message.size
+  spec end = at + size
+
+  claim if succeeds and is_proper { @has_changed(old self, old message, message, at, end) }
+  claim if succeeds and is_proper and keeps_bytes {
+    @bytes_of(message) == (old self).bytes_of(old message)
+  }
+
+  claim if not keeps_bytes { @bytes_written() == old @bytes_written() }
+  claim if fails {
+    identical(self, old self) and identical(message, old message)
+  }
+
   var span = @find_span(message, at, size)
   needs = @needs_of(span)
   if needs.blocks > @free_blocks() { fail :blocks }
   @stock_links(needs.links)
+  proof if is_proper {
+    message_kept(old self, self, [], [], message)
+    positions_kept(old self, self, message)
+  }
 
   // A piece may have stopped being shared by its turn, and then it stays.
   while span.size > 0 {
+    invariant span.size <= size and (keeps_bytes or @bytes_written() == old @bytes_written())
+    invariant if is_proper {
+      @has_changed(old self, old message, message, at, end) and @has_span(message, span, end)
+    }
+
+    invariant if is_proper and keeps_bytes {
+      @bytes_of(message) == (old self).bytes_of(old message)
+    }
+
     if @is_piece_shared(span) { @move_piece(edit message, edit span, keeps_bytes) }
+    proof if is_proper { link_in_message(self, message, span.link) }
     span = @after_piece(span)
   }
 }
@@ -73,30 +115,80 @@ fn Pool.needs_of(self, whole: Span) -> Needs {
 
 // Gives a span's first piece a link and a block of its own.
 fn Pool.move_piece(edit self, edit message: Message, edit span: Span, keeps_bytes: Bool) {
+  spec at = (old self).position_of(old message, old span.link) + old span.skip
+  spec end = at + old span.size
+  spec is_proper = (old self).has(old message)
+    and (old self).has_span(old message, old span, end)
+    and old span.size > 0
+    and (old self).holders_of(old span.link) > 1
+
+  claim span.size == old span.size and (keeps_bytes or @bytes_written() == old @bytes_written())
+  claim if is_proper {
+    @has_changed(old self, old message, message, at, end) and @has_span(message, span, end)
+  }
+
+  claim if is_proper and keeps_bytes { @bytes_of(message) == (old self).bytes_of(old message) }
+
   if span.skip > 0 {
     span.link = @cut_link(edit message, span.link, span.skip)
     span.skip = 0
   }
 
   if span.size < @links.at(span.link).size { _ = @cut_link(edit message, span.link, span.size) }
+  spec cut = self
+  proof if is_proper { link_in_message(self, message, span.link) }
   @move_link(span.link, keeps_bytes)
+  proof if is_proper { link_changed(cut, self, message, span.link) }
 }
 
 // Makes two links of one, which both stay in the message, and returns the second.
 fn Pool.cut_link(edit self, edit message: Message, id: LinkId, kept: Size) -> LinkId {
+  spec is_proper =
+    (old self).has(old message) and (old self).chain(old message).has(id) and kept > 0
+  spec at = (old self).position_of(old message, id)
+
+  claim if is_proper {
+    @has_rewritten(old self, old message, message, (old self).bytes_of(old message))
+  }
+
+  claim if is_proper {
+    @has_link_at(message, id, at, kept)
+      and @has_link_at(message, result, at + kept, (old self).link(id).size - kept)
+  }
+
+  claim if is_proper { @holders_of(id) > 1 and @holders_of(result) > 1 }
+
+  proof if is_proper { link_in_message(self, message, id) }
   next = @links.at(id).next
   rest = @split_link(id, kept) catch _ { panic("the links that a change needs were counted") }
+  spec split = self
   if message.tail == id { message.tail = rest } else { @links.connect(rest, next) }
+  spec cut = self
   @links.connect(id, rest)
   message.link_count += 1
+  proof if is_proper {
+    ids = (old self).chain(old message)
+    index = (old self).index_of(old message, id)
+    bytes_up_to(old self, ids, index)
+    chain_split(old self, split, cut, ids, index, kept, rest)
+    cut_mended(old self, cut, self, old message, message, index, kept, rest)
+  }
+
   rest
 }
 
 // Moves a link's view from a shared block to the same offset of a fresh one.
 fn Pool.move_link(edit self, id: LinkId, keeps_bytes: Bool) {
+  spec is_proper =
+    (old self).is_sound() and (old self).is_used(id) and (old self).holders_of(id) > 1
+
+  claim if is_proper { @has_refilled(old self, id) }
+  claim if is_proper and keeps_bytes { @view(id) == (old self).view(id) }
+
   // A parked block goes first, or a run of changes would come to touch all of the pool's memory.
   if @links.parked_count > 0 { @unpark_link() }
 
+  spec stocked = self
   Link { start, size, block, .. } = @links.at(id)
   offset = start - @blocks.start_of(block)
   fresh = @blocks.acquire()
@@ -104,4 +196,59 @@ fn Pool.move_link(edit self, id: LinkId, keeps_bytes: Bool) {
   @blocks.remove_holder(block)
   edit link = @links.at(id)
   (link.start, link.block) = (@blocks.start_of(fresh) + offset, fresh)
+  proof if is_proper {
+    taken_link_edited(stocked.links, @links, id)
+    one_link_changed(stocked, self, id)
+    free_block_is_private(stocked, self, id, fresh)
+  }
+}
+
+// These two change a range that's no longer shared.
+fn Pool.write_range(edit self, message: Message, at: Size, bytes: [u8]) {
+  spec end = at + bytes.size
+  spec is_proper = (old self).has(message) and end <= message.size
+
+  claim if is_proper {
+    @has_changed(old self, message, message, at, end) and @bytes_of(message)[at..end] == bytes
+  }
+
+  claim @bytes_written() == old @bytes_written() + bytes.size
+
+  var span = @find_span(message, at, bytes.size)
+  while span.size > 0 {
+    invariant span.size <= bytes.size
+      and @bytes_written() + span.size == old @bytes_written() + bytes.size
+    invariant if is_proper {
+      @has_changed(old self, message, message, at, end - span.size)
+        and @has_span(message, span, end)
+        and @bytes_of(message)[at..end - span.size] == bytes[..bytes.size - span.size]
+    }
+
+    spec before = self
+    part = bytes[bytes.size - span.size..][..@piece_size(span)]
+    _ = @blocks.write(@links.at(span.link).block, @piece_offset(span), part)
+    proof if is_proper { piece_written(before, self, message, span, end) }
+    span = @after_piece(span)
+  }
+}
+
+fn Pool.lend_range(edit self, message: Message, at: Size, size: Size, change: fn(edit [u8])) {
+  spec end = at + size
+  spec is_proper = (old self).has(message) and end <= message.size
+
+  claim if is_proper { @has_changed(old self, message, message, at, end) }
+
+  var span = @find_span(message, at, size)
+  while span.size > 0 {
+    invariant span.size <= size
+    invariant if is_proper {
+      @has_changed(old self, message, message, at, end - span.size)
+        and @has_span(message, span, end)
+    }
+
+    spec before = self
+    @blocks.lend(@links.at(span.link).block, @piece_offset(span), @piece_size(span), change)
+    proof if is_proper { piece_written(before, self, message, span, end) }
+    span = @after_piece(span)
+  }
 }

@@ -215,6 +215,51 @@ pub fn Caller.join(edit self) {
   )
 }
 
+pub fn Caller.overwrite(edit self, at: Size, bytes: [u8]) fails Exhausted {
+  spec was = (old self).contents()
+  spec last = was.size - 1
+
+  require @messages.size >= 1, at + bytes.size <= @messages[@messages.size - 1].size
+  claim @contents()
+    == if succeeds {
+      was[..last] + [was[last][..at] + bytes + was[last][at + bytes.size..]]
+    } else {
+      was
+    }
+
+  @pool.overwrite(edit @messages[@messages.size - 1], at, bytes)
+  proof messages_exchanged(
+    old @pool,
+    @pool,
+    @messages[..last],
+    (old @messages)[last..],
+    @messages[last..],
+  )
+}
+
+// Whatever `change` does, it changes no other byte of this message or any other.
+pub fn Caller.edit_bytes(edit self, at: Size, count: Size, change: fn(edit [u8])) fails Exhausted {
+  spec was = (old self).contents()
+  spec last = was.size - 1
+
+  require @messages.size >= 1, at + count <= @messages[@messages.size - 1].size
+  claim if fails {
+    @contents() == was
+  } else {
+    edited = @contents()[last][at..at + count]
+    @contents() == was[..last] + [was[last][..at] + edited + was[last][at + count..]]
+  }
+
+  @pool.edit_bytes(edit @messages[@messages.size - 1], at, count, change)
+  proof messages_exchanged(
+    old @pool,
+    @pool,
+    @messages[..last],
+    (old @messages)[last..],
+    @messages[last..],
+  )
+}
+
 // A block is free exactly when no message has a byte in it: never sooner, and never later.
 pub proof fn blocks_return_with_their_last_holder(caller: Caller) {
   spec pool = caller.pool

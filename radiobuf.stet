@@ -12,7 +12,7 @@
 
 pub module
 
-part pieces, rules, proofs/pool, proofs/chains, proofs/messages
+part pieces, rules, proofs/pool, proofs/chains, proofs/messages, proofs/pieces
 
 // A caller may ask this of its whole program, so each loop here is bounded by links or bytes.
 must terminate
@@ -509,18 +509,25 @@ pub inline fn Pool.join(edit self, edit front: Message, take back: Message) {
 
 // Replaces a message's bytes from position `at` on. Those in shared blocks go to fresh ones.
 pub fn Pool.overwrite(edit self, edit message: Message, at: Size, bytes: [u8]) fails Exhausted {
+  spec is_proper = (old self).has(old message)
+  spec end = at + bytes.size
+
   require @owns(message), at + bytes.size <= message.size
+  claim if succeeds and is_proper {
+    @has_changed(old self, old message, message, at, end) and @bytes_of(message)[at..end] == bytes
+  }
+
+  claim if succeeds { @bytes_written() == old @bytes_written() + bytes.size }
+  claim if fails {
+    identical(self, old self) and identical(message, old message)
+  }
+
   claim never allocates
 
   if bytes.is_empty() { return }
 
   @unshare(edit message, at, bytes.size, keeps_bytes: false)
-  var span = @find_span(message, at, bytes.size)
-  while span.size > 0 {
-    part = bytes[bytes.size - span.size..][..@piece_size(span)]
-    _ = @blocks.write(@links.at(span.link).block, @piece_offset(span), part)
-    span = @after_piece(span)
-  }
+  @write_range(message, at, bytes)
 }
 
 // Hands `change` the `count` bytes from position `at` on, in order, as a slice for each link. None
@@ -532,16 +539,19 @@ pub fn Pool.edit_bytes(
   count: Size,
   change: fn(edit [u8]),
 ) fails Exhausted {
+  spec is_proper = (old self).has(old message)
+  spec end = at + count
+
   require @owns(message), at + count <= message.size
+  claim if succeeds and is_proper { @has_changed(old self, old message, message, at, end) }
+  claim if fails {
+    identical(self, old self) and identical(message, old message)
+  }
 
   if count == 0 { return }
 
   @unshare(edit message, at, count, keeps_bytes: true)
-  var span = @find_span(message, at, count)
-  while span.size > 0 {
-    @blocks.lend(@links.at(span.link).block, @piece_offset(span), @piece_size(span), change)
-    span = @after_piece(span)
-  }
+  @lend_range(message, at, count, change)
 }
 
 // Goes through a message's bytes where they lie, with a slice for each link. None is empty.

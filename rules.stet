@@ -105,6 +105,25 @@ spec fn Pool.has_rewritten(self, before: Pool, was: Message, now: Message, bytes
   @has(now) and @bytes_of(now) == bytes and @has_exchanged(before, before.chain(was), @chain(now))
 }
 
+// Whether a message has kept its size and all its bytes outside a range, at no cost to any link but
+// its own.
+spec fn Pool.has_changed(
+  self,
+  before: Pool,
+  was: Message,
+  now: Message,
+  at: Int,
+  end: Int,
+) -> Bool {
+  @has(now)
+    and @has_exchanged(before, before.chain(was), @chain(now))
+    and agree_outside(@bytes_of(now), before.bytes_of(was), at, end)
+}
+
+spec fn agree_outside<T: Exact>(a: [T], b: [T], at: Int, end: Int) -> Bool {
+  a.size == b.size and every i in 0..a.size { at <= i < end or identical(a[i], b[i]) }
+}
+
 spec fn are_apart(a: [LinkId], b: [LinkId]) -> Bool {
   every id in a { not b.has(id) }
 }

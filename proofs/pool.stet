@@ -49,6 +49,21 @@ proof fn write_is_private(before: Pool, after: Pool, id: LinkId) {
   count_covers_holders(before.links, id)
 }
 
+// No link holds a block whose count is zero, so a write to it changes no link's bytes.
+proof fn free_block_is_private(before: Pool, after: Pool, id: LinkId, block: BlockId) {
+  require before.is_sound(),
+    after.differs_only_at(before, id),
+    before.blocks.holder_count(block) == 0
+  require after.blocks.bytes == before.blocks.bytes
+    or after.blocks.differs_only_in(before.blocks, block)
+
+  claim every other: LinkId {
+    if other != id and before.is_used(other) { after.view(other) == before.view(other) }
+  } by {
+    count_covers_holders(before.links, other)
+  }
+}
+
 spec fn Pool.has_connected(self, before: Pool, first: LinkId, second: LinkId) -> Bool {
   @id == before.id
     and identical(@blocks, before.blocks)

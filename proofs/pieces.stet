@@ -1,0 +1,167 @@
+// How changes to the pieces of a range add up to a change to a message.
+
+part of radiobuf
+
+spec fn Pool.holders_of(self, id: LinkId) -> Int { @blocks.holder_count(@link(id).block) }
+
+// How many of a message's links come before this one.
+spec fn Pool.index_of(self, message: Message, id: LinkId) -> Int {
+  opaque
+
+  claim 0 <= result <= @chain(message).size
+  claim if @chain(message).has(id) {
+    result < @chain(message).size and @chain(message)[result] == id
+  }
+
+  @chain(message).find(id) else 0
+}
+
+// How many of its bytes do.
+spec fn Pool.position_of(self, message: Message, id: LinkId) -> Int {
+  @bytes_in(@chain(message)[..@index_of(message, id)]).size
+}
+
+spec fn Pool.has_link_at(self, message: Message, id: LinkId, at: Int, size: Int) -> Bool {
+  @chain(message).has(id) and @position_of(message, id) == at and @link(id).size == size
+}
+
+// Whether a span is the bytes of a message that come just before position `end`.
+spec fn Pool.has_span(self, message: Message, span: Span, end: Int) -> Bool {
+  end <= message.size
+    and if span.size > 0 {
+      @chain(message).has(span.link)
+        and span.skip < @link(span.link).size
+        and @position_of(message, span.link) + span.skip + span.size == end
+    }
+}
+
+proof fn index_is(pool: Pool, message: Message, index: Int) {
+  require pool.has(message), 0 <= index < message.link_count
+  claim pool.index_of(message, pool.chain(message)[index]) == index
+}
+
+// What a walk along a range learns at each link.
+proof fn link_in_message(pool: Pool, message: Message, id: LinkId) {
+  spec at = pool.position_of(message, id)
+  spec end = at + pool.link(id).size
+  spec next = pool.link(id).next
+
+  require pool.has(message), pool.chain(message).has(id)
+
+  claim pool.is_used(id)
+    and at < end <= message.size
+    and pool.bytes_of(message)[at..end] == pool.view(id)
+  claim if end < message.size {
+    pool.chain(message).has(next)
+      and pool.link(next).size > 0
+      and pool.position_of(message, next) == end
+  }
+
+  index = pool.index_of(message, id)
+  bytes_up_to(pool, pool.chain(message), index)
+  if end < message.size { index_is(pool, message, index + 1) }
+}
+
+// Links that keep their order and their bytes keep their positions.
+proof fn positions_kept(before: Pool, after: Pool, message: Message) {
+  spec ids = before.chain(message)
+
+  require before.has(message), after.has(message), after.chain(message) == ids
+  require every id in ids { after.view(id) == before.view(id) }
+
+  claim every id in ids {
+    after.position_of(message, id) == before.position_of(message, id)
+  } by {
+    index = before.index_of(message, id)
+    index_is(after, message, index)
+    same_views(before, ids[..index], after, ids[..index])
+  }
+}
+
+// Whether all that has changed is which bytes one link views, and not how many.
+spec fn Pool.has_refilled(self, before: Pool, id: LinkId) -> Bool {
+  @has_exchanged(before, [id], [id])
+    and @link(id) == Link { ..before.link(id), start: @link(id).start, block: @link(id).block }
+}
+
+proof fn link_changed(before: Pool, after: Pool, message: Message, id: LinkId) {
+  spec ids = before.chain(message)
+  spec at = before.position_of(message, id)
+  spec end = at + before.link(id).size
+
+  require before.has(message), ids.has(id), after.has_refilled(before, id)
+
+  claim after.has_changed(before, message, message, at, end) and after.chain(message) == ids
+  claim after.position_of(message, id) == at
+  claim end <= message.size and after.bytes_of(message)[at..end] == after.view(id)
+
+  index = before.index_of(message, id)
+  prove after.is_chain(ids)
+  chain_is_followed(after, message.head, ids)
+  chain_of_one(before, id)
+  chain_of_one(after, id)
+  same_views(before, ids[..index], after, ids[..index])
+  same_views(before, ids[index + 1..], after, ids[index + 1..])
+  bytes_around(before, ids, index)
+  bytes_around(after, ids, index)
+  index_is(after, message, index)
+}
+
+// A write to where a span's first piece lies changes just those bytes of the message.
+proof fn piece_written(before: Pool, after: Pool, message: Message, span: Span, end: Int) {
+  spec link = before.link(span.link)
+  spec size = min(link.size - span.skip, span.size)
+  spec start = link.start + span.skip
+  spec at = end - span.size
+
+  require before.has(message), before.has_span(message, span, end), span.size > 0
+  require after.has_shape_of(before), identical(after.links, before.links)
+  require after.blocks.holders == before.blocks.holders, before.holders_of(span.link) == 1
+  require after.blocks.has_written(before.blocks, link.block, start, start + size)
+
+  claim after.has_changed(before, message, message, at, at + size)
+  claim before.bytes_of(message)[at..at + size] == before.blocks.bytes[start..start + size]
+  claim after.bytes_of(message)[at..at + size] == after.blocks.bytes[start..start + size]
+  claim after.has_span(message, Span { link: link.next, skip: 0, size: span.size - size }, end)
+
+  link_in_message(before, message, span.link)
+  link_resized(before, after, span.link)
+  link_changed(before, after, message, span.link)
+  link_in_message(after, message, span.link)
+}
+
+// A message that's cut inside a link, and tied together again there, has the bytes that it had.
+proof fn cut_mended(
+  before: Pool,
+  cut: Pool,
+  after: Pool,
+  was: Message,
+  now: Message,
+  index: Int,
+  kept: Int,
+  rest: LinkId,
+) {
+  spec ids = before.chain(was)
+  spec at = before.bytes_in(ids[..index]).size
+  spec front = ids[..index + 1]
+  spec back = [rest] + ids[index + 1..]
+
+  require before.has(was), 0 <= index < ids.size, cut.link(ids[index]).size == kept
+  require cut.has_cut(before, ids, at + kept, front, back),
+    after.has_connected(cut, ids[index], rest)
+  require now.pool_id == was.pool_id, now.head == was.head, now.tail == back[back.size - 1]
+  require now.size == was.size, now.link_count == was.link_count + 1
+
+  claim after.chain(now) == front + back
+    and after.has_rewritten(before, was, now, before.bytes_of(was))
+  claim after.position_of(now, ids[index]) == at and after.position_of(now, rest) == at + kept
+
+  chains_connected(cut, after, front, back)
+  prove after.chain(now) == front + back
+  prove after.has(now)
+  index_is(after, now, index)
+  index_is(after, now, index + 1)
+  views_unchanged(cut, after)
+  same_views(cut, front, after, after.chain(now)[..index + 1])
+  bytes_up_to(after, after.chain(now), index)
+}
