@@ -69,20 +69,21 @@ fn Pool.unshare(edit self, edit message: Message, at: Size, size: Size, keeps_by
   }
 
   claim if not keeps_bytes { @bytes_written() == old @bytes_written() }
+  claim if is_proper {
+    shortage = (old self).shortage_to_change(old message, at, end)
+    if fails reason { shortage == reason } else { shortage is none }
+  }
+
   claim if fails {
     identical(self, old self) and identical(message, old message)
   }
 
-  var span = @find_span(message, at, size)
-  needs = @needs_of(span)
+  needs = @needs_of(message, at, size)
   if needs.blocks > @free_blocks() { fail :blocks }
-  @stock_links(needs.links)
-  proof if is_proper {
-    message_kept(old self, self, [], [], message)
-    positions_kept(old self, self, message)
-  }
+  if needs.links > @free_links() { fail :links }
 
   // A piece may have stopped being shared by its turn, and then it stays.
+  var span = @find_span(message, at, size)
   while span.size > 0 {
     invariant span.size <= size and (keeps_bytes or @bytes_written() == old @bytes_written())
     invariant if is_proper {
@@ -93,15 +94,43 @@ fn Pool.unshare(edit self, edit message: Message, at: Size, size: Size, keeps_by
       @bytes_of(message) == (old self).bytes_of(old message)
     }
 
+    invariant if is_proper { @has_left_ahead(old self, old message, span, end) }
+    invariant if is_proper { @has_kept_unshared(old self) }
+
+    // The pool never runs out partway.
+    invariant if is_proper {
+      (old self).blocks_to_change(old message, end - span.size, end) <= @free_blocks()
+        and (old self).links_to_change(old message, end - span.size, end) <= @free_links()
+    }
+
+    proof if is_proper {
+      piece_counted(old self, old message, span, end)
+      link_in_message(old self, old message, span.link)
+    }
+
     if @is_piece_shared(span) { @move_piece(edit message, edit span, keeps_bytes) }
     proof if is_proper { link_in_message(self, message, span.link) }
     span = @after_piece(span)
   }
 }
 
-fn Pool.needs_of(self, whole: Span) -> Needs {
-  var span = whole, needs = Needs {}
+fn Pool.needs_of(self, message: Message, at: Size, size: Size) -> Needs {
+  spec end = at + size
+  spec is_proper = @has(message) and end <= message.size
+  spec blocks = @blocks_to_change(message, at, end)
+  spec links = @links_to_change(message, at, end)
+
+  claim if is_proper { result.blocks == blocks and result.links == links }
+
+  var span = @find_span(message, at, size), needs = Needs {}
   while span.size > 0 {
+    invariant if is_proper {
+      @has_span(message, span, end)
+        and needs.blocks + @blocks_to_change(message, end - span.size, end) == blocks
+        and needs.links + @links_to_change(message, end - span.size, end) == links
+    }
+
+    proof if is_proper { piece_counted(self, message, span, end) }
     if @is_piece_shared(span) {
       needs.blocks += 1
       needs.links += Int(span.skip > 0) + Int(span.skip + span.size < @links.at(span.link).size)
@@ -128,6 +157,17 @@ fn Pool.move_piece(edit self, edit message: Message, edit span: Span, keeps_byte
   }
 
   claim if is_proper and keeps_bytes { @bytes_of(message) == (old self).bytes_of(old message) }
+
+  claim if is_proper { @has_touched_only(old self, old span.link) }
+  claim if is_proper {
+    was = (old self).link(old span.link)
+    @free_blocks() == old @free_blocks() - 1
+      and @free_links()
+        == old @free_links() - Int(old span.skip > 0) - Int(old span.skip + span.size < was.size)
+      and span.skip == 0
+      and @link(span.link).size == min(was.size - old span.skip, span.size)
+      and (@link(span.link).size == span.size or @link(span.link).next == was.next)
+  }
 
   if span.skip > 0 {
     span.link = @cut_link(edit message, span.link, span.skip)
@@ -156,7 +196,18 @@ fn Pool.cut_link(edit self, edit message: Message, id: LinkId, kept: Size) -> Li
       and @has_link_at(message, result, at + kept, (old self).link(id).size - kept)
   }
 
-  claim if is_proper { @holders_of(id) > 1 and @holders_of(result) > 1 }
+  claim if is_proper {
+    @holders_of(id) > 1 and @holders_of(result) > 1 and not (old self).is_used(result)
+  }
+
+  claim if is_proper and (old self).holders_of(id) > 1 { @has_touched_only(old self, id) }
+  claim if is_proper {
+    @free_blocks() == old @free_blocks() and @free_links() == old @free_links() - 1
+  }
+
+  claim if is_proper and at + (old self).link(id).size < message.size {
+    @link(result).next == (old self).link(id).next
+  }
 
   proof if is_proper { link_in_message(self, message, id) }
   next = @links.at(id).next
@@ -171,6 +222,11 @@ fn Pool.cut_link(edit self, edit message: Message, id: LinkId, kept: Size) -> Li
     index = (old self).index_of(old message, id)
     bytes_up_to(old self, ids, index)
     chain_split(old self, split, cut, ids, index, kept, rest)
+    prove @links.has_views_of(split.links)
+    prove every other: LinkId {
+      other == id or other == rest or @link(other).next == split.link(other).next
+    }
+
     cut_mended(old self, cut, self, old message, message, index, kept, rest)
   }
 
@@ -182,7 +238,11 @@ fn Pool.move_link(edit self, id: LinkId, keeps_bytes: Bool) {
   spec is_proper =
     (old self).is_sound() and (old self).is_used(id) and (old self).holders_of(id) > 1
 
-  claim if is_proper { @has_refilled(old self, id) }
+  claim if is_proper {
+    @has_refilled(old self, id) and @has_touched_only(old self, id)
+  }
+
+  claim if is_proper { @free_blocks() == old @free_blocks() - 1 }
   claim if is_proper and keeps_bytes { @view(id) == (old self).view(id) }
 
   // A parked block goes first, or a run of changes would come to touch all of the pool's memory.

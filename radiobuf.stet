@@ -518,6 +518,11 @@ pub fn Pool.overwrite(edit self, edit message: Message, at: Size, bytes: [u8]) f
   }
 
   claim if succeeds { @bytes_written() == old @bytes_written() + bytes.size }
+  claim if is_proper {
+    shortage = (old self).shortage_to_change(old message, at, end)
+    if fails reason { shortage == reason } else { shortage is none }
+  }
+
   claim if fails {
     identical(self, old self) and identical(message, old message)
   }
@@ -544,6 +549,11 @@ pub fn Pool.edit_bytes(
 
   require @owns(message), at + count <= message.size
   claim if succeeds and is_proper { @has_changed(old self, old message, message, at, end) }
+  claim if is_proper {
+    shortage = (old self).shortage_to_change(old message, at, end)
+    if fails reason { shortage == reason } else { shortage is none }
+  }
+
   claim if fails {
     identical(self, old self) and identical(message, old message)
   }
@@ -912,6 +922,9 @@ inline fn Pool.split_link(edit self, id: LinkId, kept: Size) -> LinkId fails Exh
   claim never fails :blocks
   claim if fails { identical(self, old self) }
   claim if succeeds and is_proper { @has_split_link(old self, id, kept, result) }
+  claim if succeeds and is_proper and (old self).holders_of(id) > 1 { @has_kept_unshared(old self) }
+  claim if succeeds and is_proper { @holders_of(id) > 1 and @holders_of(result) > 1 }
+  claim if is_proper { @free_blocks() == old @free_blocks() }
 
   @stock_links(1)
   spec stocked = self
@@ -924,6 +937,7 @@ inline fn Pool.split_link(edit self, id: LinkId, kept: Size) -> LinkId fails Exh
   (link.start, link.size, link.block) = (start + kept, size - u32(kept), block)
   @blocks.add_holder(block)
   proof if is_proper {
+    sharing_kept(old self, stocked)
     link_resized(stocked, shortened, id)
     taken_link_edited(popped, @links, rest)
     count_covers_holders(shortened.links, id)
@@ -1080,10 +1094,12 @@ fn Pool.park_links(edit self, count: Int) fails Exhausted {
 
 fn Pool.bare_links(edit self, count: Int) fails Exhausted {
   claim if (old self).is_sound() { @has_exchanged(old self, [], []) }
+  claim if (old self).is_sound() { @free_blocks() == old @free_blocks() }
 
   if count > @free_links() { fail :links }
 
   while @links.bare_count < count {
+    invariant if (old self).is_sound() { @free_blocks() == old @free_blocks() }
     invariant if (old self).is_sound() { @has_exchanged(old self, [], []) }
 
     spec before = self

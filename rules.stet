@@ -244,6 +244,58 @@ spec fn Pool.shortage(self, size: Int) -> Exhausted {
   if size > @free_blocks() * @block_size() { :blocks } else { :links }
 }
 
+// How many of a message's links come before this one.
+spec fn Pool.index_of(self, message: Message, id: LinkId) -> Int {
+  opaque
+
+  claim 0 <= result <= @chain(message).size
+  claim if @chain(message).has(id) {
+    result < @chain(message).size and @chain(message)[result] == id
+  }
+
+  @chain(message).find(id) else 0
+}
+
+// How many of its bytes do.
+spec fn Pool.position_of(self, message: Message, id: LinkId) -> Int {
+  @bytes_in(@chain(message)[..@index_of(message, id)]).size
+}
+
+// Whether a link has some of a range's bytes, in a block that another link views too.
+spec fn Pool.has_shared_piece(self, message: Message, id: LinkId, at: Int, end: Int) -> Bool {
+  start = @position_of(message, id)
+  max(at, start) < min(end, start + @link(id).size) and not @is_alone(id)
+}
+
+// How many of a range's two ends fall strictly inside a link, if it has a shared piece.
+spec fn Pool.cuts_in(self, message: Message, id: LinkId, at: Int, end: Int) -> Int {
+  if not @has_shared_piece(message, id, at, end) { return 0 }
+  start = @position_of(message, id)
+  Int(start < at) + Int(end < start + @link(id).size)
+}
+
+spec fn Pool.blocks_to_change(self, message: Message, at: Int, end: Int) -> Int {
+  opaque
+
+  claim result >= 0 and (at < end or result == 0)
+
+  @chain(message).count(id => @has_shared_piece(message, id, at, end))
+}
+
+spec fn Pool.links_to_change(self, message: Message, at: Int, end: Int) -> Int {
+  opaque
+
+  claim result >= 0 and (at < end or result == 0)
+
+  @chain(message).sum(id => @cuts_in(message, id, at, end))
+}
+
+// What a change to a range would be short of, if anything.
+spec fn Pool.shortage_to_change(self, message: Message, at: Int, end: Int) -> Exhausted? {
+  if @blocks_to_change(message, at, end) > @free_blocks() { return :blocks }
+  if @links_to_change(message, at, end) > @free_links() { :links } else { none }
+}
+
 spec fn Views.chain(self) -> [LinkId] { @pool.links.follow(@link, @remaining) }
 spec fn Views.is_proper(self) -> Bool { @pool.is_sound() and @pool.is_chain(@chain()) }
 spec fn Views.bytes_left(self) -> [u8] { @pool.bytes_in(@chain()) }

@@ -4,23 +4,6 @@ part of radiobuf
 
 spec fn Pool.holders_of(self, id: LinkId) -> Int { @blocks.holder_count(@link(id).block) }
 
-// How many of a message's links come before this one.
-spec fn Pool.index_of(self, message: Message, id: LinkId) -> Int {
-  opaque
-
-  claim 0 <= result <= @chain(message).size
-  claim if @chain(message).has(id) {
-    result < @chain(message).size and @chain(message)[result] == id
-  }
-
-  @chain(message).find(id) else 0
-}
-
-// How many of its bytes do.
-spec fn Pool.position_of(self, message: Message, id: LinkId) -> Int {
-  @bytes_in(@chain(message)[..@index_of(message, id)]).size
-}
-
 spec fn Pool.has_link_at(self, message: Message, id: LinkId, at: Int, size: Int) -> Bool {
   @chain(message).has(id) and @position_of(message, id) == at and @link(id).size == size
 }
@@ -60,22 +43,6 @@ proof fn link_in_message(pool: Pool, message: Message, id: LinkId) {
   index = pool.index_of(message, id)
   bytes_up_to(pool, pool.chain(message), index)
   if end < message.size { index_is(pool, message, index + 1) }
-}
-
-// Links that keep their order and their bytes keep their positions.
-proof fn positions_kept(before: Pool, after: Pool, message: Message) {
-  spec ids = before.chain(message)
-
-  require before.has(message), after.has(message), after.chain(message) == ids
-  require every id in ids { after.view(id) == before.view(id) }
-
-  claim every id in ids {
-    after.position_of(message, id) == before.position_of(message, id)
-  } by {
-    index = before.index_of(message, id)
-    index_is(after, message, index)
-    same_views(before, ids[..index], after, ids[..index])
-  }
 }
 
 // Whether all that has changed is which bytes one link views, and not how many.
@@ -164,4 +131,114 @@ proof fn cut_mended(
   views_unchanged(cut, after)
   same_views(cut, front, after, after.chain(now)[..index + 1])
   bytes_up_to(after, after.chain(now), index)
+}
+
+// Whether each link that was alone in its block still is, and views the same places.
+spec fn Pool.has_kept_unshared(self, before: Pool) -> Bool {
+  every id: LinkId {
+    if before.is_used(id) and before.holders_of(id) == 1 {
+      @is_used(id) and @link(id).has_view_of(before.link(id)) and @holders_of(id) == 1
+    }
+  }
+}
+
+// Whether a walk would find each used link but this one as it was, and none of them newly shared.
+spec fn Pool.has_touched_only(self, before: Pool, id: LinkId) -> Bool {
+  @has_kept_unshared(before) and every other: LinkId {
+    if other != id and before.is_used(other) { @has_left_alone(before, other) }
+  }
+}
+
+spec fn Pool.has_left_alone(self, before: Pool, id: LinkId) -> Bool {
+  @is_used(id) and @link(id).has_view_of(before.link(id)) and @link(id).next == before.link(id).next
+}
+
+// Whether the links that a span has yet to pass are as they were.
+spec fn Pool.has_left_ahead(self, before: Pool, was: Message, span: Span, end: Int) -> Bool {
+  before.has_span(was, span, end)
+    and if span.size > 0 {
+      every id in before.chain(was) {
+        if before.position_of(was, id) >= before.position_of(was, span.link) {
+          @has_left_alone(before, id)
+        }
+      }
+    }
+}
+
+// What happens among the free links doesn't change which used ones are shared.
+proof fn sharing_kept(before: Pool, after: Pool) {
+  require before.is_sound(), after.has_exchanged(before, [], [])
+  claim after.has_kept_unshared(before)
+
+  prove every id: LinkId {
+    if before.is_used(id) and before.holders_of(id) == 1 { after.holders_of(id) == 1 }
+  } by {
+    alone_is_one(before, id)
+    alone_is_one(after, id)
+  }
+}
+
+// No two links of a message have a position in common.
+proof fn links_are_in_order(pool: Pool, message: Message, first: Int, second: Int) {
+  spec ids = pool.chain(message)
+
+  require pool.has(message), 0 <= first < second < ids.size
+
+  claim pool.position_of(message, ids[first]) + pool.link(ids[first]).size
+    <= pool.position_of(message, ids[second])
+
+  index_is(pool, message, first)
+  index_is(pool, message, second)
+  bytes_up_to(pool, ids, first)
+  prefix_is_no_larger(pool, ids, first + 1, second)
+}
+
+// A span needs what its first piece does, and what the rest of it does.
+proof fn piece_counted(pool: Pool, message: Message, span: Span, end: Int) {
+  spec link = pool.link(span.link)
+  spec at = end - span.size
+  spec later = at + min(link.size - span.skip, span.size)
+  spec is_shared = pool.holders_of(span.link) > 1
+  spec cuts = if is_shared {
+    Int(span.skip > 0) + Int(span.skip + span.size < link.size)
+  } else {
+    0
+  }
+
+  require pool.has(message), pool.has_span(message, span, end), span.size > 0
+
+  claim pool.holders_of(span.link) >= 1
+  claim pool.blocks_to_change(message, at, end)
+    == Int(is_shared) + pool.blocks_to_change(message, later, end)
+  claim pool.links_to_change(message, at, end) == cuts + pool.links_to_change(message, later, end)
+  claim pool.has_span(message, Span { link: link.next, skip: 0, size: end - later }, end)
+
+  ids = pool.chain(message)
+  index = pool.index_of(message, span.link)
+  link_in_message(pool, message, span.link)
+  alone_is_one(pool, span.link)
+  count_covers_holders(pool.links, span.link)
+  prove every i, id in ids {
+    i == index
+      or (pool.has_shared_piece(message, id, at, end)
+          == pool.has_shared_piece(message, id, later, end)
+        and pool.cuts_in(message, id, at, end) == pool.cuts_in(message, id, later, end))
+  } by {
+    if i != index {
+      links_are_in_order(pool, message, min(i, index), max(i, index))
+    }
+  }
+
+  count_differs_at(
+    ids,
+    index,
+    id => pool.has_shared_piece(message, id, at, end),
+    id => pool.has_shared_piece(message, id, later, end),
+  )
+  sum_differs_at(
+    ids,
+    index,
+    id => pool.cuts_in(message, id, at, end),
+    id => pool.cuts_in(message, id, later, end),
+  )
 }
