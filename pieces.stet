@@ -61,6 +61,7 @@ inline fn Pool.after_piece(self, span: Span) -> Span {
 fn Pool.unshare(edit self, edit message: Message, at: Size, size: Size, keeps_bytes: Bool)
     fails Exhausted {
   spec is_proper = (old self).has(old message) and at + size <= old message.size
+  spec places = (old self).places_of(old message)
   spec end = at + size
 
   claim if succeeds and is_proper { @has_changed(old self, old message, message, at, end) }
@@ -69,6 +70,11 @@ fn Pool.unshare(edit self, edit message: Message, at: Size, size: Size, keeps_by
   }
 
   claim if not keeps_bytes { @bytes_written() == old @bytes_written() }
+  claim if succeeds and is_proper { (old self).allows_move(places, @places_of(message), at, end) }
+  claim if succeeds and is_proper and keeps_bytes {
+    @bytes_written() == old @bytes_written() + moved_count(places, @places_of(message), at, end)
+  }
+
   claim if is_proper {
     shortage = (old self).shortage_to_change(old message, at, end)
     if fails reason { shortage == reason } else { shortage is none }
@@ -81,6 +87,7 @@ fn Pool.unshare(edit self, edit message: Message, at: Size, size: Size, keeps_by
   needs = @needs_of(message, at, size)
   if needs.blocks > @free_blocks() { fail :blocks }
   if needs.links > @free_links() { fail :links }
+  proof if is_proper { each_byte_has_a_place(self, @chain(message)) }
 
   // A piece may have stopped being shared by its turn, and then it stays.
   var span = @find_span(message, at, size)
@@ -97,12 +104,23 @@ fn Pool.unshare(edit self, edit message: Message, at: Size, size: Size, keeps_by
     invariant if is_proper { @has_left_ahead(old self, old message, span, end) }
     invariant if is_proper { @has_kept_unshared(old self) }
 
+    invariant if is_proper {
+      (old self).allows_move(places, @places_of(message), at, end - span.size)
+    }
+
+    invariant if is_proper and keeps_bytes {
+      @bytes_written()
+        == old @bytes_written() + moved_count(places, @places_of(message), at, end - span.size)
+    }
+
     // The pool never runs out partway.
     invariant if is_proper {
       (old self).blocks_to_change(old message, end - span.size, end) <= @free_blocks()
         and (old self).links_to_change(old message, end - span.size, end) <= @free_links()
     }
 
+    spec earlier = @places_of(message)
+    spec start = end - span.size
     proof if is_proper {
       piece_counted(old self, old message, span, end)
       link_in_message(old self, old message, span.link)
@@ -111,6 +129,9 @@ fn Pool.unshare(edit self, edit message: Message, at: Size, size: Size, keeps_by
     if @is_piece_shared(span) { @move_piece(edit message, edit span, keeps_bytes) }
     proof if is_proper { link_in_message(self, message, span.link) }
     span = @after_piece(span)
+    proof if is_proper {
+      moves_add_up(old self, places, earlier, @places_of(message), at, start, end - span.size)
+    }
   }
 }
 
@@ -169,6 +190,17 @@ fn Pool.move_piece(edit self, edit message: Message, edit span: Span, keeps_byte
       and (@link(span.link).size == span.size or @link(span.link).next == was.next)
   }
 
+  claim if is_proper {
+    size = Int(@link(span.link).size)
+    has_left_block(
+      (old self).places_of(old message),
+      @places_of(message),
+      (old self).link(old span.link).block,
+      at,
+      at + size,
+    ) and (not keeps_bytes or @bytes_written() == old @bytes_written() + size)
+  }
+
   if span.skip > 0 {
     span.link = @cut_link(edit message, span.link, span.skip)
     span.skip = 0
@@ -177,6 +209,7 @@ fn Pool.move_piece(edit self, edit message: Message, edit span: Span, keeps_byte
   if span.size < @links.at(span.link).size { _ = @cut_link(edit message, span.link, span.size) }
   spec cut = self
   proof if is_proper { link_in_message(self, message, span.link) }
+  prove if is_proper { @places_of(message) == (old self).places_of(old message) }
   @move_link(span.link, keeps_bytes)
   proof if is_proper { link_changed(cut, self, message, span.link) }
 }
@@ -209,6 +242,11 @@ fn Pool.cut_link(edit self, edit message: Message, id: LinkId, kept: Size) -> Li
     @link(result).next == (old self).link(id).next
   }
 
+  claim if is_proper { @places_of(message) == (old self).places_of(old message) }
+  claim if is_proper {
+    @link(id).block == @link(result).block and @link(id).block == (old self).link(id).block
+  }
+
   proof if is_proper { link_in_message(self, message, id) }
   next = @links.at(id).next
   rest = @split_link(id, kept) catch _ { panic("the links that a change needs were counted") }
@@ -228,6 +266,7 @@ fn Pool.cut_link(edit self, edit message: Message, id: LinkId, kept: Size) -> Li
     }
 
     cut_mended(old self, cut, self, old message, message, index, kept, rest)
+    places_cut(old self, self, ids, index, rest)
   }
 
   rest
@@ -243,6 +282,11 @@ fn Pool.move_link(edit self, id: LinkId, keeps_bytes: Bool) {
   }
 
   claim if is_proper { @free_blocks() == old @free_blocks() - 1 }
+  claim if is_proper {
+    @offset_of(id) == (old self).offset_of(id) and @link(id).block != (old self).link(id).block
+  }
+
+  claim if is_proper and keeps_bytes { @bytes_written() == old @bytes_written() + @link(id).size }
   claim if is_proper and keeps_bytes { @view(id) == (old self).view(id) }
 
   // A parked block goes first, or a run of changes would come to touch all of the pool's memory.
@@ -273,6 +317,7 @@ fn Pool.write_range(edit self, message: Message, at: Size, bytes: [u8]) {
   }
 
   claim @bytes_written() == old @bytes_written() + bytes.size
+  claim if is_proper { @places_of(message) == (old self).places_of(message) }
 
   var span = @find_span(message, at, bytes.size)
   while span.size > 0 {
@@ -283,6 +328,8 @@ fn Pool.write_range(edit self, message: Message, at: Size, bytes: [u8]) {
         and @has_span(message, span, end)
         and @bytes_of(message)[at..end - span.size] == bytes[..bytes.size - span.size]
     }
+
+    invariant if is_proper { @places_of(message) == (old self).places_of(message) }
 
     spec before = self
     part = bytes[bytes.size - span.size..][..@piece_size(span)]
@@ -297,6 +344,7 @@ fn Pool.lend_range(edit self, message: Message, at: Size, size: Size, change: fn
   spec is_proper = (old self).has(message) and end <= message.size
 
   claim if is_proper { @has_changed(old self, message, message, at, end) }
+  claim if is_proper { @places_of(message) == (old self).places_of(message) }
 
   var span = @find_span(message, at, size)
   while span.size > 0 {
@@ -305,6 +353,8 @@ fn Pool.lend_range(edit self, message: Message, at: Size, size: Size, change: fn
       @has_changed(old self, message, message, at, end - span.size)
         and @has_span(message, span, end)
     }
+
+    invariant if is_proper { @places_of(message) == (old self).places_of(message) }
 
     spec before = self
     @blocks.lend(@links.at(span.link).block, @piece_offset(span), @piece_size(span), change)

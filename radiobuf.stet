@@ -12,7 +12,7 @@
 
 pub module
 
-part pieces, rules, proofs/pool, proofs/chains, proofs/messages, proofs/pieces
+part pieces, rules, proofs/pool, proofs/chains, proofs/messages, proofs/pieces, proofs/places
 
 // A caller may ask this of its whole program, so each loop here is bounded by links or bytes.
 must terminate
@@ -510,6 +510,7 @@ pub inline fn Pool.join(edit self, edit front: Message, take back: Message) {
 // Replaces a message's bytes from position `at` on. Those in shared blocks go to fresh ones.
 pub fn Pool.overwrite(edit self, edit message: Message, at: Size, bytes: [u8]) fails Exhausted {
   spec is_proper = (old self).has(old message)
+  spec places = (old self).places_of(old message)
   spec end = at + bytes.size
 
   require @owns(message), at + bytes.size <= message.size
@@ -518,6 +519,7 @@ pub fn Pool.overwrite(edit self, edit message: Message, at: Size, bytes: [u8]) f
   }
 
   claim if succeeds { @bytes_written() == old @bytes_written() + bytes.size }
+  claim if succeeds and is_proper { (old self).allows_move(places, @places_of(message), at, end) }
   claim if is_proper {
     shortage = (old self).shortage_to_change(old message, at, end)
     if fails reason { shortage == reason } else { shortage is none }
@@ -545,10 +547,16 @@ pub fn Pool.edit_bytes(
   change: fn(edit [u8]),
 ) fails Exhausted {
   spec is_proper = (old self).has(old message)
+  spec places = (old self).places_of(old message)
   spec end = at + count
 
   require @owns(message), at + count <= message.size
   claim if succeeds and is_proper { @has_changed(old self, old message, message, at, end) }
+  claim if succeeds and is_proper { (old self).allows_move(places, @places_of(message), at, end) }
+  claim if succeeds and is_proper {
+    @bytes_written() == old @bytes_written() + moved_count(places, @places_of(message), at, end)
+  }
+
   claim if is_proper {
     shortage = (old self).shortage_to_change(old message, at, end)
     if fails reason { shortage == reason } else { shortage is none }
@@ -924,6 +932,7 @@ inline fn Pool.split_link(edit self, id: LinkId, kept: Size) -> LinkId fails Exh
   claim if succeeds and is_proper { @has_split_link(old self, id, kept, result) }
   claim if succeeds and is_proper and (old self).holders_of(id) > 1 { @has_kept_unshared(old self) }
   claim if succeeds and is_proper { @holders_of(id) > 1 and @holders_of(result) > 1 }
+  claim if succeeds and is_proper { @has_divided_view(old self, id, result) }
   claim if is_proper { @free_blocks() == old @free_blocks() }
 
   @stock_links(1)

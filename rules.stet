@@ -296,6 +296,47 @@ spec fn Pool.shortage_to_change(self, message: Message, at: Int, end: Int) -> Ex
   if @links_to_change(message, at, end) > @free_links() { :links } else { none }
 }
 
+// Where a byte lies.
+spec data Place { block: BlockId, offset: Int }
+
+spec fn Pool.places_at(self, id: LinkId) -> [Place] {
+  opaque
+
+  claim result.size == @link(id).size
+  claim every i in 0..result.size {
+    result[i] == Place { block: @link(id).block, offset: @offset_of(id) + i }
+  }
+
+  range_list(0, @link(id).size)
+    .map(i => Place { block: @link(id).block, offset: @offset_of(id) + i })
+}
+
+spec fn Pool.places_in(self, ids: [LinkId]) -> [Place] {
+  opaque
+  ids.flat_map(id => @places_at(id))
+}
+
+spec fn Pool.places_of(self, message: Message) -> [Place] { @places_in(@chain(message)) }
+
+// Whether each byte that lay at `from` in this pool has kept its offset, and its block too unless
+// it's in the range and that block is shared.
+spec fn Pool.allows_move(self, from: [Place], to: [Place], at: Int, end: Int) -> Bool {
+  to.size == from.size and every i in 0..from.size {
+    to[i] == from[i]
+      or (to[i].offset == from[i].offset
+        and at <= i < end
+        and @blocks.holder_count(from[i].block) > 1)
+  }
+}
+
+spec fn moved_count(from: [Place], to: [Place], at: Int, end: Int) -> Int {
+  opaque
+
+  claim at < end or result == 0
+
+  range_list(at, end).count(i => to.get(i) != from.get(i))
+}
+
 spec fn Views.chain(self) -> [LinkId] { @pool.links.follow(@link, @remaining) }
 spec fn Views.is_proper(self) -> Bool { @pool.is_sound() and @pool.is_chain(@chain()) }
 spec fn Views.bytes_left(self) -> [u8] { @pool.bytes_in(@chain()) }

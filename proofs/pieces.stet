@@ -61,6 +61,11 @@ proof fn link_changed(before: Pool, after: Pool, message: Message, id: LinkId) {
   claim after.has_changed(before, message, message, at, end) and after.chain(message) == ids
   claim after.position_of(message, id) == at
   claim end <= message.size and after.bytes_of(message)[at..end] == after.view(id)
+  claim agree_outside(after.places_of(message), before.places_of(message), at, end)
+  claim before.places_of(message).size == message.size
+    and after.places_of(message).size == message.size
+    and before.places_of(message)[at..end] == before.places_at(id)
+    and after.places_of(message)[at..end] == after.places_at(id)
 
   index = before.index_of(message, id)
   prove after.is_chain(ids)
@@ -71,6 +76,10 @@ proof fn link_changed(before: Pool, after: Pool, message: Message, id: LinkId) {
   same_views(before, ids[index + 1..], after, ids[index + 1..])
   bytes_around(before, ids, index)
   bytes_around(after, ids, index)
+  same_places(before, after, ids[..index])
+  same_places(before, after, ids[index + 1..])
+  places_around(before, ids, index)
+  places_around(after, ids, index)
   index_is(after, message, index)
 }
 
@@ -89,11 +98,13 @@ proof fn piece_written(before: Pool, after: Pool, message: Message, span: Span, 
   claim after.has_changed(before, message, message, at, at + size)
   claim before.bytes_of(message)[at..at + size] == before.blocks.bytes[start..start + size]
   claim after.bytes_of(message)[at..at + size] == after.blocks.bytes[start..start + size]
+  claim after.places_of(message) == before.places_of(message)
   claim after.has_span(message, Span { link: link.next, skip: 0, size: span.size - size }, end)
 
   link_in_message(before, message, span.link)
   link_resized(before, after, span.link)
   link_changed(before, after, message, span.link)
+  same_places(before, after, before.chain(message))
   link_in_message(after, message, span.link)
 }
 
