@@ -113,6 +113,9 @@ pub inline fn Blocks.copy_in(edit self, block: BlockId, offset: Size, from: Size
   @bytes_written += size
 }
 
+// For proofs, what a slice held when it was handed to a caller's code, and when that returned.
+pub spec data Loan { handed: List<u8>, returned: List<u8> }
+
 // Lets `change` edit some of a block's bytes, which doesn't count as writing them.
 pub inline fn Blocks.lend(
   edit self,
@@ -120,17 +123,19 @@ pub inline fn Blocks.lend(
   offset: Size,
   size: Size,
   change: fn(edit [u8]),
-) {
+) -> ProofOnly<Loan> {
+  spec at = Int(block) * old @block_size + offset
+
   require @holders[Int(block)] == 1, size <= Int(@block_size) - offset
-  claim @has_written(
-    old self,
-    block,
-    Int(block) * @block_size + offset,
-    Int(block) * @block_size + offset + size,
-  )
+  claim @has_written(old self, block, at, at + size)
+    and result.handed == (old @bytes)[at..at + size]
+    and result.returned == @bytes[at..at + size]
 
   start = @start_of(block) + offset
-  change(edit @bytes[start..start + size])
+  edit slice = @bytes[start..start + size]
+  spec handed = slice
+  change(edit slice)
+  proof_only(Loan { handed, returned: slice })
 }
 
 // Whether no byte has changed outside a range of the pool's bytes, which is inside this block.

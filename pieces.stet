@@ -339,26 +339,50 @@ fn Pool.write_range(edit self, message: Message, at: Size, bytes: [u8]) {
   }
 }
 
-fn Pool.lend_range(edit self, message: Message, at: Size, size: Size, change: fn(edit [u8])) {
+fn Pool.lend_range(
+  edit self,
+  message: Message,
+  at: Size,
+  size: Size,
+  change: fn(edit [u8]),
+) -> ProofOnly<List<Loan>> {
   spec end = at + size
   spec is_proper = (old self).has(message) and end <= message.size
+  spec was = (old self).bytes_of(message)
 
-  claim if is_proper { @has_changed(old self, message, message, at, end) }
+  claim if is_proper {
+    @has_changed(old self, message, message, at, end)
+      and are_loans_of(result, was[at..end], @bytes_of(message)[at..end])
+  }
+
   claim if is_proper { @places_of(message) == (old self).places_of(message) }
 
   var span = @find_span(message, at, size)
+  spec var loans: [Loan] = []
   while span.size > 0 {
+    spec done = end - span.size
+
     invariant span.size <= size
     invariant if is_proper {
-      @has_changed(old self, message, message, at, end - span.size)
+      @has_changed(old self, message, message, at, done)
         and @has_span(message, span, end)
+        and are_loans_of(loans, was[at..done], @bytes_of(message)[at..done])
     }
 
     invariant if is_proper { @places_of(message) == (old self).places_of(message) }
 
     spec before = self
-    @blocks.lend(@links.at(span.link).block, @piece_offset(span), @piece_size(span), change)
+    loan = @blocks.lend(@links.at(span.link).block, @piece_offset(span), @piece_size(span), change)
     proof if is_proper { piece_written(before, self, message, span, end) }
     span = @after_piece(span)
+    proof if is_proper {
+      prove was[at..end - span.size] == was[at..done] + loan.handed
+      prove @bytes_of(message)[at..end - span.size]
+        == before.bytes_of(message)[at..done] + loan.returned
+    }
+
+    spec loans = loans + [loan]
   }
+
+  proof_only(loans)
 }

@@ -18,7 +18,7 @@ part pieces, rules, proofs/pool, proofs/chains, proofs/messages, proofs/pieces, 
 must terminate
 
 import clock
-import ./blocks { BlockId, Blocks }
+import ./blocks { BlockId, Blocks, Loan }
 import ./links {
   Link, LinkId, Links, count_covers_holders, count_has_holders, follow_finds, has_no_repeats,
   recount, recount_copies, same_counts, taken_link_edited, taken_link_is_counted,
@@ -566,10 +566,20 @@ pub fn Pool.edit_bytes(
     identical(self, old self) and identical(message, old message)
   }
 
+  // `lend_range` says what `change` is handed, and what becomes of it.
+  claim Pool.lend_range.calls.size == Int(succeeds and count > 0) except [change]
+  claim before Pool.lend_range(pool, lent, start, size, _) {
+    start == at
+      and size == count
+      and if is_proper {
+        pool.has(lent) and pool.bytes_of(lent) == (old self).bytes_of(old message)
+      }
+  } except [change]
+
   if count == 0 { return }
 
   @unshare(edit message, at, count, keeps_bytes: true)
-  @lend_range(message, at, count, change)
+  _ = @lend_range(message, at, count, change)
 }
 
 // Goes through a message's bytes where they lie, with a slice for each link. None is empty.

@@ -337,6 +337,13 @@ spec fn moved_count(from: [Place], to: [Place], at: Int, end: Int) -> Int {
   range_list(at, end).count(i => to.get(i) != from.get(i))
 }
 
+// Whether these slices, none of them empty, held `was` in order, and were left holding `now`.
+spec fn are_loans_of(loans: [Loan], was: [u8], now: [u8]) -> Bool {
+  loans.flat_map(loan => loan.handed) == was
+    and loans.flat_map(loan => loan.returned) == now
+    and every loan in loans { loan.handed.size > 0 }
+}
+
 spec fn Views.chain(self) -> [LinkId] { @pool.links.follow(@link, @remaining) }
 spec fn Views.is_proper(self) -> Bool { @pool.is_sound() and @pool.is_chain(@chain()) }
 spec fn Views.bytes_left(self) -> [u8] { @pool.bytes_in(@chain()) }
