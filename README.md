@@ -1,5 +1,5 @@
 # radiobuf
-A fixed pool of reference-counted, chainable buffers for a protocol stack, written in Stet. A payload is copied in once. After that, each layer can add a header, split the message, join it or hold it for retransmission, and only views and counts change.
+A fixed pool of reference-counted, chainable buffers for a protocol stack, written in Stet. A payload is copied in once. After that, each layer can add a header, split the message, join it or hold it for retransmission, and only views and counts change. Its bytes can be changed where they lie, which copies only those that are shared.
 
 ## Using it
 Add the package to your program with `stet add PATH/TO/radiobuf mesh/radiobuf`. In package.stet, put the indented line `may use Random` below its entry, since each pool draws a random id to tell its messages from another's.
@@ -60,10 +60,69 @@ A `Message` is a chain of *links*, each of which views part of a *block*. It can
 | `block_size()`, `free_blocks()`, `free_links()`, `bytes_written()` | Describes the pool. | |
 
 - A call that runs out fails with `Exhausted`, which is `:blocks` or `:links`, and changes nothing.
-- A count beyond `message.size` panics, so test a length that came off the air first. So does passing a message to another pool, or asking for a whole block of headroom.
+- A count beyond `message.size`, or a range that isn't all inside the message, panics, so test a length that came off the air first. So does passing a message to another pool, or asking for a whole block of headroom.
 - A message can't grow past 2^56 bytes, which takes millions of views of a huge block, and a call that would make it do so panics.
-- A pool takes `block_size + 8` bytes for each block and 24 for each link, and `Pool.new` stops the program if it can't have them. Apart from 4 bytes a block, what it has never needed is left untouched, so most of a roomy pool takes no real memory. After `new`, no call's time depends on the pool's size, only on the links that it passes and the bytes that it copies.
+- A pool takes `block_size + 8` bytes for each block and 24 for each link, and `Pool.new` stops the program if it can't have them. Apart from 4 bytes a block, what it has never needed is left untouched, so most of a roomy pool takes no real memory. After `new`, no call's time depends on the pool's size, only on the links that it passes and the bytes that it copies, zeros or hands over.
 - Keep a few blocks and links in reserve. If held messages take the whole pool, a retry has nowhere to put its header. demo/simulation.stet shows one way.
+
+## Changing bytes
+`edit_bytes` hands your code a range as writable slices that hold its present bytes: in order, each byte once, and none empty. Your code can keep state between slices. It can't keep a slice, use the pool or fail. This program encrypts each retry differently, and the message that it holds stays plain.
+
+```stet
+import codec
+import mesh/radiobuf { Message, Pool }
+
+// A toy stream cipher, which is no real protection. Its key runs on from one slice to the next.
+fn encrypt(edit pool: Pool, edit frame: Message, attempt: Int) {
+  var key = u8(attempt)
+  pool.edit_bytes(edit frame, 0, frame.size, (edit slice) => {
+    for edit byte in slice {
+      key = key *% 77 +% 41
+      byte ^= key
+    }
+  })
+}
+
+fn transmit(edit pool: Pool, message: Message, attempt: Int) {
+  var frame = pool.hold(message)
+  {
+    encrypt(edit pool, edit frame, attempt)
+    pool.prepend(edit frame, [u8(attempt)])  // The frame now has headroom of its own.
+  } catch reason {
+    pool.release(frame)
+    fail reason
+  }
+
+  Console.print(pool.views(frame).map(view => codec.hex(view)).join("|"))
+  pool.release(frame)
+}
+
+fn main() {
+  var pool = Pool.new(block_size: 8, block_count: 16, link_count: 64)
+  message = pool.create("meet at ten", headroom: 1)
+  for attempt in 1..=2 {
+    transmit(edit pool, message, attempt) catch reason { Log.line("not sent: {reason}") }
+  }
+
+  Console.print(pool.to_list(message).utf8_lossy())
+  pool.release(message)
+}
+```
+```text
+011bc20149a22224|193afa92
+02aeb5dcba3f1d01|7a4f8d9f
+meet at ten
+```
+
+For `overwrite` and `edit_bytes`, a *piece* is the part of the range that lies in one link.
+- A piece whose block isn't shared changes where it lies, even in a dry pool.
+- A piece whose block is shared moves to the same offset of a fresh block. Bytes outside the range stay put, so each end of the range that falls strictly inside a shared link takes one more link.
+- **Encrypt before you split.** A block is shared whenever another link views any of it, even other bytes, as the two halves of a split do.
+- Where a message shares a block only with itself, a piece that's left as the block's only viewer **stays** where it lies. But sharing is judged as the call begins, so the call still fails unless the pool has enough to move that piece too.
+- A call that fails has handed your code nothing. An empty range, even at the very end, takes nothing.
+- `bytes_written()` grows by the range's size for `overwrite`, by the bytes that moved for `edit_bytes`, and not at all for `blank`.
+
+To receive without a buffer of its own, a driver makes a `blank`, fills it by `edit_bytes`, and drops what it didn't fill by `drop_back`.
 
 ## The demo
 demo/ is a small walkie-talkie stack. It cuts messages into numbered segments, holds them until they're acknowledged, and sends them through a relay under a mesh header and a CRC. Each hop loses, cuts short, repeats and reorders frames, and every message is checked as it arrives.
@@ -92,27 +151,31 @@ Proved, for a pool of any size and after any series of calls that don't panic:
 - **A block is free exactly when no message has a byte in it.** `free_blocks()` is the number of such blocks, and `free_links()` is the number of links that are in no message. So once every message is released, the whole pool is free.
 - Underneath that, each link is in just one message, or in one stack of free links, or has never been used. Each block's count equals the links that hold it. A released block usually stays *parked* with its last link, ready for the next header or payload, and then it belongs to no message.
 - `headroom` and `tailroom` are all of the block's bytes beyond that end of the message if no other link of any message views the block, and otherwise zero.
-- `create` leaves a payload that isn't empty just the headroom that it was asked for, and uses as few links as it then can.
+- `create` and `blank` leave a message that isn't empty just the headroom that they were asked for, and use as few links as they then can. A blank is all zeros.
 - A header or trailer that fits in place goes there. Otherwise it takes as few fresh links as could hold it, and a header goes at their very end and a trailer at their start. Either way, the bytes that were already there stay where they lie.
 - `hold` takes a link for each of the message's. `split_front` takes one only if it cuts inside a link, and `join` gives one back exactly when two views meet inside a block.
-- `create`, `prepend` and `append` fail exactly when the bytes fit neither in place nor in the free blocks that have a free link to go with them. The failure is `:blocks` if the free blocks are too few, and otherwise `:links`.
+- `create`, `blank`, `prepend` and `append` fail exactly when the bytes fit neither in place nor in the free blocks that have a free link to go with them. The failure is `:blocks` if the free blocks are too few, and otherwise `:links`.
 - `hold` fails exactly when fewer links are free than the message has. `split_front` fails exactly when the cut is inside a link and none is free. Both fail with `:links`.
+- **A change alters just its range of its message,** whatever an edit's code does. That code is handed the range's present bytes, in order, each once and in no empty slice, and the range then holds what it left in them. An edit that fails hands it nothing.
+- **A change moves no byte but those of its range that were in shared blocks,** and each keeps its offset.
+- `overwrite` and `edit_bytes` fail exactly when there are fewer free blocks than shared pieces (`:blocks`), or else fewer free links than ends strictly inside shared links (`:links`). Otherwise they never run out partway.
 - A call that fails leaves the pool and the message exactly as they were.
-- `create`, `prepend` and `append` add just the size of what they're given to `bytes_written()`. Holding, splitting, joining, dropping and releasing change no byte in any block.
-- Those calls, `peek` and `copy_to` never allocate, and the pool never grows.
+- `create`, `prepend`, `append` and `overwrite` add just the size of what they're given to `bytes_written()`, `edit_bytes` the number of bytes that moved, and `blank` nothing. Holding, splitting, joining, dropping and releasing change no byte in any block.
+- Those calls, `peek` and `copy_to` never allocate, though an edit's own code may, and the pool never grows.
 - A proper call of `release`, `drop_front`, `drop_back`, `copy_to`, `to_list`, `headroom` or `tailroom` never panics, though `to_list` may run out of memory.
 
 radiobuf.stet has the claims about one call, in terms that rules.stet defines. proved.stet carries them through any series of calls, so **a new call that edits a pool or a message needs a method there,** which test/every_call.sh checks. The lemmas are in proofs/.
 
-The proofs stop at two things that they take as given. One is that a message can't be copied, forged or dropped, nor a pool copied, which the compiler checks, and test/misuse.sh tries. The other is that two pools have different ids. Those are random 63-bit numbers, so a fake `Random` mustn't give two pools the same `bytes`.
+The proofs stop at two things that they take as given. One is that a message can't be copied, forged or dropped, nor a pool copied, nor an edit's slice kept, which the compiler checks, and test/misuse.sh tries. The other is that two pools have different ids. Those are random 63-bit numbers, so a fake `Random` mustn't give two pools the same `bytes`.
 
 Checked on every call: a block is written to only while its count is one, a message is used with its own pool, and counts and positions are in range. tests/panics.tests tries each of a caller's mistakes on each call.
 
 Only tested:
 - That a proper call of any other function doesn't panic.
+- That a piece that's left as its block's only viewer stays, and just how many blocks and links a change takes.
 - That two pools get different ids.
 - `peek<n>` for any other n.
-- The demo and the benchmark.
+- The demo, the benchmark, and this page's two programs, which test/readme.sh runs.
 
 What this page says of time and of real memory was only measured by hand.
 
