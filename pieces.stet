@@ -23,10 +23,7 @@ fn Pool.find_span(self, message: Message, at: Size, size: Size) -> Span {
       @bytes_in(ids[..done]).size + skip == at and (done == ids.size or link == ids[done])
     }
 
-    proof if is_proper {
-      bytes_up_to(self, ids, done)
-      index_is(self, message, done)
-    }
+    proof if is_proper { bytes_up_to(self, ids, done) }
 
     if skip < @links.at(link).size { return Span { link, skip, size } }
     skip -= @links.at(link).size
@@ -97,6 +94,7 @@ fn Pool.unshare(edit self, edit message: Message, at: Size, size: Size, keeps_by
       @has_changed(old self, old message, message, at, end) and @has_span(message, span, end)
     }
 
+    // This is why an edit's code is never shown what a fresh block held before.
     invariant if is_proper and keeps_bytes {
       @bytes_of(message) == (old self).bytes_of(old message)
     }
@@ -328,8 +326,6 @@ fn Pool.write_range(edit self, message: Message, at: Size, bytes: [u8]) {
         and @has_span(message, span, end)
         and @bytes_of(message)[at..end - span.size] == bytes[..bytes.size - span.size]
     }
-
-    invariant if is_proper { @places_of(message) == (old self).places_of(message) }
 
     spec before = self
     part = bytes[bytes.size - span.size..][..@piece_size(span)]

@@ -136,7 +136,6 @@ proof fn cut_mended(
 
   chains_connected(cut, after, front, back)
   prove after.chain(now) == front + back
-  prove after.has(now)
   index_is(after, now, index)
   index_is(after, now, index + 1)
   views_unchanged(cut, after)
@@ -199,9 +198,7 @@ proof fn links_are_in_order(pool: Pool, message: Message, first: Int, second: In
     <= pool.position_of(message, ids[second])
 
   index_is(pool, message, first)
-  index_is(pool, message, second)
   bytes_up_to(pool, ids, first)
-  prefix_is_no_larger(pool, ids, first + 1, second)
 }
 
 // A span needs what its first piece does, and what the rest of it does.

@@ -31,7 +31,6 @@ proof fn places_around(pool: Pool, ids: [LinkId], index: Int) {
 
   chain_cut(pool, ids, index)
   each_byte_has_a_place(pool, ids)
-  each_byte_has_a_place(pool, ids[..index])
 }
 
 // Whether two links, one after the other, view just the places that the first one did.
@@ -55,10 +54,6 @@ proof fn places_cut(before: Pool, after: Pool, ids: [LinkId], index: Int, rest: 
   same_places(before, after, ids[index + 1..])
   places_around(before, ids, index)
   prove after.places_at(ids[index]) + after.places_at(rest) == before.places_at(ids[index])
-  prove after.places_in(ids[..index + 1])
-    == after.places_in(ids[..index]) + after.places_at(ids[index])
-  prove after.places_in([rest] + ids[index + 1..])
-    == after.places_at(rest) + after.places_in(ids[index + 1..])
 }
 
 // Whether just the bytes of a range have moved, each from this block to the same offset of another.
@@ -95,6 +90,4 @@ proof fn moves_add_up(
   )
   prove moved_count(from, to, at, end)
     == moved_count(from, to, at, start) + moved_count(from, to, start, end)
-  prove moved_count(from, to, start, end)
-    == if to[start] == earlier[start] { 0 } else { end - start }
 }
