@@ -1,7 +1,10 @@
 # Notes
 
 ## Open questions about the spec
-None.
+- **Should wiping a message zero a block that another message still shares?** The ticket says that a
+  wipe zeros the blocks that the message lay in, but doing that at once would break rule 1. So such
+  a block is zeroed, and counted, when its last holder lets go, by whatever call. Until then all of
+  it stays in memory, even the bytes that only the wiped message had.
 
 ## Rules that must always hold
 1. A message reads back as the bytes that I put into it, whatever happens to others that share its
@@ -12,11 +15,12 @@ None.
 4. My payload is copied once, into the pool. Headers, splits, joins and retries never copy it again.
    The one exception is a change, which copies nothing but the shared bytes that I asked to change.
 5. The pool never grows.
-6. I can't lose a message by accident, release it twice, or use it once it's released.
+6. I can't lose a message by accident, release it twice, or use it once it's released or wiped.
 7. A pool refuses another pool's message.
 8. Changing a range changes just those bytes of that message. Every other message reads as before.
 9. I'm never shown bytes that aren't my message's: an edit can't reach outside its range or keep a
    slice, and a blank is all zeros, whatever its blocks held before.
+10. A block that a wiped message lay in comes back to the pool holding nothing but zeros.
 
 ## Other rules that a user would notice
 - A header or trailer that doesn't wholly fit in place goes wholly into fresh blocks, so one that's
@@ -30,3 +34,5 @@ None.
 - An overwrite or an edit goes from the front of its range to the back. So where a message shares a
   block only with itself, it's the last piece in that block that may be left to stay.
 - A shared piece moves even if its new bytes are the same as its old ones.
+- A block is zeroed and counted once as it comes back, however many wiped messages or links lay in
+  it, and even if it held only zeros. Its next use is an ordinary one.
