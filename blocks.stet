@@ -1,34 +1,43 @@
 // The pool's memory: blocks of one size, each with a count of its holders.
+//
+// A block is *marked* from when a message that lies in it is wiped until it has been zeroed.
 
 pub type BlockId = distinct u32
+
+// A block's state is its count of holders, less `mark_offset` if it's marked, so a release learns
+// both from one load. With the marks in a list of their own, ordinary traffic was 3% slower.
+const mark_offset = 1 << 32
+
+pub type State = Int where -mark_offset < it < mark_offset
 
 pub type Blocks {
   pub readonly block_size: u32,
   pub readonly bytes: List<u8>,
-  pub readonly holders: List<u32>,
+  pub readonly states: List<State>,
   // The first free_count items are a stack of the free blocks. The block that was freed last is
   // reused first, since it's the likeliest to be in the cache.
   free: List<BlockId>,
   pub readonly free_count: Size,
   pub readonly bytes_written: Int = 0,
-} where bytes.size == holders.size * block_size
+  pub readonly wiped_count: Int = 0,
+} where bytes.size == states.size * block_size
   // The stack has each block that has no holders, just once, and no other block.
-  claim @free.size == @holders.size and @free_count <= @free.size
+  claim @free.size == @states.size and @free_count <= @free.size
   claim every at in 0..@free_count {
-    Int(@free[at]) < @holders.size and @holders[Int(@free[at])] == 0
+    Int(@free[at]) < @states.size and @states[Int(@free[at])] == 0
   }
 
   claim every at in 0..@free_count {
     every earlier in 0..at { @free[earlier] != @free[at] }
   }
 
-  claim @free_count == @holders.count(count => count == 0)
+  claim @free_count == @states.count(state => state == 0)
 
 pub fn Blocks.new(block_size: u32, count: u32) -> Blocks {
   Blocks {
     block_size,
     bytes: List.filled(Int(block_size) * count, u8(0)),
-    holders: List.filled(count, u32(0)),
+    states: List.filled(count, State(0)),
     free: List.filled_by(count, index => BlockId(u32(index))),
     free_count: count,
   }
@@ -37,34 +46,57 @@ pub fn Blocks.new(block_size: u32, count: u32) -> Blocks {
 // Returns a block that was free, and that now has one holder.
 pub fn Blocks.acquire(edit self) -> BlockId {
   require @free_count > 0
-  claim (old @holders)[Int(result)] == 0 and has_changed_by(old @holders, @holders, result, 1)
+  claim (old @states)[Int(result)] == 0 and has_changed_by(old @states, @states, result, 1)
 
   @free_count -= 1
   block = @free[@free_count]
-  @holders[Int(block)] = 1
+  @states[Int(block)] = 1
   block
 }
 
 pub fn Blocks.add_holder(edit self, block: BlockId) {
-  require @holders[Int(block)] > 0
-  claim has_changed_by(old @holders, @holders, block, 1)
+  require 0 < @holders(block) < u32.max_value()
+  claim has_changed_by(old @states, @states, block, 1)
 
-  @holders[Int(block)] += 1
+  @states[Int(block)] += 1
 }
 
+// A marked block can't lose its last holder.
 pub fn Blocks.remove_holder(edit self, block: BlockId) {
-  require @holders[Int(block)] > 0
-  claim has_changed_by(old @holders, @holders, block, -1)
+  require @states[Int(block)] > 0 or @is_shared(block)
+  claim has_changed_by(old @states, @states, block, -1)
 
-  @holders[Int(block)] -= 1
-  if @holders[Int(block)] == 0 {
+  @states[Int(block)] -= 1
+  if @states[Int(block)] == 0 {
     @free[@free_count] = block
     @free_count += 1
   }
 }
 
-pub inline fn Blocks.is_shared(self, block: BlockId) -> Bool { @holders[Int(block)] > 1 }
-pub inline fn Blocks.is_writable(self, block: BlockId) -> Bool { @holders[Int(block)] == 1 }
+inline fn Blocks.holders(self, block: BlockId) -> u32 { u32.wrap(@states[Int(block)]) }
+
+pub inline fn Blocks.is_shared(self, block: BlockId) -> Bool { @holders(block) > 1 }
+pub inline fn Blocks.is_writable(self, block: BlockId) -> Bool { @holders(block) == 1 }
+pub inline fn Blocks.is_marked(self, block: BlockId) -> Bool { @states[Int(block)] < 0 }
+
+pub inline fn Blocks.is_shared_and_unmarked(self, block: BlockId) -> Bool {
+  @states[Int(block)] > 1
+}
+
+pub fn Blocks.mark(edit self, block: BlockId) {
+  require @holders(block) > 0
+
+  if not @is_marked(block) { @states[Int(block)] -= mark_offset }
+}
+
+// Zeros the whole of a marked block, for its last holder.
+pub inline fn Blocks.wipe(edit self, block: BlockId) {
+  require @is_marked(block), @is_writable(block)
+
+  _ = @clear(block, 0, @block_size)
+  @states[Int(block)] = 1
+  @wiped_count += 1
+}
 
 pub inline fn Blocks.read(self, start: Int, size: Size) -> [u8] {
   require 0 <= start, start + size <= @bytes.size
@@ -78,7 +110,7 @@ pub inline fn Blocks.start_of(self, block: BlockId) -> Int { Int(block) * @block
 // Each call that changes a block's bytes refuses a block that's shared. This one returns where they
 // now are among all the pool's bytes.
 pub inline fn Blocks.write(edit self, block: BlockId, offset: Size, source: [u8]) -> Size {
-  require @holders[Int(block)] == 1, source.size <= Int(@block_size) - offset
+  require @is_writable(block), source.size <= Int(@block_size) - offset
   claim result == Int(block) * @block_size + offset
   claim @has_written(old self, block, result, result + source.size)
     and @bytes[result..result + source.size] == source
@@ -91,7 +123,7 @@ pub inline fn Blocks.write(edit self, block: BlockId, offset: Size, source: [u8]
 
 // Does as `write` would with `size` zeros, but doesn't count them as written.
 pub inline fn Blocks.clear(edit self, block: BlockId, offset: Size, size: Size) -> Size {
-  require @holders[Int(block)] == 1, size <= Int(@block_size) - offset
+  require @is_writable(block), size <= Int(@block_size) - offset
   claim result == Int(block) * @block_size + offset
   claim @has_written(old self, block, result, result + size)
     and @bytes[result..result + size] == repeated_byte(0, size)
@@ -105,7 +137,7 @@ pub inline fn Blocks.clear(edit self, block: BlockId, offset: Size, size: Size) 
 pub inline fn Blocks.copy_in(edit self, block: BlockId, offset: Size, from: Size, size: Size) {
   spec to = Int(block) * old @block_size + offset
 
-  require @holders[Int(block)] == 1, size <= Int(@block_size) - offset, from + size <= @bytes.size
+  require @is_writable(block), size <= Int(@block_size) - offset, from + size <= @bytes.size
   claim @has_written(old self, block, to, to + size)
     and @bytes[to..to + size] == (old @bytes)[from..from + size]
 
@@ -126,7 +158,7 @@ pub inline fn Blocks.lend(
 ) -> ProofOnly<Loan> {
   spec at = Int(block) * old @block_size + offset
 
-  require @holders[Int(block)] == 1, size <= Int(@block_size) - offset
+  require @is_writable(block), size <= Int(@block_size) - offset
   claim @has_written(old self, block, at, at + size)
     and result.handed == (old @bytes)[at..at + size]
     and result.returned == @bytes[at..at + size]
@@ -147,18 +179,20 @@ pub spec fn Blocks.has_written(self, before: Blocks, block: BlockId, start: Int,
     and @differs_only_in(before, block)
 }
 
-// Whether one block's count of holders has changed by `change`, and no other's has.
-spec fn has_changed_by(before: [u32], after: [u32], block: BlockId, change: Int) -> Bool {
-  after.size == before.size and every at, count in before {
-    after[at] == count + if at == Int(block) { change } else { 0 }
+// Whether one block's count of holders has changed by `change`, and no other count or any mark has.
+spec fn has_changed_by(before: [State], after: [State], block: BlockId, change: Int) -> Bool {
+  after.size == before.size and every at, state in before {
+    after[at] == state + if at == Int(block) { change } else { 0 }
   }
 }
 
-pub spec fn Blocks.holder_count(self, block: BlockId) -> Int { @holders.get(Int(block)) else 0 }
+pub spec fn Blocks.holder_count(self, block: BlockId) -> Int {
+  u32.wrap(@states.get(Int(block)) else 0)
+}
 
 // Whether a range of the pool's bytes is inside a block.
 pub spec fn Blocks.contains(self, block: BlockId, start: Int, end: Int) -> Bool {
-  Int(block) < @holders.size
+  Int(block) < @states.size
     and Int(block) * @block_size <= start <= end <= Int(block) * @block_size + @block_size
 }
 

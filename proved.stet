@@ -108,6 +108,16 @@ pub fn Caller.release(edit self) {
   proof messages_exchanged(old @pool, @pool, @messages, (old @messages)[@messages.size..], [])
 }
 
+pub fn Caller.wipe(edit self) {
+  spec was = (old self).contents()
+
+  require @messages.size >= 1
+  claim @contents() == was[..was.size - 1]
+
+  @pool.wipe(@messages.remove(@messages.size - 1))
+  proof messages_exchanged(old @pool, @pool, @messages, (old @messages)[@messages.size..], [])
+}
+
 pub fn Caller.prepend(edit self, header: [u8]) fails Exhausted {
   spec was = (old self).contents()
   spec last = was.size - 1

@@ -18,6 +18,7 @@ part pieces, rules, proofs/pool, proofs/chains, proofs/messages, proofs/pieces, 
 must terminate
 
 import clock
+import hint
 import ./blocks { BlockId, Blocks, Loan }
 import ./links {
   Link, LinkId, Links, count_covers_holders, count_has_holders, follow_finds, has_no_repeats,
@@ -70,7 +71,7 @@ pub fn Pool.block_size(self) -> Size { @blocks.block_size }
 pub fn Pool.free_blocks(self) -> Size {
   // A block is free exactly when no message views it.
   claim if @is_sound() {
-    result == range_list(0, @blocks.holders.size).count(at => not @is_viewed(BlockId(u32.wrap(at))))
+    result == range_list(0, @blocks.states.size).count(at => not @is_viewed(BlockId(u32.wrap(at))))
   }
 
   proof if @is_sound() { count_unviewed_blocks(self) }
@@ -81,6 +82,9 @@ pub fn Pool.free_links(self) -> Size { @links.free_count() }
 
 // How many bytes have ever been copied into the pool's blocks.
 pub fn Pool.bytes_written(self) -> Int { @blocks.bytes_written }
+
+// How many times a block has been zeroed because a wiped message lay in it.
+pub fn Pool.blocks_wiped(self) -> Int { @blocks.wiped_count }
 
 pub fn Pool.owns(self, message: Message) -> Bool { message.pool_id == @id }
 
@@ -144,6 +148,16 @@ pub inline fn Pool.release(edit self, take message: Message) {
   } else if link_count > 1 {
     @release_links(head, link_count)
   }
+}
+
+// Lets go of a message as `release` does, and has the whole of each block that it lies in zeroed.
+// A block that another message shares is zeroed when its last holder lets go, and any other now.
+pub fn Pool.wipe(edit self, take message: Message) {
+  require @owns(message)
+  claim never allocates
+
+  @mark_blocks(message)
+  @release(message)
 }
 
 // Returns a second message with the same bytes, in the same blocks. From then on, nothing that's
@@ -494,7 +508,7 @@ pub inline fn Pool.join(edit self, edit front: Message, take back: Message) {
 
     spec connected = self
     proof if is_proper and link_count > 1 { views_unchanged(grown, self) }
-    @release_link(head)
+    @release_shared_link(head, block)
     proof if is_proper {
       chains_merged(old self, grown, connected, self, a, b)
       follow_finds(@links, front.head, a + b[1..])
@@ -966,6 +980,14 @@ inline fn Pool.split_link(edit self, id: LinkId, kept: Size) -> LinkId fails Exh
   rest
 }
 
+fn Pool.mark_blocks(edit self, message: Message) {
+  var id = message.head
+  for _ in 0..message.link_count {
+    @blocks.mark(@links.at(id).block)
+    id = @links.at(id).next
+  }
+}
+
 // Frees a link, and its block too if nothing else holds that.
 inline fn Pool.release_link(edit self, id: LinkId) {
   spec is_proper = (old self).is_sound() and (old self).is_used(id)
@@ -974,16 +996,32 @@ inline fn Pool.release_link(edit self, id: LinkId) {
 
   proof if is_proper { taken_link_is_counted(@links, id) }
   block = @links.at(id).block
-  if @blocks.is_shared(block) {
-    @blocks.remove_holder(block)
-    @links.push_bare(id)
-  } else {
+  if @blocks.is_shared_and_unmarked(block) {
+    @release_shared_link(id, block)
+  } else if not @blocks.is_marked(block) {
     @links.push_parked(id)
+  } else {
+    hint.cold_path()
+    @release_marked_link(id, block)
   }
 
   proof if is_proper {
     count_covers_holders((old self).links, id)
     one_link_changed(old self, self, id)
+  }
+}
+
+inline fn Pool.release_shared_link(edit self, id: LinkId, block: BlockId) {
+  @blocks.remove_holder(block)
+  @links.push_bare(id)
+}
+
+inline fn Pool.release_marked_link(edit self, id: LinkId, block: BlockId) {
+  if @blocks.is_shared(block) {
+    @release_shared_link(id, block)
+  } else {
+    @blocks.wipe(block)
+    @links.push_parked(id)
   }
 }
 

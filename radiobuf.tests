@@ -353,3 +353,149 @@ test "a blank that doesn't fit takes nothing from the pool, however large it is"
   expect pool.blank_and_release(25) fails :links
   expect pool.free_blocks() == 4 and pool.free_links() == 3
 }
+
+// No public call shows what a free block holds, so the tests of wiping look at the pool's memory.
+// This is all of it but its zeros.
+fn Pool.remains(self) -> Text { @blocks.bytes.filter(byte => byte != 0).utf8_lossy() }
+
+// The numbers of free blocks and of free links.
+fn Pool.free(self) -> (Int, Int) { (@free_blocks(), @free_links()) }
+
+fn roomy_pool() -> Pool { Pool.new(8, 8, 16) }
+
+// This lies as ABCDEF|GHIJ.
+fn Pool.create_secret(edit self) -> Message {
+  @create("ABCDEFGHIJ", headroom: 2) catch _ { panic("no room") }
+}
+
+test "wiping a message zeros its blocks and frees them" {
+  var pool = roomy_pool()
+  pool.wipe(pool.create_secret())
+  expect pool.remains() == "" and pool.blocks_wiped() == 2
+  expect pool.free() == (8, 16) and pool.bytes_written() == 10
+}
+
+test "a wipe zeros the bytes that were dropped from a block's ends" {
+  var pool = roomy_pool(), message = pool.create("KEY:abcd")
+  pool.drop_front(edit message, 4)
+  pool.drop_back(edit message, 2)
+  expect pool.layout(message) == "ab" and pool.remains() == "KEY:abcd"
+  pool.wipe(message)
+  expect pool.remains() == "" and pool.blocks_wiped() == 1
+}
+
+test "a wipe works in a dry pool, and its blocks' next use is an ordinary one" {
+  var pool = Pool.new(8, 2, 2)
+  message = pool.create_secret()
+  expect pool.free() == (0, 0)
+  pool.wipe(message)
+  expect pool.free() == (2, 2)
+  next = pool.create("0123456789abcdef")
+  expect pool.layout(next) == "01234567|89abcdef"
+  pool.release(next)
+  expect pool.blocks_wiped() == 2 and pool.bytes_written() == 26
+}
+
+test "a wipe zeros a header's block too, and no other message's" {
+  var pool = roomy_pool(), message = pool.create_secret()
+  other = pool.create("hello") catch _ { panic("no room") }
+  expect pool.prepend(edit message, "123") succeeds
+  expect pool.layout(message) == "123|ABCDEF|GHIJ"
+  pool.wipe(message)
+  expect pool.blocks_wiped() == 3 and pool.remains() == "hello"
+  expect pool.free() == (7, 15) and pool.bytes_written() == 18
+  pool.release(other)
+}
+
+test "a wipe zeros whatever was written in place, and counts a blank's blocks only then" {
+  var pool = roomy_pool(), message = pool.create("hello", headroom: 2)
+  expect pool.prepend(edit message, "#1") succeeds
+  expect pool.append(edit message, "!") succeeds
+  expect pool.edit_bytes(edit message, 0, 8, (edit slice) => {
+    for edit byte in slice { byte = byte.upper_ascii() }
+  }) succeeds
+
+  expect pool.layout(message) == "#1HELLO!"
+  pool.join(edit message, pool.blank(12) catch _ { panic("no room") })
+  expect pool.blocks_wiped() == 0
+  pool.wipe(message)
+  expect pool.blocks_wiped() == 3 and pool.remains() == "" and pool.bytes_written() == 8
+}
+
+test "a wipe doesn't cover a block whose bytes had all been dropped" {
+  var pool = roomy_pool(), message = pool.create_secret()
+  pool.drop_back(edit message, 4)
+  pool.wipe(message)
+  expect pool.blocks_wiped() == 1 and pool.free() == (8, 16) and pool.remains() == "GHIJ"
+}
+
+test "wiping an empty message zeros nothing, even if its last link has gone to another" {
+  var pool = roomy_pool(), emptied = pool.create("over")
+  pool.drop_back(edit emptied, 4)
+  other = pool.create("hello") catch _ { panic("no room") }
+  pool.wipe(emptied)
+  pool.wipe(pool.empty())
+  pool.release(other)
+  expect pool.blocks_wiped() == 0 and pool.remains() == "hello"
+}
+
+type LettingGo = release | wipe | drop_front | drop_back
+
+test "a wiped message's shared blocks are zeroed once, however their last holder lets go" {
+  var pool = roomy_pool()
+  message = pool.create_secret()
+  var held = pool.hold(message) catch _ { panic("no room") }
+  pool.wipe(message)
+  expect pool.layout(held) == "ABCDEF|GHIJ" and pool.blocks_wiped() == 0 and pool.free() == (6, 14)
+
+  (how, count) = (each(LettingGo.all), each(1, 5, 10))
+  while held.size > 0 {
+    match how {
+      :release => pool.release(replace(edit held, pool.empty()))
+      :wipe => pool.wipe(replace(edit held, pool.empty()))
+      :drop_front => pool.drop_front(edit held, count)
+      :drop_back => pool.drop_back(edit held, count)
+    }
+  }
+
+  expect pool.remains() == "" and pool.blocks_wiped() == 2
+  expect pool.free() == (8, 16) and pool.bytes_written() == 10
+  pool.release(held)
+}
+
+test "the half of a split that outlives a wipe can write in place, and is zeroed in the end" {
+  var pool = roomy_pool(), back = pool.create_secret()
+  pool.wipe(pool.split_front(edit back, 8) catch _ { panic("no room") })
+  expect pool.remains() == "GHIJ" and pool.blocks_wiped() == 1
+  expect pool.headroom(back) == 2 and pool.tailroom(back) == 4
+  expect pool.prepend(edit back, "<") succeeds
+  expect pool.append(edit back, ">") succeeds
+  expect pool.overwrite(edit back, 1, "i") succeeds
+  expect pool.layout(back) == "<iJ>" and pool.free() == (7, 15)
+
+  var front = pool.split_front(edit back, 2) catch _ { panic("no room") }
+  pool.join(edit front, back)
+  expect pool.layout(front) == "<iJ>" and pool.blocks_wiped() == 1
+  pool.release(front)
+  expect pool.remains() == "" and pool.blocks_wiped() == 2
+}
+
+test "a block that a message shares only with itself is zeroed at once, and counted once" {
+  var pool = roomy_pool(), message = pool.create_secret()
+  pool.join(edit message, pool.hold(message) catch _ { panic("no room") })
+  pool.wipe(message)
+  expect pool.remains() == "" and pool.blocks_wiped() == 2 and pool.free() == (8, 16)
+}
+
+test "a wipe covers the block that a piece moves out of, and not the one that it moves to" {
+  var pool = roomy_pool()
+  message = pool.create_secret()
+  kept = pool.hold(message) catch _ { panic("no room") }
+  var changed = pool.hold(message) catch _ { panic("no room") }
+  pool.wipe(message)
+  expect pool.overwrite(edit changed, 6, "wxyz") succeeds
+  pool.release(kept)
+  expect pool.layout(changed) == "ABCDEF|wxyz" and pool.blocks_wiped() == 1
+  pool.release(changed)
+  expect pool.remains() == "wxyz" and pool.blocks_wiped() == 2
+}

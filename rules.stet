@@ -20,7 +20,7 @@ spec fn Pool.view(self, id: LinkId) -> [u8] {
 spec fn Pool.is_sound(self) -> Bool {
   opaque
   @links.is_sound()
-    and @blocks.holders.size < 1 << 32
+    and @blocks.states.size < 1 << 32
     and (every block: BlockId { @blocks.holder_count(block) == @links.holder_count(block) })
     and (every id: LinkId {
       if @links.role(id) == :parked { @blocks.holder_count(@link(id).block) == 1 }
@@ -58,7 +58,7 @@ spec fn Pool.has_exchanged(self, before: Pool, given: [LinkId], gotten: [LinkId]
 spec fn Pool.has_shape_of(self, before: Pool) -> Bool {
   @id == before.id
     and @blocks.block_size == before.blocks.block_size
-    and @blocks.holders.size == before.blocks.holders.size
+    and @blocks.states.size == before.blocks.states.size
     and @links.capacity() == before.links.capacity()
 }
 
@@ -375,5 +375,5 @@ internal spec fn Pool.is_viewed_by(self, messages: [Message], block: Int) -> Boo
   }
 }
 
-internal spec fn Pool.block_count(self) -> Int { @blocks.holders.size }
+internal spec fn Pool.block_count(self) -> Int { @blocks.states.size }
 internal spec fn Pool.link_count(self) -> Int { @links.capacity() }

@@ -92,7 +92,7 @@ proof fn piece_written(before: Pool, after: Pool, message: Message, span: Span, 
 
   require before.has(message), before.has_span(message, span, end), span.size > 0
   require after.has_shape_of(before), identical(after.links, before.links)
-  require after.blocks.holders == before.blocks.holders, before.holders_of(span.link) == 1
+  require after.blocks.states == before.blocks.states, before.holders_of(span.link) == 1
   require after.blocks.has_written(before.blocks, link.block, start, start + size)
 
   claim after.has_changed(before, message, message, at, at + size)

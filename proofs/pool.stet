@@ -87,7 +87,7 @@ spec fn Pool.has_resized(self, before: Pool, id: LinkId) -> Bool {
     and @links.has_edited(before.links, id)
     and @link(id) == Link { ..was, start: @link(id).start, size: @link(id).size }
     and @lies_in_its_block(@link(id))
-    and @blocks.holders == before.blocks.holders
+    and @blocks.states == before.blocks.states
     and (@blocks.bytes == before.blocks.bytes
       or (before.blocks.holder_count(was.block) == 1
         and @blocks.differs_only_in(before.blocks, was.block)))
@@ -137,7 +137,7 @@ proof fn block_has_one_state(pool: Pool, block: BlockId) {
 
 // The blocks that no message views are those with a count of zero, and one for each parked link.
 proof fn count_unviewed_blocks(pool: Pool) {
-  spec all = range_list(0, pool.blocks.holders.size)
+  spec all = range_list(0, pool.blocks.states.size)
 
   require pool.is_sound()
 
@@ -155,13 +155,13 @@ proof fn count_unviewed_blocks(pool: Pool) {
   count_members(parked, all.size)
   prove every at in 0..all.size {
     Int(not pool.is_viewed(BlockId(u32.wrap(at))))
-      == Int(pool.blocks.holders[at] == 0) + Int(parked.has(at))
+      == Int(pool.blocks.states[at] == 0) + Int(parked.has(at))
   } by {
     block_has_one_state(pool, BlockId(u32.wrap(at)))
   }
 
-  prove all.count(at => pool.blocks.holders[at] == 0)
-    == pool.blocks.holders.count(count => count == 0)
+  prove all.count(at => pool.blocks.states[at] == 0)
+    == pool.blocks.states.count(count => count == 0)
 }
 
 // A range has as many members of a list as that has items, if they're all different and inside it.

@@ -3,7 +3,7 @@
 # a message, or makes one. This fails for a public function that it has no method for.
 set -e
 
-readers='block_size free_blocks free_links bytes_written owns headroom tailroom views peek copy_to to_list'
+readers='block_size free_blocks free_links bytes_written blocks_wiped owns headroom tailroom views peek copy_to to_list'
 
 mkdir -p tmp
 stet doc radiobuf.stet --quiet > tmp/interface.txt

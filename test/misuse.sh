@@ -36,6 +36,12 @@ refused use-after-move 'pool.join(edit message, message)' 'pool.release(message)
 refused not-finished 'message = pool.empty()' 'pool.release(message)'
 refused unmet-trait 'twin = copy message' 'pool.release(twin)' 'pool.release(message)'
 
+# A wiped message is gone, just as a released one is.
+build 'pool.wipe(message)'
+refused use-after-move 'pool.wipe(message)' '_ = pool.to_list(message)'
+refused use-after-move 'pool.wipe(message)' 'pool.release(message)'
+refused use-after-move 'pool.wipe(message)' 'pool.wipe(message)'
+
 # A copy of a pool would have its id, and so would accept its messages.
 refused unmet-trait 'var twin = copy pool' 'twin.release(message)'
 

@@ -83,6 +83,7 @@ test "editing a negative count of bytes panics" {
 
 type Call =
   | release
+  | wipe
   | hold
   | prepend
   | append
@@ -106,6 +107,10 @@ fn call_with_message(call: Call, edit pool: Pool, take message: Message) -> Mess
   match call {
     :release => {
       pool.release(message)
+      return none
+    }
+    :wipe => {
+      pool.wipe(message)
       return none
     }
     :hold => pool.release(pool.hold(message) catch _ { panic("no room") })
