@@ -18,6 +18,8 @@ type Model {
   messages: List<List<Byte>>,
   next_block: Int = 0,
   bytes_written: Int = 0,
+  // Each block that a message lay in as it was wiped.
+  secret_blocks: Set<Int> = Set(),
   // The slices that the latest step handed to the caller's code.
   handed: List<List<u8>> = [],
 }
@@ -44,6 +46,8 @@ fn Model.viewed_blocks(self) -> List<Int> {
 fn Model.free_blocks(self) -> Int { @block_count - Set.of(@viewed_blocks()).size }
 fn Model.free_links(self) -> Int { @link_count - @viewed_blocks().size }
 fn Model.is_shared(self, block: Int) -> Bool { @viewed_blocks().count(each => each == block) > 1 }
+
+fn Model.blocks_wiped(self) -> Int { @secret_blocks.difference(Set.of(@viewed_blocks())).size }
 
 fn Model.headroom(self, bytes: [Byte]) -> Int {
   if bytes.first() is some(byte) and not @is_shared(byte.block) { byte.offset } else { 0 }
@@ -107,6 +111,7 @@ type Step =
   | create(size: Amount, headroom: Amount)
   | blank(size: Amount, headroom: Amount)
   | release(which: Amount)
+  | wipe(which: Amount)
   | hold(which: Amount)
   | prepend(which: Amount, size: Amount)
   | append(which: Amount, size: Amount)
@@ -133,6 +138,10 @@ fn Model.apply(edit self, step: Step, fresh: [u8]) {
       @messages.push(bytes)
     }
     :release(which) => @messages.remove(which)
+    :wipe(which) => {
+      bytes = @messages.remove(which)
+      @secret_blocks.extend(run_starts(bytes).map(byte => byte.block))
+    }
     :hold(which) => @messages.push(copy @messages[which])
     :prepend(which, size) => {
       first = copy @messages[which].first()
@@ -221,6 +230,7 @@ fn Model.in_range(self, step: Step) -> Step? {
     :create(size, headroom) => :create(size % @write_limit, headroom % @block_size)
     :blank(size, headroom) => :blank(size % @write_limit, headroom % @block_size)
     :release(which) => :release(which % total)
+    :wipe(which) => :wipe(which % total)
     :hold(which) => :hold(which % total)
     :prepend(which, size) => :prepend(which % total, size % @write_limit)
     :append(which, size) => :append(which % total, size % @write_limit)
@@ -257,6 +267,7 @@ fn apply(
     :create(size, headroom) => messages.push(pool.create(fresh[..size], headroom))
     :blank(size, headroom) => messages.push(pool.blank(size, headroom))
     :release(which) => pool.release(messages.remove(which))
+    :wipe(which) => pool.wipe(messages.remove(which))
     :hold(which) => {
       held = pool.hold(messages[which])
       messages.push(held)
@@ -361,6 +372,7 @@ fn compare(
 
   for message in take messages { pool.release(message) }
   expect pool.free_blocks() == block_count and pool.free_links() == link_count
+  expect pool.blocks_wiped() == model.secret_blocks.size
   refusals
 }
 
@@ -396,7 +408,8 @@ fn random_step(edit rng: random.Rng) -> Step {
 fn step_of(edit rng: random.Rng, which: Amount, payload_size: Amount, amount: Amount) -> Step {
   match rng.below(14) {
     0 => :create(payload_size, amount)
-    1 | 2 => :release(which)
+    1 => :release(which)
+    2 => :wipe(which)
     3 => :hold(which)
     4 => :prepend(which, amount)
     5 => :append(which, amount)
@@ -447,13 +460,15 @@ test "large blocks and writes, past what 8 and 16 bits can count, agree with the
 }
 
 // The writes are small, and near the ends of blocks, so these pools take almost no real memory. In
-// the first, a block has its 2^32nd byte in the middle of such writes.
+// the first, a block has its 2^32nd byte in the middle of such writes. A wipe would touch all of a
+// block, so blocks of gigabytes are just released.
 test "a pool of more than 4 GiB agrees with the plain version" {
   (block_size, block_count) = each(((1 << 30) + 2, 5), ((1 << 32) - 1, 2), (1 << 16, 65_538))
   var rng = random.new(block_count)
   steps = List.filled_by(1500, _ => match random_step(edit rng) {
     :create(size, gap) if rng.chance(0.5) => Step.create(size, block_size - 1 - gap)
     :blank(size, gap) if rng.chance(0.5) => Step.blank(size, block_size - 1 - gap)
+    :wipe(which) if block_size > 1 << 16 => Step.release(which)
     step => step
   })
 
