@@ -20,7 +20,13 @@ pub type Blocks {
   pub readonly free_count: Size,
   pub readonly bytes_written: Int = 0,
   pub readonly wiped_count: Int = 0,
+  // For proofs, the marks by themselves, so that a call that only changes counts plainly keeps
+  // them.
+  marks: ProofOnly<List<Bool>>,
 } where bytes.size == states.size * block_size
+  claim @marks.size == @states.size and every at, state in @states { @marks[at] == (state < 0) }
+  // There's room to count each marked block, so letting go of one can't panic.
+  claim @wiped_count + @marks.count(is_marked => is_marked) <= Int.max_value()
   // The stack has each block that has no holders, just once, and no other block.
   claim @free.size == @states.size and @free_count <= @free.size
   claim every at in 0..@free_count {
@@ -40,6 +46,7 @@ pub fn Blocks.new(block_size: u32, count: u32) -> Blocks {
     states: List.filled(count, State(0)),
     free: List.filled_by(count, index => BlockId(u32(index))),
     free_count: count,
+    marks: proof_only(range_list(0, count).map(_ => false)),
   }
 }
 
@@ -65,6 +72,7 @@ pub fn Blocks.add_holder(edit self, block: BlockId) {
 pub fn Blocks.remove_holder(edit self, block: BlockId) {
   require @states[Int(block)] > 0 or @is_shared(block)
   claim has_changed_by(old @states, @states, block, -1)
+  claim never panics
 
   @states[Int(block)] -= 1
   if @states[Int(block)] == 0 {
@@ -84,17 +92,35 @@ pub inline fn Blocks.is_shared_and_unmarked(self, block: BlockId) -> Bool {
 }
 
 pub fn Blocks.mark(edit self, block: BlockId) {
-  require @holders(block) > 0
+  require @holders(block) > 0, @wiped_count <= Int.max_value() - @states.size
+  claim every other: BlockId {
+    @holder_count(other) == (old self).holder_count(other)
+      and @has_mark(other) == (other == block or (old self).has_mark(other))
+  }
 
   if not @is_marked(block) { @states[Int(block)] -= mark_offset }
+  @marks = proof_only(@marks.with_item_at(Int(block), true))
 }
 
 // Zeros the whole of a marked block, for its last holder.
 pub inline fn Blocks.wipe(edit self, block: BlockId) {
   require @is_marked(block), @is_writable(block)
+  claim never panics
+  claim @marked_count() == (old self).marked_count() - 1
+  claim @differs_only_in(old self, block)
+  claim every other: BlockId {
+    @holder_count(other) == (old self).holder_count(other)
+      and @has_mark(other) == (other != block and (old self).has_mark(other))
+  }
+
+  claim @contents(block) == repeated_byte(0, @block_size)
+  claim every other: BlockId {
+    other == block or @contents(other) == (old self).contents(other)
+  }
 
   _ = @clear(block, 0, @block_size)
   @states[Int(block)] = 1
+  @marks = proof_only(@marks.with_item_at(Int(block), false))
   @wiped_count += 1
 }
 
@@ -188,6 +214,18 @@ spec fn has_changed_by(before: [State], after: [State], block: BlockId, change: 
 
 pub spec fn Blocks.holder_count(self, block: BlockId) -> Int {
   u32.wrap(@states.get(Int(block)) else 0)
+}
+
+pub spec fn Blocks.has_mark(self, block: BlockId) -> Bool { @marks.get(Int(block)) else false }
+pub spec fn Blocks.marked_count(self) -> Int { @marks.count(is_marked => is_marked) }
+
+// All of a block's bytes, whether or not anything views them.
+pub spec fn Blocks.contents(self, block: BlockId) -> [u8] { chunk(@bytes, @block_size, Int(block)) }
+
+spec fn chunk(bytes: [u8], size: Int, index: Int) -> [u8] {
+  opaque
+  start = index * size
+  if 0 <= start <= start + size <= bytes.size { bytes[start..start + size] } else { [] }
 }
 
 // Whether a range of the pool's bytes is inside a block.

@@ -139,7 +139,7 @@ pub inline fn Pool.release(edit self, take message: Message) {
     @has_exchanged(old self, (old self).chain(old message), [])
   }
 
-  claim @blocks.bytes == old @blocks.bytes
+  claim if (old self).has(old message) { @has_only_wiped(old self) }
   claim never allocates
 
   Message { head, link_count, .. } = take message
@@ -154,9 +154,14 @@ pub inline fn Pool.release(edit self, take message: Message) {
 // A block that another message shares is zeroed when its last holder lets go, and any other now.
 pub fn Pool.wipe(edit self, take message: Message) {
   require @owns(message)
+  claim if (old self).has(old message) {
+    @has_exchanged(old self, (old self).chain(old message), [])
+  }
+
   claim never allocates
 
   @mark_blocks(message)
+  proof if (old self).has(message) { message_kept(old self, self, [], [], message) }
   @release(message)
 }
 
@@ -255,7 +260,7 @@ pub inline fn Pool.drop_front(edit self, edit message: Message, count: Size) {
     @has_rewritten(old self, old message, message, (old self).bytes_of(old message)[count..])
   }
 
-  claim @blocks.bytes == old @blocks.bytes
+  claim if is_proper { @has_only_wiped(old self) }
   claim never allocates
 
   if message.link_count == 0 { return }
@@ -350,7 +355,7 @@ pub inline fn Pool.drop_back(edit self, edit message: Message, count: Size) {
     @has_rewritten(old self, old message, message, kept)
   }
 
-  claim @blocks.bytes == old @blocks.bytes
+  claim if is_proper { @has_only_wiped(old self) }
   claim never allocates
 
   if message.link_count == 0 { return }
@@ -508,6 +513,11 @@ pub inline fn Pool.join(edit self, edit front: Message, take back: Message) {
 
     spec connected = self
     proof if is_proper and link_count > 1 { views_unchanged(grown, self) }
+    proof if is_proper {
+      alone_is_one(self, head)
+      count_covers_holders(@links, head)
+    }
+
     @release_shared_link(head, block)
     proof if is_proper {
       chains_merged(old self, grown, connected, self, a, b)
@@ -981,8 +991,21 @@ inline fn Pool.split_link(edit self, id: LinkId, kept: Size) -> LinkId fails Exh
 }
 
 fn Pool.mark_blocks(edit self, message: Message) {
+  spec is_proper = (old self).has(message)
+  spec ids = (old self).chain(message)
+
+  claim if is_proper { @has_exchanged(old self, [], []) }
+
   var id = message.head
-  for _ in 0..message.link_count {
+  for done in 0..message.link_count {
+    invariant if is_proper { @is_sound() and (done == ids.size or id == ids[done]) }
+
+    proof if is_proper {
+      bytes_up_to(self, ids, done)
+      link_can_be_freed(self, id)
+      count_covers_holders(@links, id)
+    }
+
     @blocks.mark(@links.at(id).block)
     id = @links.at(id).next
   }
@@ -993,8 +1016,14 @@ inline fn Pool.release_link(edit self, id: LinkId) {
   spec is_proper = (old self).is_sound() and (old self).is_used(id)
 
   claim if is_proper { @has_exchanged(old self, [id], []) }
+  claim if is_proper { @has_only_wiped(old self) }
 
-  proof if is_proper { taken_link_is_counted(@links, id) }
+  proof if is_proper { link_can_be_freed(self, id) }
+  prove if is_proper { Int(id) < @link_count() and @free_links() < u32.max_value() }
+  prove if is_proper {
+    Int(@link(id).block) < @block_count() and @holders_of(id) > 0
+  }
+
   block = @links.at(id).block
   if @blocks.is_shared_and_unmarked(block) {
     @release_shared_link(id, block)
@@ -1012,8 +1041,14 @@ inline fn Pool.release_link(edit self, id: LinkId) {
 }
 
 inline fn Pool.release_shared_link(edit self, id: LinkId, block: BlockId) {
+  spec is_proper =
+    (old self).is_sound() and (old self).views_block(id, block) and (old self).holders_of(id) > 1
+
+  claim if is_proper { @has_exchanged(old self, [id], []) }
+
   @blocks.remove_holder(block)
   @links.push_bare(id)
+  proof if is_proper { one_link_changed(old self, self, id) }
 }
 
 inline fn Pool.release_marked_link(edit self, id: LinkId, block: BlockId) {
@@ -1030,13 +1065,16 @@ fn Pool.release_links(edit self, first: LinkId, count: Size) {
   spec is_proper = (old self).is_sound() and (old self).is_chain(ids)
 
   claim if is_proper { @has_exchanged(old self, ids, []) }
+  claim if is_proper { @has_only_wiped(old self) }
 
   var id = first
   for done in 0..count {
+    invariant if is_proper { @has_only_wiped(old self) }
     invariant if is_proper {
       @has_exchanged(old self, ids[..done], []) and (done == count or id == ids[done])
     }
 
+    proof if is_proper { link_can_be_freed(self, id) }
     @release_link(replace(edit id, @links.at(id).next))
   }
 }
@@ -1048,6 +1086,7 @@ fn Pool.drop_links_front(edit self, head: LinkId, link_count: Size, count: Size)
   spec is_proper = (old self).is_sound() and (old self).is_chain(ids) and count <= bytes.size
 
   claim 0 <= result.1 <= link_count
+  claim if is_proper { @has_only_wiped(old self) }
   claim if is_proper {
     @has_left(old self, ids, ids[result.1..], bytes[count..])
       and (result.1 == link_count or result.0 == ids[result.1])
@@ -1056,6 +1095,7 @@ fn Pool.drop_links_front(edit self, head: LinkId, link_count: Size, count: Size)
   var id = head, remaining: Size = count
   for links_gone in 0..link_count {
     invariant remaining <= count
+    invariant if is_proper { @has_only_wiped(old self) }
     invariant if is_proper {
       @has_left(old self, ids, ids[links_gone..], bytes[count - remaining..])
         and (links_gone == link_count or id == ids[links_gone])
@@ -1063,6 +1103,8 @@ fn Pool.drop_links_front(edit self, head: LinkId, link_count: Size, count: Size)
 
     spec before = self
     proof if is_proper { first_link(self, ids[links_gone..]) }
+    proof if is_proper { link_can_be_freed(self, id) }
+    prove if is_proper { @is_sound() and @is_used(id) and Int(id) < @link_count() }
     if remaining < @links.at(id).size {
       @links.at(id).skip(remaining)
       proof if is_proper { chain_resized(before, self, ids[links_gone..], 0) }
@@ -1093,6 +1135,7 @@ fn Pool.drop_links_back(
     and ids.last() == tail
 
   claim 0 <= result.1 <= link_count
+  claim if is_proper { @has_only_wiped(old self) }
   claim if is_proper {
     kept = link_count - result.1
     @has_left(old self, ids, ids[..kept], bytes[..bytes.size - count])
@@ -1103,6 +1146,7 @@ fn Pool.drop_links_back(
   for links_gone in 0..link_count {
     spec kept = link_count - links_gone
 
+    invariant if is_proper { @has_only_wiped(old self) }
     invariant if is_proper {
       @has_left(old self, ids, ids[..kept], bytes[..bytes.size - count + remaining])
         and (kept == 0 or id == ids[kept - 1])
@@ -1110,6 +1154,8 @@ fn Pool.drop_links_back(
 
     spec before = self
     proof if is_proper { last_link(self, ids[..kept]) }
+    proof if is_proper { link_can_be_freed(self, id) }
+    prove if is_proper { @is_sound() and @is_used(id) and Int(id) < @link_count() }
     if remaining < @links.at(id).size {
       @links.at(id).size -= u32(remaining)
       proof if is_proper { chain_resized(before, self, ids[..kept], kept - 1) }

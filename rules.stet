@@ -15,7 +15,7 @@ spec fn Pool.view(self, id: LinkId) -> [u8] {
 // What's true of a pool between calls:
 // - Its stacks of free links are in order.
 // - Each block's count is the number of links that hold it, whether they're used or parked.
-// - A parked link is its block's only holder.
+// - A parked link is its block's only holder, and that block isn't marked.
 // - A used link views some bytes of its own block, and no others.
 spec fn Pool.is_sound(self) -> Bool {
   opaque
@@ -23,7 +23,9 @@ spec fn Pool.is_sound(self) -> Bool {
     and @blocks.states.size < 1 << 32
     and (every block: BlockId { @blocks.holder_count(block) == @links.holder_count(block) })
     and (every id: LinkId {
-      if @links.role(id) == :parked { @blocks.holder_count(@link(id).block) == 1 }
+      if @links.role(id) == :parked {
+        @blocks.holder_count(@link(id).block) == 1 and not @blocks.has_mark(@link(id).block)
+      }
     })
     and every id: LinkId {
       if @is_used(id) { @lies_in_its_block(@link(id)) }
@@ -161,6 +163,24 @@ spec fn Pool.views_block(self, id: LinkId, block: BlockId) -> Bool {
 
 spec fn Pool.is_viewed(self, block: BlockId) -> Bool {
   any id: LinkId { @views_block(id, block) }
+}
+
+// Whether each block has kept its bytes and its mark, unless it was marked, and is now free, all
+// zeros, and counted as wiped.
+spec fn Pool.has_only_wiped(self, before: Pool) -> Bool {
+  opaque
+  @blocks_wiped() + @blocks.marked_count() == before.blocks_wiped() + before.blocks.marked_count()
+    and every block: BlockId {
+      if @blocks.has_mark(block) == before.blocks.has_mark(block) {
+        @blocks.contents(block) == before.blocks.contents(block)
+      } else {
+        before.blocks.has_mark(block) and not @is_viewed(block) and @is_zeroed(block)
+      }
+    }
+}
+
+spec fn Pool.is_zeroed(self, block: BlockId) -> Bool {
+  @blocks.contents(block) == repeated_byte(0, @block_size())
 }
 
 // Whether no other link of any message views this link's block.

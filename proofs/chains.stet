@@ -49,6 +49,10 @@ proof fn chains_connected(before: Pool, after: Pool, a: [LinkId], b: [LinkId]) {
 proof fn chain_copied(before: Pool, after: Pool, sources: [LinkId], copies: [LinkId]) {
   require before.is_sound(), before.is_chain(sources), after.has_shape_of(before)
   require after.blocks.bytes == before.blocks.bytes
+  require every block: BlockId {
+    after.blocks.has_mark(block) == before.blocks.has_mark(block)
+  }
+
   require after.links.has_copied(before.links, sources, copies)
   require every block: BlockId {
     after.blocks.holder_count(block)

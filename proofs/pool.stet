@@ -18,6 +18,11 @@ proof fn one_link_changed(before: Pool, after: Pool, id: LinkId) {
   require if after.is_used(id) { after.lies_in_its_block(after.link(id)) }
   require if after.links.role(id) == :parked {
     after.blocks.holder_count(after.link(id).block) == 1
+      and not after.blocks.has_mark(after.link(id).block)
+  }
+
+  require every block: BlockId {
+    before.blocks.has_mark(block) or not after.blocks.has_mark(block)
   }
 
   // It hasn't become a holder of a parked block.
@@ -99,6 +104,19 @@ proof fn link_resized(before: Pool, after: Pool, id: LinkId) {
 
   one_link_changed(before, after, id)
   if after.blocks.bytes != before.blocks.bytes { write_is_private(before, after, id) }
+}
+
+// What it takes to free a used link without a panic.
+proof fn link_can_be_freed(pool: Pool, id: LinkId) {
+  spec block = pool.link(id).block
+
+  require pool.is_sound(), pool.is_used(id)
+
+  claim Int(id) < pool.links.capacity() and pool.free_links() < u32.max_value()
+  claim Int(block) < pool.block_count() and pool.blocks.holder_count(block) > 0
+
+  taken_link_is_counted(pool.links, id)
+  count_covers_holders(pool.links, id)
 }
 
 // A used link is alone in its block exactly when that block's count is one.
