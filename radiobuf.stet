@@ -13,6 +13,7 @@
 pub module
 
 part pieces, rules, proofs/pool, proofs/chains, proofs/messages, proofs/pieces, proofs/places
+part proofs/wipes
 
 // A caller may ask this of its whole program, so each loop here is bounded by links or bytes.
 must terminate
@@ -153,16 +154,20 @@ pub inline fn Pool.release(edit self, take message: Message) {
 // Lets go of a message as `release` does, and has the whole of each block that it lies in zeroed.
 // A block that another message shares is zeroed when its last holder lets go, and any other now.
 pub fn Pool.wipe(edit self, take message: Message) {
-  require @owns(message)
-  claim if (old self).has(old message) {
-    @has_exchanged(old self, (old self).chain(old message), [])
-  }
+  spec is_proper = (old self).has(old message)
 
+  require @owns(message)
+  claim if is_proper { @has_exchanged(old self, (old self).chain(old message), []) }
+
+  claim if is_proper { @has_wiped(old self, [old message]) }
+  claim @bytes_written() == old @bytes_written()
   claim never allocates
 
   @mark_blocks(message)
-  proof if (old self).has(message) { message_kept(old self, self, [], [], message) }
+  proof if is_proper { message_kept(old self, self, [], [], message) }
+  spec marked = self
   @release(message)
+  proof if is_proper { marked_blocks_wiped(old self, marked, self, [old message]) }
 }
 
 // Returns a second message with the same bytes, in the same blocks. From then on, nothing that's
@@ -995,9 +1000,11 @@ fn Pool.mark_blocks(edit self, message: Message) {
   spec ids = (old self).chain(message)
 
   claim if is_proper { @has_exchanged(old self, [], []) }
+  claim if is_proper { @has_marked(old self, ids) }
 
   var id = message.head
   for done in 0..message.link_count {
+    invariant if is_proper { @has_marked(old self, ids[..done]) }
     invariant if is_proper { @is_sound() and (done == ids.size or id == ids[done]) }
 
     proof if is_proper {

@@ -179,7 +179,38 @@ spec fn Pool.has_only_wiped(self, before: Pool) -> Bool {
     }
 }
 
-spec fn Pool.is_zeroed(self, block: BlockId) -> Bool {
+// Whether a block was marked already, or one of the messages that are being wiped lies in it.
+spec fn Pool.is_secret(self, block: BlockId, wiped: [Message]) -> Bool {
+  @blocks.has_mark(block) or @is_viewed_by(wiped, Int(block))
+}
+
+// Whether just the secret blocks that are now free have been zeroed and counted, and just the other
+// secret ones are marked.
+internal spec fn Pool.has_wiped(self, before: Pool, wiped: [Message]) -> Bool {
+  opaque
+  freed = range_list(0, @block_count()).count(
+    at => before.is_secret(BlockId(u32.wrap(at)), wiped) and not @is_viewed(BlockId(u32.wrap(at)))
+  )
+  @blocks_wiped() == before.blocks_wiped() + freed and every block: BlockId {
+    if before.is_secret(block, wiped) and not @is_viewed(block) {
+      @is_zeroed(block) and not @blocks.has_mark(block)
+    } else {
+      @blocks.contents(block) == before.blocks.contents(block)
+        and @blocks.has_mark(block) == before.is_secret(block, wiped)
+    }
+  }
+}
+
+// Whether no block has been marked or wiped.
+internal spec fn Pool.has_kept_marks(self, before: Pool) -> Bool {
+  opaque
+  @blocks_wiped() == before.blocks_wiped()
+    and every block: BlockId { @blocks.has_mark(block) == before.blocks.has_mark(block) }
+}
+
+internal spec fn Pool.has_mark(self, block: BlockId) -> Bool { @blocks.has_mark(block) }
+
+internal spec fn Pool.is_zeroed(self, block: BlockId) -> Bool {
   @blocks.contents(block) == repeated_byte(0, @block_size())
 }
 
