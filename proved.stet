@@ -5,7 +5,11 @@
 // the messages that the pool has made and not taken back, since none can be copied or dropped.
 // Each method makes one real call on the last message or two, and `choose` can put any one last.
 
-import ./radiobuf { Capacity, Exhausted, Message, Pool, messages_exchanged, viewed_by_messages }
+import ./blocks { BlockId }
+import ./radiobuf {
+  Capacity, Exhausted, Message, Pool, marked_block_is_viewed, marked_blocks_wiped,
+  messages_exchanged, viewed_by_messages,
+}
 
 pub unique type Caller { pool: Pool, messages: List<Message> }
   // Each used link is in just one of these messages, and the rest are what `free_links` counts.
@@ -15,6 +19,11 @@ pub unique type Caller { pool: Pool, messages: List<Message> }
     @pool.block_size() == old @pool.block_size()
       and @pool.block_count() == old @pool.block_count()
       and @pool.link_count() == old @pool.link_count()
+  }
+
+  // These four each say which blocks they mark and wipe. No other call does either.
+  claim every method except [wipe, release, drop_front, drop_back] {
+    @pool.has_kept_marks(old @pool)
   }
 
 // The bytes of each message.
@@ -102,10 +111,12 @@ pub fn Caller.release(edit self) {
 
   require @messages.size >= 1
   claim @contents() == was[..was.size - 1]
+  claim @pool.has_wiped(old @pool, [])
   claim never panics
 
   @pool.release(@messages.remove(@messages.size - 1))
   proof messages_exchanged(old @pool, @pool, @messages, (old @messages)[@messages.size..], [])
+  proof marked_blocks_wiped(old @pool, old @pool, @pool, [])
 }
 
 pub fn Caller.wipe(edit self) {
@@ -113,6 +124,7 @@ pub fn Caller.wipe(edit self) {
 
   require @messages.size >= 1
   claim @contents() == was[..was.size - 1]
+  claim @pool.has_wiped(old @pool, [(old @messages)[was.size - 1]])
 
   @pool.wipe(@messages.remove(@messages.size - 1))
   proof messages_exchanged(old @pool, @pool, @messages, (old @messages)[@messages.size..], [])
@@ -158,6 +170,7 @@ pub fn Caller.drop_front(edit self, count: Size) {
 
   require @messages.size >= 1, count <= @messages[@messages.size - 1].size
   claim @contents() == was[..last] + [was[last][count..]]
+  claim @pool.has_wiped(old @pool, [])
   claim never panics
 
   @pool.drop_front(edit @messages[@messages.size - 1], count)
@@ -168,6 +181,7 @@ pub fn Caller.drop_front(edit self, count: Size) {
     (old @messages)[last..],
     @messages[last..],
   )
+  proof marked_blocks_wiped(old @pool, old @pool, @pool, [])
 }
 
 pub fn Caller.drop_back(edit self, count: Size) {
@@ -176,6 +190,7 @@ pub fn Caller.drop_back(edit self, count: Size) {
 
   require @messages.size >= 1, count <= @messages[@messages.size - 1].size
   claim @contents() == was[..last] + [was[last][..was[last].size - count]]
+  claim @pool.has_wiped(old @pool, [])
   claim never panics
 
   @pool.drop_back(edit @messages[@messages.size - 1], count)
@@ -186,6 +201,7 @@ pub fn Caller.drop_back(edit self, count: Size) {
     (old @messages)[last..],
     @messages[last..],
   )
+  proof marked_blocks_wiped(old @pool, old @pool, @pool, [])
 }
 
 pub fn Caller.split_front(edit self, count: Size) fails Exhausted {
@@ -278,6 +294,27 @@ pub proof fn blocks_return_with_their_last_holder(caller: Caller) {
     .count(block => not pool.is_viewed_by(caller.messages, block))
 
   viewed_by_messages(pool, caller.messages)
+}
+
+// A block that a wiped message lay in comes back to the pool holding nothing but zeros. Each call
+// above meets the first condition, so the block is marked, and in a message, until it's zeroed.
+pub proof fn wiped_blocks_return_as_zeros(
+  before: Caller,
+  after: Caller,
+  wiped: [Message],
+  block: BlockId,
+) {
+  require after.pool.has_wiped(before.pool, wiped)
+    or (wiped.size == 0 and after.pool.has_kept_marks(before.pool))
+  require before.pool.is_viewed_by(wiped, Int(block)) or before.pool.has_mark(block)
+
+  claim if after.pool.is_viewed_by(after.messages, Int(block)) {
+    after.pool.has_mark(block)
+  } else {
+    after.pool.is_zeroed(block)
+  }
+
+  marked_block_is_viewed(after.pool, block)
 }
 
 // Once every message has been released, the whole pool is free again.

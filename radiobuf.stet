@@ -59,6 +59,7 @@ pub fn Pool.new(block_size: Capacity, block_count: Capacity, link_count: Capacit
   claim result.block_size() == block_size
     and result.block_count() == block_count
     and result.link_count() == link_count
+  claim result.blocks_wiped() == 0 and every block: BlockId { not result.has_mark(block) }
 
   Pool {
     id: clock.random_id(Int.max_value()),
@@ -345,6 +346,10 @@ pub inline fn Pool.append(edit self, edit message: Message, trailer: [u8]) fails
     @attach_back(edit message, back, proof_only(old self))
   } else {
     back = @create_chain(trailer, headroom: 0)
+    prove if is_proper {
+      @room_after(back.tail) == back.link_count * @block_size() - trailer.size
+    }
+
     @attach_back(edit message, back, proof_only(old self))
   }
 }
@@ -1026,6 +1031,8 @@ inline fn Pool.release_link(edit self, id: LinkId) {
   claim if is_proper { @has_only_wiped(old self) }
 
   proof if is_proper { link_can_be_freed(self, id) }
+
+  // These two are for proved.stet's claims that letting go never panics.
   prove if is_proper { Int(id) < @link_count() and @free_links() < u32.max_value() }
   prove if is_proper {
     Int(@link(id).block) < @block_count() and @holders_of(id) > 0
@@ -1082,6 +1089,9 @@ fn Pool.release_links(edit self, first: LinkId, count: Size) {
     }
 
     proof if is_proper { link_can_be_freed(self, id) }
+
+    // This is for proved.stet's claim that the call never panics.
+    prove if is_proper { @is_sound() and @is_used(id) and Int(id) < @link_count() }
     @release_link(replace(edit id, @links.at(id).next))
   }
 }
@@ -1111,6 +1121,8 @@ fn Pool.drop_links_front(edit self, head: LinkId, link_count: Size, count: Size)
     spec before = self
     proof if is_proper { first_link(self, ids[links_gone..]) }
     proof if is_proper { link_can_be_freed(self, id) }
+
+    // This is for proved.stet's claim that the call never panics.
     prove if is_proper { @is_sound() and @is_used(id) and Int(id) < @link_count() }
     if remaining < @links.at(id).size {
       @links.at(id).skip(remaining)
@@ -1162,6 +1174,8 @@ fn Pool.drop_links_back(
     spec before = self
     proof if is_proper { last_link(self, ids[..kept]) }
     proof if is_proper { link_can_be_freed(self, id) }
+
+    // This is for proved.stet's claim that the call never panics.
     prove if is_proper { @is_sound() and @is_used(id) and Int(id) < @link_count() }
     if remaining < @links.at(id).size {
       @links.at(id).size -= u32(remaining)
