@@ -38,7 +38,7 @@ try 1: |[ch 7] meet at the bridge
 try 2: |[ch 7] meet at the bridge
 ```
 
-A `Message` is a chain of *links*, each of which views part of a *block*. It can't be copied or dropped, so a program that forgets to release one, even on the way out of a failure, or uses one after releasing it, doesn't compile. You can keep messages in records, optionals, Lists and Deques.
+A `Message` is a chain of *links*, each of which views part of a *block*. It can't be copied or dropped, so a program that forgets to release one, even on the way out of a failure, or uses one after releasing or wiping it, doesn't compile. You can keep messages in records, optionals, Lists and Deques.
 
 | Call on a `Pool` | What it does | What it may run out of |
 |-|-|-|
@@ -47,6 +47,7 @@ A `Message` is a chain of *links*, each of which views part of a *block*. It can
 | `empty()` | Returns a message of no bytes, to join others to. | |
 | `hold(message)` | Returns a second message that shares the first one's blocks. | links |
 | `release(message)` | Lets go of a message. | |
+| `wipe(message)` | Lets go of a message, and has each of its blocks zeroed as it returns to the pool. | |
 | `prepend(edit message, header)`, `append(edit message, trailer)` | Writes into the room at that end, or into a fresh link if that's shared or too small. | blocks, links |
 | `drop_front(edit message, count)`, `drop_back(edit message, count)` | Discards bytes from one end. | |
 | `split_front(edit message, count)` | Takes off the first bytes, as a message of their own. | a link |
@@ -57,12 +58,12 @@ A `Message` is a chain of *links*, each of which views part of a *block*. It can
 | `peek<n>(message, at: 0)` | Returns n bytes as an array, or none if they aren't all there. | |
 | `copy_to(message, at, edit target)`, `to_list(message)` | Copies bytes out. | |
 | `headroom(message)`, `tailroom(message)`, `owns(message)` | Says how much fits in place at that end, or whether the message is this pool's. | |
-| `block_size()`, `free_blocks()`, `free_links()`, `bytes_written()` | Describes the pool. | |
+| `block_size()`, `free_blocks()`, `free_links()`, `bytes_written()`, `blocks_wiped()` | Describes the pool. | |
 
 - A call that runs out fails with `Exhausted`, which is `:blocks` or `:links`, and changes nothing.
 - A count beyond `message.size`, or a range that isn't all inside the message, panics, so test a length that came off the air first. So does passing a message to another pool, or asking for a whole block of headroom.
 - A message can't grow past 2^56 bytes, which takes millions of views of a huge block, and a call that would make it do so panics.
-- A pool takes `block_size + 8` bytes for each block and 24 for each link, and `Pool.new` stops the program if it can't have them. Apart from 4 bytes a block, what it has never needed is left untouched, so most of a roomy pool takes no real memory. After `new`, no call's time depends on the pool's size, only on the links that it passes and the bytes that it copies, zeros or hands over.
+- A pool takes `block_size + 12` bytes for each block and 24 for each link, and `Pool.new` stops the program if it can't have them. Apart from 4 bytes a block, what it has never needed is left untouched, so most of a roomy pool takes no real memory. After `new`, no call's time depends on the pool's size, only on the links that it passes and the bytes that it copies, zeros or hands over.
 - Keep a few blocks and links in reserve. If held messages take the whole pool, a retry has nowhere to put its header. demo/simulation.stet shows one way.
 
 ## Changing bytes
@@ -124,6 +125,13 @@ For `overwrite` and `edit_bytes`, a *piece* is the part of the range that lies i
 
 To receive without a buffer of its own, a driver makes a `blank`, fills it by `edit_bytes`, and drops what it didn't fill by `drop_back`.
 
+## Wiping secrets
+A released message's bytes stay in the pool until something overwrites them. Let go of a key or a plain text with `wipe` instead, and each block that it lies in returns to the pool as all zeros, headroom and tailroom too. It can't fail, even in a dry pool, and frees just what `release` would.
+- **A shared block waits for its last holder.** Holds and the other half of a split keep their bytes. The block is zeroed when the last of them lets go, by any call. Until then all of it stays in memory, even bytes that only the wiped message had.
+- **A block that the message had already let go of isn't covered,** as when you dropped or split off all its bytes there, or a change moved them out of a shared block. So to discard part of a secret, split it off and wipe that too.
+- **Nor is a copy.** If a hold of a secret is changed, the bytes that move are in blocks of its own, so wipe the hold too.
+- `blocks_wiped()` starts at 0, and counts a block when it's zeroed in this way. A blank's zeros don't count, and wiping adds nothing to `bytes_written()`.
+
 ## The demo
 demo/ is a small walkie-talkie stack. It cuts messages into numbered segments, holds them until they're acknowledged, and sends them through a relay under a mesh header and a CRC. Each hop loses, cuts short, repeats and reorders frames, and every message is checked as it arrives.
 
@@ -159,8 +167,9 @@ Proved, for a pool of any size and after any series of calls that don't panic:
 - **A change alters just its range of its message,** whatever an edit's code does. That code is handed the range's present bytes, in order, each once and in no empty slice, and the range then holds what it left in them. An edit that fails hands it nothing.
 - **A change moves no byte but those of its range that were in shared blocks,** and each keeps its offset.
 - `overwrite` and `edit_bytes` fail exactly when there are fewer free blocks than shared pieces (`:blocks`), or else fewer free links than ends strictly inside shared links (`:links`). Otherwise they never run out partway.
+- **A block that a wiped message lay in comes back to the pool holding nothing but zeros,** whichever call lets go of it last. `blocks_wiped()` starts at 0, and grows by one as each such block comes back, and at no other time. Every other message keeps its bytes, and the same blocks and links are free as after a release.
 - A call that fails leaves the pool and the message exactly as they were.
-- `create`, `prepend`, `append` and `overwrite` add just the size of what they're given to `bytes_written()`, `edit_bytes` the number of bytes that moved, and `blank` nothing. Holding, splitting, joining, dropping and releasing change no byte in any block.
+- `create`, `prepend`, `append` and `overwrite` add just the size of what they're given to `bytes_written()`, `edit_bytes` the number of bytes that moved, and `blank` and `wipe` nothing. Holding, splitting and joining change no byte in any block. Nor do dropping, releasing and wiping, except to zero a wiped message's block as it comes back.
 - Those calls, `peek` and `copy_to` never allocate, though an edit's own code may, and the pool never grows.
 - A proper call of `release`, `drop_front`, `drop_back`, `copy_to`, `to_list`, `headroom` or `tailroom` never panics, though `to_list` may run out of memory.
 
@@ -171,7 +180,7 @@ The proofs stop at two things that they take as given. One is that a message can
 Checked on every call: a block is written to only while its count is one, a message is used with its own pool, and counts and positions are in range. tests/panics.tests tries each of a caller's mistakes on each call.
 
 Only tested:
-- That a proper call of any other function doesn't panic.
+- That a proper call of `wipe`, or of any other function, doesn't panic.
 - That a piece that's left as its block's only viewer stays, and just how many blocks and links a change takes.
 - That two pools get different ids.
 - `peek<n>` for any other n.
