@@ -1014,7 +1014,6 @@ fn Pool.mark_blocks(edit self, message: Message) {
 
     proof if is_proper {
       bytes_up_to(self, ids, done)
-      link_can_be_freed(self, id)
       count_covers_holders(@links, id)
     }
 

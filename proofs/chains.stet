@@ -238,7 +238,6 @@ proof fn chain_split(
   chain_kept(before, split, [ids[at]], [ids[at], rest], later)
   same_views(before, ids[..at], split, ids[..at])
   bytes_around(before, ids, at)
-  bytes_around(split, front, at)
   chain_of_one(split, rest)
   prove split.is_chain(front)
   prove split.bytes_in(front) == before.bytes_in(ids[..at]) + split.view(ids[at])

@@ -148,7 +148,6 @@ proof fn block_has_one_state(pool: Pool, block: BlockId) {
 
   prove pool.parked_blocks().has(Int(block)) == any id in ids { pool.link(id).block == block }
   if ids.first_where(id => pool.link(id).block == block) is some(parked) {
-    prove pool.links.role(parked) == :parked and pool.links.holds(parked, block)
     count_covers_holders(pool.links, parked)
   }
 }
