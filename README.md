@@ -154,24 +154,35 @@ bench/ passes 20 million messages through a stack with a window of 2,048 segment
 Each program keeps under 2 MB in memory, or 3 to 5 MB in a run where Linux backs part of the pool with huge pages.
 
 ## What's proved, and what's tested
-Proved, for a pool of any size and after any series of calls that don't panic:
+These rules are proved for a pool of any size, after any series of calls that don't panic.
+
+Bytes and blocks:
 - **A message reads back as the bytes put into it, whatever happens to others.** Each call leaves just the bytes and the size that the table above says, and every other message keeps its own. `views`, `copy_to`, `to_list` and `peek` give those bytes. `peek<n>` is proved for n from 0 to 8, 12, 16 and 255.
-- **A block is free exactly when no message has a byte in it.** `free_blocks()` is the number of such blocks, and `free_links()` is the number of links that are in no message. So once every message is released, the whole pool is free.
-- Underneath that, each link is in just one message, or in one stack of free links, or has never been used. Each block's count equals the links that hold it. A released block usually stays *parked* with its last link, ready for the next header or payload, and then it belongs to no message.
-- `headroom` and `tailroom` are all of the block's bytes beyond that end of the message if no other link of any message views the block, and otherwise zero.
-- `create` and `blank` leave a message that isn't empty just the headroom that they were asked for, and use as few links as they then can. A blank is all zeros.
-- A header or trailer that fits in place goes there. Otherwise it takes as few fresh links as could hold it, and a header goes at their very end and a trailer at their start. Either way, the bytes that were already there stay where they lie.
-- `hold` takes a link for each of the message's. `split_front` takes one only if it cuts inside a link, and `join` gives one back exactly when two views meet inside a block.
-- `create`, `blank`, `prepend` and `append` fail exactly when the bytes fit neither in place nor in the free blocks that have a free link to go with them. The failure is `:blocks` if the free blocks are too few, and otherwise `:links`.
+- **A block is free exactly when no message has a byte in it.** `free_blocks()` counts those blocks, and `free_links()` counts the links that are in no message. So once every message is released, the whole pool is free.
+- The pool never grows. `peek`, `copy_to` and the calls that change the pool never allocate, though the code that you give `edit_bytes` may.
+- Holding, splitting and joining change no byte in any block. Nor do dropping, releasing and wiping, except to zero a wiped message's block as it comes back.
+- `create`, `prepend`, `append` and `overwrite` add the size of what they're given to `bytes_written()`. `edit_bytes` adds the number of bytes that moved. `blank` and `wipe` add nothing.
+
+Changing and wiping:
+- **`overwrite` and `edit_bytes` alter just their range of their message,** whatever your code does in an edit.
+- **They move only those bytes of the range that were in shared blocks,** each to the same offset of another block.
+- The slices that an edit makes for your code hold the range's present bytes, in order and each once, and none is empty. Calling your code with them is only tested.
+- **Each block that a message lies in when it's wiped comes back to the pool as all zeros,** whichever call lets go of it last. A secret may have been in other blocks too: see "Wiping secrets".
+- A wipe frees the same blocks and links as a release. `blocks_wiped()` starts at 0, and grows by one as each wiped block comes back, and at no other time.
+
+Room and links:
+- `headroom` and `tailroom` are all of the block's bytes beyond that end of the message, or zero if any other link views that block.
+- `create` and `blank` leave just the headroom that you ask for, unless the message is empty, and use as few links as they then can.
+- A header or trailer that fits in place goes there. Otherwise it takes as few fresh blocks as could hold it, with a header at their very end and a trailer at their start. Either way, the message's other bytes stay where they lie.
+- `hold` takes a link for each of the message's. `split_front` takes one only if it cuts inside a link, and `join` gives one back exactly when the two messages meet inside a block.
+
+Running out:
+- **A call that fails leaves the pool and the message exactly as they were.**
+- `create`, `blank`, `prepend` and `append` need a free link for each fresh block. They fail exactly when too few blocks are free (`:blocks`), or else too few links (`:links`).
 - `hold` fails exactly when fewer links are free than the message has. `split_front` fails exactly when the cut is inside a link and none is free. Both fail with `:links`.
-- **A change alters just its range of its message,** whatever an edit's code does. That code is handed the range's present bytes, in order, each once and in no empty slice, and the range then holds what it left in them. An edit that fails hands it nothing.
-- **A change moves no byte but those of its range that were in shared blocks,** and each keeps its offset.
-- `overwrite` and `edit_bytes` fail exactly when there are fewer free blocks than shared pieces (`:blocks`), or else fewer free links than ends strictly inside shared links (`:links`). Otherwise they never run out partway.
-- **A block that a wiped message lay in comes back to the pool holding nothing but zeros,** whichever call lets go of it last. `blocks_wiped()` starts at 0, and grows by one as each such block comes back, and at no other time. Every other message keeps its bytes, and the same blocks and links are free as after a release.
-- A call that fails leaves the pool and the message exactly as they were.
-- `create`, `prepend`, `append` and `overwrite` add just the size of what they're given to `bytes_written()`, `edit_bytes` the number of bytes that moved, and `blank` and `wipe` nothing. Holding, splitting and joining change no byte in any block. Nor do dropping, releasing and wiping, except to zero a wiped message's block as it comes back.
-- Those calls, `peek` and `copy_to` never allocate, though an edit's own code may, and the pool never grows.
-- A proper call of `release`, `drop_front`, `drop_back`, `copy_to`, `to_list`, `headroom` or `tailroom` never panics, though `to_list` may run out of memory.
+- `overwrite` and `edit_bytes` need a free block for each shared piece, and a free link for each end of the range that's strictly inside a shared link. They fail exactly when they're short of blocks (`:blocks`), or else of links (`:links`), and never run out partway.
+
+It's also proved that `release`, `drop_front`, `drop_back`, `copy_to`, `to_list`, `headroom` and `tailroom` never panic, given the pool's own message and a count or a range that's inside it. `to_list` may still run out of memory.
 
 radiobuf.stet has the claims about one call, in terms that rules.stet defines. proved.stet carries them through any series of calls, so **a new call that edits a pool or a message needs a method there,** which test/every_call.sh checks. The lemmas are in proofs/.
 
@@ -180,12 +191,13 @@ The proofs stop at two things that they take as given. One is that a message can
 Checked on every call: a block is written to only while its count is one, a message is used with its own pool, and counts and positions are in range. tests/panics.tests tries each of a caller's mistakes on each call.
 
 Only tested:
-- That a proper call of `wipe`, or of any other function, doesn't panic.
-- That a piece that's left as its block's only viewer stays, and just how many blocks and links a change takes.
+- That `wipe` and the remaining calls don't panic when they're used as this page says.
+- That `edit_bytes` calls your code just once with each slice, keeps what it leaves there, and doesn't call it at all if the edit fails.
+- Just how many blocks and links a change takes, and that a shared piece stays where it lies if the change has already moved all the others out of its block.
 - That two pools get different ids.
 - `peek<n>` for any other n.
 - The demo, the benchmark, and this page's two programs, which test/readme.sh runs.
 
 What this page says of time and of real memory was only measured by hand.
 
-tests/model.tests compares all of the package's answers, after each of thousands of random steps, with a plain version that has no links or counts. Its blocks are from 1 byte to 4 GiB, its writes up to 192 KiB, and its pools up to 8 GiB, of which it touches very little.
+tests/model.tests compares the package's answers, after each of thousands of random steps, with a plain version that has no links or counts. It compares `blocks_wiped()` only at the end of each run. Its blocks are from 1 byte to 4 GiB, its writes up to 192 KiB, and its pools up to 8 GiB, of which it touches very little.
