@@ -38,3 +38,45 @@ Neither hides a bug today.
   tests in tests/changes.tests caught it.
 - tests/model.tests compares `blocks_wiped()` only at the end of a run, and never calls its own
   `Model.blocks_wiped`. When the count grows is proved, though, and my model compared it at each step.
+
+## 2027-01-06, at 043cc35
+**No bug found.** This review looked where the one above didn't.
+
+### What I tried
+- `stet release` of a caller that makes nearly every call, plain, under `must terminate` and under
+  `must wipe memory`, with sizes of `peek` that aren't proved. A smaller caller under
+  `must only panic explicitly`. All were released, and ran.
+- Whether the optimizer leaves out a wipe when the pool is dropped straight afterwards. In three
+  sizes of pool, a release's memory had no trace of a wiped secret, though it had a released one.
+- The demo and the benchmark as JavaScript and as Wasm. Their counts match the native build's.
+- 200 tasks that share one pool through a port, keep messages across waits, often find it dry, and
+  are then all canceled. Nothing was garbled or leaked.
+- About 50 ways to lose a message in a List, a Deque, a generic function, or a record or a call whose
+  second `create` fails. None compiled. Sorting a List of messages lost none.
+- README.md's figures for memory. After a million holds, changes and wipes, a pool of 20 million
+  blocks and 100 million links took 80 MB, which is its 4 bytes a block.
+- Ordinary traffic before and after wiping was added (c331001). The demo runs 1.5% more instructions
+  and the benchmark 0.9% more. This machine was too noisy to show whether that costs any time.
+
+### Gaps for the owner to decide
+README.md allows each of these. The four above are still open.
+1. **Going through a long message by position takes quadratic time.** With 4 MiB in blocks of 256,
+   `peek<4>` of each word takes 32 s, `edit_bytes` of each 16 bytes 24 s, and `copy_to` of each 64
+   bytes 2 s. In blocks of 64, the peeks take 127 s. Yet in blocks of 256, peeking and dropping at
+   the front of a hold reads the same words in 6 ms. I don't call it a bug, since a radio's messages
+   are short, and README.md says that a call's time depends on "the links that it passes". But it
+   doesn't say that those include all the links before `at`. Will a message ever be that long?
+2. **A hold that's edited keeps a copy of a secret, even if the edit changes nothing.** In blocks of
+   256, hold a secret of 512 bytes, pass all of the hold to an `edit_bytes` that writes nothing,
+   release the hold, and wipe the original. `blocks_wiped()` is 2, and all 512 bytes are still in
+   memory. Wiping the hold too leaves none. This mirrors the first gap above.
+3. **If `Random` repeats itself, pools take each other's messages without a panic.** Make two pools
+   under a `Random` whose `bytes` are always 7s, with "hello" in one and "KEY:abcd" in the other.
+   Given "hello" by mistake, the second pool reads it as "KEY:abcd", and wiping it there zeros the
+   live key. README.md warns of a fake, but a radio whose source of randomness is stuck would do it too.
+4. **A change can fail in a pool that has room for it.** In a pool of 2 blocks of 8 and 16 links,
+   create "abcdefgh", split it at 4, and join the halves the other way round. Overwriting all 8 bytes
+   fails with `:blocks`, but overwriting one half and then the other succeeds.
+
+demo/main.counts now matches only 71 of its 93 functions. Taking it again saves under 0.1% of the
+demo's instructions.
