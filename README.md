@@ -200,4 +200,4 @@ Only tested:
 
 What this page says of time and of real memory was only measured by hand.
 
-tests/model.tests compares the package's answers, after each of thousands of random steps, with a plain version that has no links or counts. It compares `blocks_wiped()` only at the end of each run. Its blocks are from 1 byte to 4 GiB, its writes up to 192 KiB, and its pools up to 8 GiB, of which it touches very little.
+tests/model.tests compares the package's answers, after each of thousands of random steps, with a plain version that has no links or counts. Its blocks are from 1 byte to 4 GiB, its writes up to 192 KiB, and its pools up to 8 GiB, of which it touches very little.

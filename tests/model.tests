@@ -312,6 +312,7 @@ fn attempt(
 fn expect_agreement(pool: Pool, messages: [Message], model: Model) {
   expect pool.free_blocks() == model.free_blocks() and pool.free_links() == model.free_links()
   expect pool.bytes_written() == model.bytes_written and messages.size == model.messages.size
+  expect pool.blocks_wiped() == model.blocks_wiped()
   for which, bytes in model.messages {
     values = bytes.map(byte => byte.value)
     expect pool.to_list(messages[which]) == values and messages[which].size == values.size
