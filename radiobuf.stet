@@ -152,6 +152,9 @@ pub inline fn Pool.release(edit self, take message: Message) {
   }
 }
 
+// Has each block that a message now lies in zeroed when its last holder lets go, by any call.
+pub fn Pool.declare_secret(edit self, message: Message) { require @owns(message) }
+
 // Lets go of a message as `release` does, and has the whole of each block that it lies in zeroed.
 // A block that another message shares is zeroed when its last holder lets go, and any other now.
 pub fn Pool.wipe(edit self, take message: Message) {

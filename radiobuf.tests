@@ -499,3 +499,61 @@ test "a wipe covers the block that a piece moves out of, and not the one that it
   pool.release(changed)
   expect pool.remains() == "wxyz" and pool.blocks_wiped() == 2
 }
+
+// This lies as KEY:abcd|12345678.
+fn Pool.create_key(edit self) -> Message {
+  @create("KEY:abcd12345678") catch _ { panic("no room") }
+}
+
+test "a block that's dropped from a declared secret is zeroed" {
+  var pool = roomy_pool(), key = pool.create_key()
+  pool.declare_secret(key)
+  expect pool.layout(key) == "KEY:abcd|12345678" and pool.blocks_wiped() == 0
+  expect pool.free() == (6, 14) and pool.bytes_written() == 16
+  pool.drop_front(edit key, 8)
+  expect pool.remains() == "12345678" and pool.blocks_wiped() == 1
+  pool.wipe(key)
+  expect pool.remains() == "" and pool.blocks_wiped() == 2
+}
+
+test "a secret can be declared, and part of it discarded, in a dry pool" {
+  var pool = Pool.new(8, 2, 2), key = pool.create_key()
+  expect pool.free() == (0, 0)
+  pool.declare_secret(key)
+  pool.drop_front(edit key, 11)
+  expect pool.layout(key) == "45678" and pool.remains() == "12345678"
+  expect pool.blocks_wiped() == 1 and pool.free() == (1, 1)
+  pool.release(key)
+  expect pool.remains() == "" and pool.blocks_wiped() == 2
+}
+
+test "declaring covers no block that's added later, nor a block's next use" {
+  var pool = roomy_pool(), key = pool.create_key()
+  pool.declare_secret(key)
+  pool.declare_secret(key)
+  expect pool.prepend(edit key, "#1") succeeds
+  pool.join(edit key, pool.create("hello") catch _ { panic("no room") })
+  expect pool.layout(key) == "#1|KEY:abcd|12345678|hello"
+  pool.release(key)
+  expect pool.remains() == "hello#1" and pool.blocks_wiped() == 2
+  pool.create_and_release("z".repeat(64))
+  expect pool.remains() == "z".repeat(64) and pool.blocks_wiped() == 2
+}
+
+test "a block that's dropped from an undeclared secret isn't zeroed" {
+  var pool = roomy_pool(), key = pool.create_key()
+  pool.drop_front(edit key, 8)
+  pool.wipe(key)
+  expect pool.remains() == "KEY:abcd" and pool.blocks_wiped() == 1
+}
+
+test "declaring an empty message does nothing, even if its last link has gone to another" {
+  var pool = roomy_pool(), message = pool.create(each("", "over"))
+  pool.drop_back(edit message, message.size)
+  other = pool.create("hello") catch _ { panic("no room") }
+  pool.declare_secret(message)
+  expect pool.append(edit message, "ab") succeeds
+  pool.release(message)
+  pool.release(other)
+  expect pool.remains() == "abhello" and pool.blocks_wiped() == 0
+}

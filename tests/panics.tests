@@ -84,6 +84,7 @@ test "editing a negative count of bytes panics" {
 type Call =
   | release
   | wipe
+  | declare_secret
   | hold
   | prepend
   | append
@@ -113,6 +114,7 @@ fn call_with_message(call: Call, edit pool: Pool, take message: Message) -> Mess
       pool.wipe(message)
       return none
     }
+    :declare_secret => pool.declare_secret(message)
     :hold => pool.release(pool.hold(message) catch _ { panic("no room") })
     :prepend => pool.prepend(edit message, "") catch _ { panic("no room") }
     :append => pool.append(edit message, "") catch _ { panic("no room") }
