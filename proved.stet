@@ -21,8 +21,8 @@ pub unique type Caller { pool: Pool, messages: List<Message> }
       and @pool.link_count() == old @pool.link_count()
   }
 
-  // These four each say which blocks they mark and wipe. No other call does either.
-  claim every method except [wipe, release, drop_front, drop_back] {
+  // These each say which blocks they mark and wipe. No other call does either.
+  claim every method except [declare_secret, wipe, release, drop_front, drop_back] {
     @pool.has_kept_marks(old @pool)
   }
 
@@ -117,6 +117,15 @@ pub fn Caller.release(edit self) {
   @pool.release(@messages.remove(@messages.size - 1))
   proof messages_exchanged(old @pool, @pool, @messages, (old @messages)[@messages.size..], [])
   proof marked_blocks_wiped(old @pool, old @pool, @pool, [])
+}
+
+pub fn Caller.declare_secret(edit self) {
+  require @messages.size >= 1
+  claim @contents() == (old self).contents()
+  claim @pool.has_declared(old @pool, @messages[@messages.size - 1])
+
+  @pool.declare_secret(@messages[@messages.size - 1])
+  proof messages_exchanged(old @pool, @pool, @messages, [], [])
 }
 
 pub fn Caller.wipe(edit self) {

@@ -153,7 +153,14 @@ pub inline fn Pool.release(edit self, take message: Message) {
 }
 
 // Has each block that a message now lies in zeroed when its last holder lets go, by any call.
-pub fn Pool.declare_secret(edit self, message: Message) { require @owns(message) }
+pub fn Pool.declare_secret(edit self, message: Message) {
+  spec is_proper = (old self).has(message)
+
+  require @owns(message)
+  claim if is_proper { @has_exchanged(old self, [], []) }
+  claim if is_proper { @has_declared(old self, message) }
+  claim never allocates
+}
 
 // Lets go of a message as `release` does, and has the whole of each block that it lies in zeroed.
 // A block that another message shares is zeroed when its last holder lets go, and any other now.

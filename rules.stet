@@ -179,9 +179,23 @@ spec fn Pool.has_only_wiped(self, before: Pool) -> Bool {
     }
 }
 
-// Whether a block was marked already, or one of the messages that are being wiped lies in it.
-spec fn Pool.is_secret(self, block: BlockId, wiped: [Message]) -> Bool {
-  @blocks.has_mark(block) or @is_viewed_by(wiped, Int(block))
+// Whether a block was marked already, or a message that's being declared or wiped lies in it.
+spec fn Pool.is_secret(self, block: BlockId, secrets: [Message]) -> Bool {
+  @blocks.has_mark(block) or @is_viewed_by(secrets, Int(block))
+}
+
+// Whether just the blocks that a message lies in have been marked, and no link, byte or count has
+// changed.
+internal spec fn Pool.has_declared(self, before: Pool, message: Message) -> Bool {
+  identical(@links, before.links)
+    and @blocks.bytes == before.blocks.bytes
+    and @free_blocks() == before.free_blocks()
+    and @bytes_written() == before.bytes_written()
+    and @blocks_wiped() == before.blocks_wiped()
+    and every block: BlockId {
+      @has_mark(block) == before.is_secret(block, [message])
+        and @blocks.holder_count(block) == before.blocks.holder_count(block)
+    }
 }
 
 // Whether just the secret blocks that are now free have been zeroed and counted, and just the other

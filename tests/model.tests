@@ -18,7 +18,7 @@ type Model {
   messages: List<List<Byte>>,
   next_block: Int = 0,
   bytes_written: Int = 0,
-  // Each block that a message lay in as it was wiped.
+  // Each block that a message lay in as it was declared secret or wiped.
   secret_blocks: Set<Int> = Set(),
   // The slices that the latest step handed to the caller's code.
   handed: List<List<u8>> = [],
@@ -73,6 +73,10 @@ fn Model.place_in_fresh_blocks(edit self, values: [u8], offset: Int) -> List<Byt
   @place(values, block, offset)
 }
 
+fn Model.declare_secret(edit self, which: Int) {
+  @secret_blocks.extend(run_starts(@messages[which]).map(byte => byte.block))
+}
+
 // Returns where each piece of a range starts and ends.
 fn Model.pieces(self, which: Int, at: Int, size: Int) -> List<(Int, Int)> {
   var pieces = List<(Int, Int)>()
@@ -111,6 +115,7 @@ type Step =
   | create(size: Amount, headroom: Amount)
   | blank(size: Amount, headroom: Amount)
   | release(which: Amount)
+  | declare_secret(which: Amount)
   | wipe(which: Amount)
   | hold(which: Amount)
   | prepend(which: Amount, size: Amount)
@@ -138,9 +143,10 @@ fn Model.apply(edit self, step: Step, fresh: [u8]) {
       @messages.push(bytes)
     }
     :release(which) => @messages.remove(which)
+    :declare_secret(which) => @declare_secret(which)
     :wipe(which) => {
-      bytes = @messages.remove(which)
-      @secret_blocks.extend(run_starts(bytes).map(byte => byte.block))
+      @declare_secret(which)
+      @messages.remove(which)
     }
     :hold(which) => @messages.push(copy @messages[which])
     :prepend(which, size) => {
@@ -230,6 +236,7 @@ fn Model.in_range(self, step: Step) -> Step? {
     :create(size, headroom) => :create(size % @write_limit, headroom % @block_size)
     :blank(size, headroom) => :blank(size % @write_limit, headroom % @block_size)
     :release(which) => :release(which % total)
+    :declare_secret(which) => :declare_secret(which % total)
     :wipe(which) => :wipe(which % total)
     :hold(which) => :hold(which % total)
     :prepend(which, size) => :prepend(which % total, size % @write_limit)
@@ -267,6 +274,7 @@ fn apply(
     :create(size, headroom) => messages.push(pool.create(fresh[..size], headroom))
     :blank(size, headroom) => messages.push(pool.blank(size, headroom))
     :release(which) => pool.release(messages.remove(which))
+    :declare_secret(which) => pool.declare_secret(messages[which])
     :wipe(which) => pool.wipe(messages.remove(which))
     :hold(which) => {
       held = pool.hold(messages[which])
@@ -407,7 +415,7 @@ fn random_step(edit rng: random.Rng) -> Step {
 }
 
 fn step_of(edit rng: random.Rng, which: Amount, payload_size: Amount, amount: Amount) -> Step {
-  match rng.below(14) {
+  match rng.below(15) {
     0 => :create(payload_size, amount)
     1 => :release(which)
     2 => :wipe(which)
@@ -420,6 +428,7 @@ fn step_of(edit rng: random.Rng, which: Amount, payload_size: Amount, amount: Am
     9 => :blank(payload_size, amount)
     10 => :overwrite(which, amount, payload_size)
     11 => :edit_bytes(which, amount, payload_size)
+    12 => :declare_secret(which)
     else => :join(which, rng.below(24))
   }
 }
@@ -461,15 +470,15 @@ test "large blocks and writes, past what 8 and 16 bits can count, agree with the
 }
 
 // The writes are small, and near the ends of blocks, so these pools take almost no real memory. In
-// the first, a block has its 2^32nd byte in the middle of such writes. A wipe would touch all of a
-// block, so blocks of gigabytes are just released.
+// the first, a block has its 2^32nd byte in the middle of such writes. Zeroing would touch all of a
+// block, so blocks of gigabytes are never made secret.
 test "a pool of more than 4 GiB agrees with the plain version" {
   (block_size, block_count) = each(((1 << 30) + 2, 5), ((1 << 32) - 1, 2), (1 << 16, 65_538))
   var rng = random.new(block_count)
   steps = List.filled_by(1500, _ => match random_step(edit rng) {
     :create(size, gap) if rng.chance(0.5) => Step.create(size, block_size - 1 - gap)
     :blank(size, gap) if rng.chance(0.5) => Step.blank(size, block_size - 1 - gap)
-    :wipe(which) if block_size > 1 << 16 => Step.release(which)
+    :wipe(which) | :declare_secret(which) if block_size > 1 << 16 => Step.release(which)
     step => step
   })
 
