@@ -1,10 +1,7 @@
 # Notes
 
 ## Open questions about the spec
-- **Should wiping a message zero a block that another message still shares?** The ticket says that a
-  wipe zeros the blocks that the message lay in, but doing that at once would break rule 1. So such
-  a block is zeroed, and counted, when its last holder lets go, by whatever call. Until then all of
-  it stays in memory, even the bytes that only the wiped message had.
+None.
 
 ## Rules that must always hold
 1. A message reads back as the bytes that I put into it, whatever happens to others that share its
@@ -20,7 +17,10 @@
 8. Changing a range changes just those bytes of that message. Every other message reads as before.
 9. I'm never shown bytes that aren't my message's: an edit can't reach outside its range or keep a
    slice, and a blank is all zeros, whatever its blocks held before.
-10. A block that a wiped message lay in comes back to the pool holding nothing but zeros.
+10. A secret block comes back to the pool holding nothing but zeros. A block becomes secret when a
+    message that lies in it is declared secret or wiped.
+11. Declaring changes nothing that any message reads, and every block still returns exactly when its
+    last holder lets go.
 
 ## Other rules that a user would notice
 - A header or trailer that doesn't wholly fit in place goes wholly into fresh blocks, so one that's
@@ -34,5 +34,5 @@
 - An overwrite or an edit goes from the front of its range to the back. So where a message shares a
   block only with itself, it's the last piece in that block that may be left to stay.
 - A shared piece moves even if its new bytes are the same as its old ones.
-- A block is zeroed and counted once as it comes back, however many wiped messages or links lay in
+- A block is zeroed and counted once as it comes back, however many secret messages or links lay in
   it, and even if it held only zeros. Its next use is an ordinary one.

@@ -1,6 +1,6 @@
 // The pool's memory: blocks of one size, each with a count of its holders.
 //
-// A block is *marked* from when a message that lies in it is wiped until it has been zeroed.
+// A block is *marked* from when it becomes secret until it has been zeroed.
 
 pub type BlockId = distinct u32
 

@@ -85,7 +85,7 @@ pub fn Pool.free_links(self) -> Size { @links.free_count() }
 // How many bytes have ever been copied into the pool's blocks.
 pub fn Pool.bytes_written(self) -> Int { @blocks.bytes_written }
 
-// How many times a block has been zeroed because a wiped message lay in it.
+// How many times a block has been zeroed because it was secret.
 pub fn Pool.blocks_wiped(self) -> Int { @blocks.wiped_count }
 
 pub fn Pool.owns(self, message: Message) -> Bool { message.pool_id == @id }
@@ -152,18 +152,33 @@ pub inline fn Pool.release(edit self, take message: Message) {
   }
 }
 
-// Has each block that a message now lies in zeroed when its last holder lets go, by any call.
+// Makes each block that a message now lies in *secret*. The whole of a secret block is zeroed when
+// its last holder lets go, by any call.
 pub fn Pool.declare_secret(edit self, message: Message) {
   spec is_proper = (old self).has(message)
+  spec ids = (old self).chain(message)
 
   require @owns(message)
   claim if is_proper { @has_exchanged(old self, [], []) }
   claim if is_proper { @has_declared(old self, message) }
   claim never allocates
+
+  var id = message.head
+  for done in 0..message.link_count {
+    invariant if is_proper { @has_marked(old self, ids[..done]) }
+    invariant if is_proper { @is_sound() and (done == ids.size or id == ids[done]) }
+
+    proof if is_proper {
+      bytes_up_to(self, ids, done)
+      count_covers_holders(@links, id)
+    }
+
+    @blocks.mark(@links.at(id).block)
+    id = @links.at(id).next
+  }
 }
 
-// Lets go of a message as `release` does, and has the whole of each block that it lies in zeroed.
-// A block that another message shares is zeroed when its last holder lets go, and any other now.
+// Declares a message secret and releases it, so each block that nothing else holds is zeroed now.
 pub fn Pool.wipe(edit self, take message: Message) {
   spec is_proper = (old self).has(old message)
 
@@ -174,7 +189,7 @@ pub fn Pool.wipe(edit self, take message: Message) {
   claim @bytes_written() == old @bytes_written()
   claim never allocates
 
-  @mark_blocks(message)
+  @declare_secret(message)
   proof if is_proper { message_kept(old self, self, [], [], message) }
   spec marked = self
   @release(message)
@@ -1008,28 +1023,6 @@ inline fn Pool.split_link(edit self, id: LinkId, kept: Size) -> LinkId fails Exh
   }
 
   rest
-}
-
-fn Pool.mark_blocks(edit self, message: Message) {
-  spec is_proper = (old self).has(message)
-  spec ids = (old self).chain(message)
-
-  claim if is_proper { @has_exchanged(old self, [], []) }
-  claim if is_proper { @has_marked(old self, ids) }
-
-  var id = message.head
-  for done in 0..message.link_count {
-    invariant if is_proper { @has_marked(old self, ids[..done]) }
-    invariant if is_proper { @is_sound() and (done == ids.size or id == ids[done]) }
-
-    proof if is_proper {
-      bytes_up_to(self, ids, done)
-      count_covers_holders(@links, id)
-    }
-
-    @blocks.mark(@links.at(id).block)
-    id = @links.at(id).next
-  }
 }
 
 // Frees a link, and its block too if nothing else holds that.
