@@ -487,7 +487,7 @@ test "a block that a message shares only with itself is zeroed at once, and coun
   expect pool.remains() == "" and pool.blocks_wiped() == 2 and pool.free() == (8, 16)
 }
 
-test "a wipe covers the block that a piece moves out of, and not the one that it moves to" {
+test "a wipe covers the block that a piece moves out of, and the one that it moves to" {
   var pool = roomy_pool()
   message = pool.create_secret()
   kept = pool.hold(message) catch _ { panic("no room") }
@@ -497,7 +497,7 @@ test "a wipe covers the block that a piece moves out of, and not the one that it
   pool.release(kept)
   expect pool.layout(changed) == "ABCDEF|wxyz" and pool.blocks_wiped() == 1
   pool.release(changed)
-  expect pool.remains() == "wxyz" and pool.blocks_wiped() == 2
+  expect pool.remains() == "" and pool.blocks_wiped() == 3
 }
 
 // This lies as KEY:abcd|12345678.
@@ -556,4 +556,62 @@ test "declaring an empty message does nothing, even if its last link has gone to
   pool.release(message)
   pool.release(other)
   expect pool.remains() == "abhello" and pool.blocks_wiped() == 0
+}
+
+test "a held secret that's overwritten leaves neither its old bytes nor its new ones" {
+  var pool = roomy_pool(), key = pool.create_key()
+  pool.declare_secret(key)
+  held = pool.hold(key) catch _ { panic("no room") }
+  expect pool.overwrite(edit key, 0, "x".repeat(16)) succeeds
+  pool.wipe(key)
+  expect pool.layout(held) == "KEY:abcd|12345678" and pool.blocks_wiped() == 2
+  pool.release(held)
+  expect pool.remains() == "" and pool.blocks_wiped() == 4 and pool.bytes_written() == 32
+}
+
+fn write_nothing(edit _slice: [u8]) {}
+
+test "the copies that edits make of a secret are zeroed, however many moves away" {
+  var pool = roomy_pool()
+  key = pool.create_key()
+  pool.declare_secret(key)
+  var first = pool.hold(key) catch _ { panic("no room") }
+  expect pool.edit_bytes(edit first, 0, 16, write_nothing) succeeds
+  var second = pool.hold(first) catch _ { panic("no room") }
+  expect pool.edit_bytes(edit second, 0, 16, write_nothing) succeeds
+  pool.release(first)
+  pool.release(second)
+  expect pool.remains() == "KEY:abcd12345678" and pool.blocks_wiped() == 4
+  expect pool.layout(key) == "KEY:abcd|12345678"
+  pool.wipe(key)
+  expect pool.remains() == "" and pool.blocks_wiped() == 6 and pool.bytes_written() == 48
+}
+
+// Creates KEY:abcd, wipes it without declaring it, and returns two holds that outlive it.
+fn Pool.holds_of_wiped_key(edit self) -> (Message, Message) {
+  key = @create("KEY:abcd") catch _ { panic("no room") }
+  first = @hold(key) catch _ { panic("no room") }
+  second = @hold(key) catch _ { panic("no room") }
+  @wipe(key)
+  (first, second)
+}
+
+test "the copy that an edit makes of a wiped message's bytes is zeroed" {
+  var pool = roomy_pool()
+  var (first, second) = pool.holds_of_wiped_key()
+  expect pool.edit_bytes(edit first, 2, 4, write_nothing) succeeds
+  expect pool.layout(first) == "KE|Y:ab|cd"
+  pool.release(first)
+  expect pool.remains() == "KEY:abcd" and pool.blocks_wiped() == 1
+  pool.release(second)
+  expect pool.remains() == "" and pool.blocks_wiped() == 2
+}
+
+test "a change that fails makes nothing secret" {
+  var pool = Pool.new(8, 1, 16)
+  var (first, second) = pool.holds_of_wiped_key()
+  expect pool.edit_bytes(edit first, 2, 4, write_nothing) fails :blocks
+  pool.release(first)
+  pool.release(second)
+  expect pool.remains() == "" and pool.blocks_wiped() == 1
 }
