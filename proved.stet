@@ -22,9 +22,15 @@ pub unique type Caller { pool: Pool, messages: List<Message> }
   }
 
   // These each say which blocks they mark and wipe. No other call does either.
-  claim every method except [declare_secret, wipe, release, drop_front, drop_back] {
-    @pool.has_kept_marks(old @pool)
-  }
+  claim every method except [
+    declare_secret,
+    wipe,
+    release,
+    drop_front,
+    drop_back,
+    overwrite,
+    edit_bytes,
+  ] { @pool.has_kept_marks(old @pool) }
 
 // The bytes of each message.
 spec fn Caller.contents(self) -> [[u8]] { @pool.bytes_of_each(@messages) }
@@ -262,6 +268,18 @@ pub fn Caller.overwrite(edit self, at: Size, bytes: [u8]) fails Exhausted {
       was
     }
 
+  claim if succeeds {
+    @pool.has_passed_on_secrecy(
+      old @pool,
+      (old @messages)[last],
+      @messages[last],
+      at,
+      at + bytes.size,
+    )
+  } else {
+    @pool.has_kept_marks(old @pool)
+  }
+
   @pool.overwrite(edit @messages[@messages.size - 1], at, bytes)
   proof messages_exchanged(
     old @pool,
@@ -283,6 +301,12 @@ pub fn Caller.edit_bytes(edit self, at: Size, count: Size, change: fn(edit [u8])
   } else {
     edited = @contents()[last][at..at + count]
     @contents() == was[..last] + [was[last][..at] + edited + was[last][at + count..]]
+  }
+
+  claim if succeeds {
+    @pool.has_passed_on_secrecy(old @pool, (old @messages)[last], @messages[last], at, at + count)
+  } else {
+    @pool.has_kept_marks(old @pool)
   }
 
   @pool.edit_bytes(edit @messages[@messages.size - 1], at, count, change)

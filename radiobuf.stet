@@ -579,6 +579,10 @@ pub fn Pool.overwrite(edit self, edit message: Message, at: Size, bytes: [u8]) f
 
   claim if succeeds { @bytes_written() == old @bytes_written() + bytes.size }
   claim if succeeds and is_proper { (old self).allows_move(places, @places_of(message), at, end) }
+  claim if succeeds and is_proper {
+    @has_passed_on_secrecy(old self, old message, message, at, end)
+  }
+
   claim if is_proper {
     shortage = (old self).shortage_to_change(old message, at, end)
     if fails reason { shortage == reason } else { shortage is none }
@@ -612,6 +616,10 @@ pub fn Pool.edit_bytes(
   require @owns(message), at + count <= message.size
   claim if succeeds and is_proper { @has_changed(old self, old message, message, at, end) }
   claim if succeeds and is_proper { (old self).allows_move(places, @places_of(message), at, end) }
+  claim if succeeds and is_proper {
+    @has_passed_on_secrecy(old self, old message, message, at, end)
+  }
+
   claim if succeeds and is_proper {
     @bytes_written() == old @bytes_written() + moved_count(places, @places_of(message), at, end)
   }

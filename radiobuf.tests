@@ -615,3 +615,61 @@ test "a change that fails makes nothing secret" {
   pool.release(second)
   expect pool.remains() == "" and pool.blocks_wiped() == 1
 }
+
+// The calls that can spread a secret's bytes or let go of them. All but the first two are made on
+// the first message, and their numbers are taken modulo what there is.
+type Handling =
+  | create_secret(size: u8)
+  | create_ordinary(size: u8)
+  | turn_to_next
+  | hold
+  | release
+  | drop_front(count: u8)
+  | drop_back(count: u8)
+  | split_front(count: u8)
+  | join_next
+  | overwrite(at: u8, count: u8)
+  | edit_bytes(at: u8, count: u8)
+
+// A secret's bytes are all K, and no other byte is.
+fn Pool.handle(edit self, edit messages: List<Message>, handling: Handling) {
+  var message = if messages.is_empty() { @empty() } else { messages.remove(0) }
+  places = message.size + 1
+  {
+    match handling {
+      :create_secret(size) => {
+        secret = @create("K".repeat(size % 12))
+        @declare_secret(secret)
+        messages.push(secret)
+      }
+      :create_ordinary(size) => messages.push(@create("o".repeat(size % 12)))
+      :turn_to_next => messages.push(replace(edit message, @empty()))
+      :hold => messages.push(@hold(message))
+      :release => @release(replace(edit message, @empty()))
+      :drop_front(count) => @drop_front(edit message, count % places)
+      :drop_back(count) => @drop_back(edit message, count % places)
+      :split_front(count) => messages.push(@split_front(edit message, count % places))
+      :join_next => if not messages.is_empty() { @join(edit message, messages.remove(0)) }
+      :overwrite(at, count) => {
+        size = count % places
+        @overwrite(edit message, at % (places - size), "o".repeat(size))
+      }
+      :edit_bytes(at, count) => {
+        size = count % places
+        @edit_bytes(edit message, at % (places - size), size, write_nothing)
+      }
+    }
+  } catch _ {}  // A call that runs out mustn't leave a secret behind either.
+
+  if message.size > 0 { messages.insert(0, message) } else { @release(message) }
+}
+
+test "whatever is done with declared secrets, letting go of everything leaves none of their bytes" (
+  handlings: List<Handling>,
+) {
+  var pool = Pool.new(4, 8, 16), messages = List<Message>()
+  pool.handle(edit messages, :create_secret(10))
+  for handling in handlings { pool.handle(edit messages, handling) }
+  for message in take messages { pool.release(message) }
+  expect not pool.remains().has('K')
+}

@@ -394,6 +394,40 @@ spec fn Pool.allows_move(self, from: [Place], to: [Place], at: Int, end: Int) ->
   }
 }
 
+// Whether each byte that lay at `from`, and now lies at `to`, is in a secret block just if it was,
+// and no mark has changed but to cover a byte of the range.
+spec fn Pool.has_carried_marks(
+  self,
+  before: Pool,
+  from: [Place],
+  to: [Place],
+  at: Int,
+  end: Int,
+) -> Bool {
+  opaque
+  to.size == from.size
+    and 0 <= at <= end <= to.size
+    and (every i in 0..to.size { @has_mark(to[i].block) == before.has_mark(from[i].block) })
+    and every block: BlockId {
+      @has_mark(block) == before.has_mark(block)
+        or (@has_mark(block) and any i in at..end { to[i].block == block })
+    }
+}
+
+// Whether a change to a range has wiped no block, and has made secret just the blocks that it moved
+// secret bytes to.
+internal spec fn Pool.has_passed_on_secrecy(
+  self,
+  before: Pool,
+  was: Message,
+  now: Message,
+  at: Int,
+  end: Int,
+) -> Bool {
+  @blocks_wiped() == before.blocks_wiped()
+    and @has_carried_marks(before, before.places_of(was), @places_of(now), at, end)
+}
+
 spec fn moved_count(from: [Place], to: [Place], at: Int, end: Int) -> Int {
   opaque
 

@@ -18,7 +18,8 @@ type Model {
   messages: List<List<Byte>>,
   next_block: Int = 0,
   bytes_written: Int = 0,
-  // Each block that a message lay in as it was declared secret or wiped.
+  // Each block that a message lay in as it was declared secret or wiped, and each that a piece
+  // moved to from one of these.
   secret_blocks: Set<Int> = Set(),
   // The slices that the latest step handed to the caller's code.
   handed: List<List<u8>> = [],
@@ -92,6 +93,7 @@ fn Model.pieces(self, which: Int, at: Int, size: Int) -> List<(Int, Int)> {
 }
 
 fn Model.move_to_fresh_block(edit self, which: Int, start: Int, end: Int) {
+  if @secret_blocks.has(@messages[which][start].block) { @secret_blocks.add(@next_block) }
   for position in start..end { @messages[which][position].block = @next_block }
   @next_block += 1
 }
