@@ -17,8 +17,9 @@ None.
 8. Changing a range changes just those bytes of that message. Every other message reads as before.
 9. I'm never shown bytes that aren't my message's: an edit can't reach outside its range or keep a
    slice, and a blank is all zeros, whatever its blocks held before.
-10. A secret block comes back to the pool holding nothing but zeros. A block becomes secret when a
-    message that lies in it is declared secret or wiped.
+10. A secret block comes back to the pool holding nothing but zeros, and so does each block that a
+    change moved its pieces to, however many moves away. Declaring or wiping a message makes the
+    blocks that it lies in secret.
 11. Declaring changes nothing that any message reads, and every block still returns exactly when its
     last holder lets go.
 

@@ -270,7 +270,8 @@ fn Pool.cut_link(edit self, edit message: Message, id: LinkId, kept: Size) -> Li
   rest
 }
 
-// Moves a link's view from a shared block to the same offset of a fresh one.
+// Moves a link's view from a shared block to the same offset of a fresh one, which is secret if
+// that one is.
 fn Pool.move_link(edit self, id: LinkId, keeps_bytes: Bool) {
   spec is_proper =
     (old self).is_sound() and (old self).is_used(id) and (old self).holders_of(id) > 1
@@ -294,6 +295,7 @@ fn Pool.move_link(edit self, id: LinkId, keeps_bytes: Bool) {
   Link { start, size, block, .. } = @links.at(id)
   offset = start - @blocks.start_of(block)
   fresh = @blocks.acquire()
+  if @blocks.is_marked(block) { @blocks.mark(fresh) }
   if keeps_bytes { @blocks.copy_in(fresh, offset, start, size) }
   @blocks.remove_holder(block)
   edit link = @links.at(id)

@@ -153,7 +153,7 @@ pub inline fn Pool.release(edit self, take message: Message) {
 }
 
 // Makes each block that a message now lies in *secret*. The whole of a secret block is zeroed when
-// its last holder lets go, by any call.
+// its last holder lets go, by any call, and a block that a change moves its bytes to is secret too.
 pub fn Pool.declare_secret(edit self, message: Message) {
   spec is_proper = (old self).has(message)
   spec ids = (old self).chain(message)
