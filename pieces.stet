@@ -68,6 +68,10 @@ fn Pool.unshare(edit self, edit message: Message, at: Size, size: Size, keeps_by
 
   claim if not keeps_bytes { @bytes_written() == old @bytes_written() }
   claim if succeeds and is_proper { (old self).allows_move(places, @places_of(message), at, end) }
+  claim if succeeds and is_proper {
+    @has_carried_marks(old self, places, @places_of(message), at, end)
+  }
+
   claim if succeeds and is_proper and keeps_bytes {
     @bytes_written() == old @bytes_written() + moved_count(places, @places_of(message), at, end)
   }
@@ -106,6 +110,10 @@ fn Pool.unshare(edit self, edit message: Message, at: Size, size: Size, keeps_by
       (old self).allows_move(places, @places_of(message), at, end - span.size)
     }
 
+    invariant if is_proper {
+      @has_carried_marks(old self, places, @places_of(message), at, end - span.size)
+    }
+
     invariant if is_proper and keeps_bytes {
       @bytes_written()
         == old @bytes_written() + moved_count(places, @places_of(message), at, end - span.size)
@@ -117,6 +125,7 @@ fn Pool.unshare(edit self, edit message: Message, at: Size, size: Size, keeps_by
         and (old self).links_to_change(old message, end - span.size, end) <= @free_links()
     }
 
+    spec before = self
     spec earlier = @places_of(message)
     spec start = end - span.size
     proof if is_proper {
@@ -129,6 +138,17 @@ fn Pool.unshare(edit self, edit message: Message, at: Size, size: Size, keeps_by
     span = @after_piece(span)
     proof if is_proper {
       moves_add_up(old self, places, earlier, @places_of(message), at, start, end - span.size)
+      marks_add_up(
+        old self,
+        before,
+        self,
+        places,
+        earlier,
+        @places_of(message),
+        at,
+        start,
+        end - span.size,
+      )
     }
   }
 }
@@ -199,6 +219,16 @@ fn Pool.move_piece(edit self, edit message: Message, edit span: Span, keeps_byte
     ) and (not keeps_bytes or @bytes_written() == old @bytes_written() + size)
   }
 
+  claim if is_proper {
+    @has_carried_marks(
+      old self,
+      (old self).places_of(old message),
+      @places_of(message),
+      at,
+      at + @link(span.link).size,
+    )
+  }
+
   if span.skip > 0 {
     span.link = @cut_link(edit message, span.link, span.skip)
     span.skip = 0
@@ -209,7 +239,10 @@ fn Pool.move_piece(edit self, edit message: Message, edit span: Span, keeps_byte
   proof if is_proper { link_in_message(self, message, span.link) }
   prove if is_proper { @places_of(message) == (old self).places_of(old message) }
   @move_link(span.link, keeps_bytes)
-  proof if is_proper { link_changed(cut, self, message, span.link) }
+  proof if is_proper {
+    link_changed(cut, self, message, span.link)
+    mark_carried(cut, self, message, span.link)
+  }
 }
 
 // Makes two links of one, which both stay in the message, and returns the second.
@@ -287,6 +320,7 @@ fn Pool.move_link(edit self, id: LinkId, keeps_bytes: Bool) {
 
   claim if is_proper and keeps_bytes { @bytes_written() == old @bytes_written() + @link(id).size }
   claim if is_proper and keeps_bytes { @view(id) == (old self).view(id) }
+  claim if is_proper { @has_carried_mark(old self, id) }
 
   // A parked block goes first, or a run of changes would come to touch all of the pool's memory.
   if @links.parked_count > 0 { @unpark_link() }
@@ -304,6 +338,7 @@ fn Pool.move_link(edit self, id: LinkId, keeps_bytes: Bool) {
     taken_link_edited(stocked.links, @links, id)
     one_link_changed(stocked, self, id)
     free_block_is_private(stocked, self, id, fresh)
+    block_has_one_state(stocked, fresh)
   }
 }
 

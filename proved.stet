@@ -32,6 +32,11 @@ pub unique type Caller { pool: Pool, messages: List<Message> }
     edit_bytes,
   ] { @pool.has_kept_marks(old @pool) }
 
+  // A block stays secret until a call that lets go of it.
+  claim every method except [wipe, release, drop_front, drop_back] {
+    @pool.has_lost_no_marks(old @pool)
+  }
+
 // The bytes of each message.
 spec fn Caller.contents(self) -> [[u8]] { @pool.bytes_of_each(@messages) }
 
@@ -329,16 +334,17 @@ pub proof fn blocks_return_with_their_last_holder(caller: Caller) {
   viewed_by_messages(pool, caller.messages)
 }
 
-// A block that a wiped message lay in comes back to the pool holding nothing but zeros. Each call
-// above meets the first condition, so the block is marked, and in a message, until it's zeroed.
-pub proof fn wiped_blocks_return_as_zeros(
+// A secret block comes back to the pool holding nothing but zeros, whether a declaration, a wipe or
+// a move made it secret. Each call above meets the first condition, so the block is marked, and in
+// a message, until it's zeroed.
+pub proof fn secret_blocks_return_as_zeros(
   before: Caller,
   after: Caller,
   wiped: [Message],
   block: BlockId,
 ) {
   require after.pool.has_wiped(before.pool, wiped)
-    or (wiped.size == 0 and after.pool.has_kept_marks(before.pool))
+    or (wiped.size == 0 and after.pool.has_lost_no_marks(before.pool))
   require before.pool.is_viewed_by(wiped, Int(block)) or before.pool.has_mark(block)
 
   claim if after.pool.is_viewed_by(after.messages, Int(block)) {

@@ -594,6 +594,7 @@ pub fn Pool.overwrite(edit self, edit message: Message, at: Size, bytes: [u8]) f
 
   claim never allocates
 
+  proof if is_proper { each_byte_has_a_place(self, @chain(message)) }
   if bytes.is_empty() { return }
 
   @unshare(edit message, at, bytes.size, keeps_bytes: false)
@@ -643,6 +644,7 @@ pub fn Pool.edit_bytes(
       }
   } except [change]
 
+  proof if is_proper { each_byte_has_a_place(self, @chain(message)) }
   if count == 0 { return }
 
   @unshare(edit message, at, count, keeps_bytes: true)

@@ -222,6 +222,10 @@ internal spec fn Pool.has_kept_marks(self, before: Pool) -> Bool {
     and every block: BlockId { @blocks.has_mark(block) == before.blocks.has_mark(block) }
 }
 
+internal spec fn Pool.has_lost_no_marks(self, before: Pool) -> Bool {
+  every block: BlockId { @has_mark(block) or not before.has_mark(block) }
+}
+
 internal spec fn Pool.has_mark(self, block: BlockId) -> Bool { @blocks.has_mark(block) }
 
 internal spec fn Pool.is_zeroed(self, block: BlockId) -> Bool {

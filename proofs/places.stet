@@ -22,6 +22,20 @@ proof fn each_byte_has_a_place(pool: Pool, ids: [LinkId]) {
   }
 }
 
+proof fn places_are_viewed(pool: Pool, ids: [LinkId]) {
+  require pool.is_sound(), pool.is_chain(ids)
+  decreases ids.size
+  claim every place in pool.places_in(ids) { pool.is_viewed(place.block) }
+
+  if ids.size > 0 {
+    first_link(pool, ids)
+    chain_cut(pool, ids, 1)
+    places_are_viewed(pool, ids[1..])
+    prove pool.places_in(ids) == pool.places_at(ids[0]) + pool.places_in(ids[1..])
+    prove pool.views_block(ids[0], pool.link(ids[0]).block)
+  }
+}
+
 proof fn places_around(pool: Pool, ids: [LinkId], index: Int) {
   require pool.is_sound(), pool.is_chain(ids), 0 <= index < ids.size
   claim pool.places_in(ids)

@@ -22,7 +22,9 @@ proof fn one_link_changed(before: Pool, after: Pool, id: LinkId) {
   }
 
   require every block: BlockId {
-    before.blocks.has_mark(block) or not after.blocks.has_mark(block)
+    before.blocks.has_mark(block)
+      or not after.blocks.has_mark(block)
+      or before.blocks.holder_count(block) == 0
   }
 
   // It hasn't become a holder of a parked block.

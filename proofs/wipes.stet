@@ -49,3 +49,57 @@ proof fn count_marks(pool: Pool) {
   claim pool.blocks.marked_count()
     == range_list(0, pool.block_count()).count(at => pool.has_mark(BlockId(u32.wrap(at))))
 }
+
+// Whether a link has moved to a block that was free, which has taken the mark of the one it left.
+spec fn Pool.has_carried_mark(self, before: Pool, id: LinkId) -> Bool {
+  fresh = @link(id).block
+  not before.is_viewed(fresh) and every block: BlockId {
+    @has_mark(block) == before.has_mark(if block == fresh { before.link(id).block } else { block })
+  }
+}
+
+// No other byte lay in a link's fresh block, so only that link's bytes are under its mark.
+proof fn mark_carried(before: Pool, after: Pool, message: Message, id: LinkId) {
+  spec at = before.position_of(message, id)
+  spec end = at + before.link(id).size
+  spec from = before.places_of(message)
+  spec to = after.places_of(message)
+
+  require before.has(message), before.chain(message).has(id), after.has_refilled(before, id)
+  require after.has_carried_mark(before, id)
+
+  claim after.has_carried_marks(before, from, to, at, end)
+
+  link_in_message(before, message, id)
+  link_changed(before, after, message, id)
+  places_are_viewed(before, before.chain(message))
+  marked_block_is_viewed(before, after.link(id).block)
+  prove every i in at..end {
+    from[i].block == before.link(id).block and to[i].block == after.link(id).block
+  } by {
+    prove from[i] == before.places_at(id)[i - at] and to[i] == after.places_at(id)[i - at]
+  }
+
+  prove to[at].block == after.link(id).block
+}
+
+// The marks that were carried up to `start`, and any for the piece from there to `end`, are those
+// up to `end`.
+proof fn marks_add_up(
+  first: Pool,
+  before: Pool,
+  after: Pool,
+  from: [Place],
+  earlier: [Place],
+  to: [Place],
+  at: Int,
+  start: Int,
+  end: Int,
+) {
+  require start <= end <= from.size, before.has_carried_marks(first, from, earlier, at, start)
+  require agree_outside(to, earlier, start, end)
+  require after.has_carried_marks(before, earlier, to, start, end)
+    or (to == earlier and identical(after, before))
+
+  claim after.has_carried_marks(first, from, to, at, end)
+}
