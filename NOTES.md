@@ -36,4 +36,4 @@ None.
   block only with itself, it's the last piece in that block that may be left to stay.
 - A shared piece moves even if its new bytes are the same as its old ones.
 - A block is zeroed and counted once as it comes back, however many secret messages or links lay in
-  it, and even if it held only zeros. Its next use is an ordinary one.
+  it, and even if it held only zeros.

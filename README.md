@@ -47,7 +47,8 @@ A `Message` is a chain of *links*, each of which views part of a *block*. It can
 | `empty()` | Returns a message of no bytes, to join others to. | |
 | `hold(message)` | Returns a second message that shares the first one's blocks. | links |
 | `release(message)` | Lets go of a message. | |
-| `wipe(message)` | Lets go of a message, and has each of its blocks zeroed as it returns to the pool. | |
+| `declare_secret(message)` | Has each of its blocks zeroed as it returns to the pool. You go on using the message. | |
+| `wipe(message)` | Declares a message secret, and lets go of it. | |
 | `prepend(edit message, header)`, `append(edit message, trailer)` | Writes into the room at that end, or into a fresh link if that's shared or too small. | blocks, links |
 | `drop_front(edit message, count)`, `drop_back(edit message, count)` | Discards bytes from one end. | |
 | `split_front(edit message, count)` | Takes off the first bytes, as a message of their own. | a link |
@@ -125,12 +126,38 @@ For `overwrite` and `edit_bytes`, a *piece* is the part of the range that lies i
 
 To receive without a buffer of its own, a driver makes a `blank`, fills it by `edit_bytes`, and drops what it didn't fill by `drop_back`.
 
-## Wiping secrets
-A released message's bytes stay in the pool until something overwrites them. Let go of a key or a plain text with `wipe` instead, and each block that it lies in returns to the pool as all zeros, headroom and tailroom too. It can't fail, even in a dry pool, and frees just what `release` would.
-- **A shared block waits for its last holder.** Holds and the other half of a split keep their bytes. The block is zeroed when the last of them lets go, by any call. Until then all of it stays in memory, even bytes that only the wiped message had.
-- **A block that the message had already let go of isn't covered,** as when you dropped or split off all its bytes there, or a change moved them out of a shared block. So to discard part of a secret, split it off and wipe that too.
-- **Nor is a copy.** If a hold of a secret is changed, the bytes that move are in blocks of its own, so wipe the hold too.
-- `blocks_wiped()` starts at 0, and counts a block when it's zeroed in this way. A blank's zeros don't count, and wiping adds nothing to `bytes_written()`.
+## Secrets
+A released message's bytes stay in the pool until something overwrites them. So **call `declare_secret` on a key or a plain text as soon as you make it,** and then use it as you would any message.
+
+```stet
+import mesh/radiobuf { Pool }
+
+fn main() {
+  var pool = Pool.new(block_size: 8, block_count: 8, link_count: 16)
+  var key = pool.create("KEY:abcd12345678")
+  pool.declare_secret(key)
+
+  pool.drop_front(edit key, 8)  // This lets go of the first block.
+  Console.print("wiped after the drop: {pool.blocks_wiped()}")
+  pool.release(key)
+  Console.print("wiped after the release: {pool.blocks_wiped()}")
+}
+```
+```text
+wiped after the drop: 1
+wiped after the release: 2
+```
+
+- Each block that a message lies in as you declare or wipe it becomes *secret*. So does the fresh block whenever an overwrite or an edit, of any message, moves a piece out of a secret block. No other block does.
+- When a secret block's last holder lets go, by any call, all of it is zeroed, headroom and tailroom too. Its next use is an ordinary one.
+- `blocks_wiped()` starts at 0, and counts a block once when it's zeroed in this way. A blank's zeros don't count, and zeroing adds nothing to `bytes_written()`.
+- Declaring changes no byte, room or count, and its time depends only on the message's links. Doing it twice is the same as once. A wipe frees just what `release` would. Neither can fail, even in a dry pool.
+
+These limits remain:
+- **A block waits for its last holder.** Until then all of it stays in memory, even bytes that you've dropped, or that only a wiped message had. A hold or the other half of a split keeps it waiting, so let go of those too.
+- **Declaring doesn't reach back.** It misses a block that the message has already let go of, as when you dropped or split off all its bytes there or a change moved them, and a copy that changing a hold has already made. So does a wipe, which is why wiping alone isn't enough.
+- **It doesn't cover blocks that are added later.** A header or a trailer in a fresh block, or a message that's joined on, is covered only once you declare or wipe the whole. An empty message has no block, so declaring it does nothing.
+- **It doesn't follow the copies that you make.** The payload that you gave `create`, and whatever you read out or an edit's code keeps, are yours to erase. If you put those bytes in another message, declare that too.
 
 ## The demo
 demo/ is a small walkie-talkie stack. It cuts messages into numbered segments, holds them until they're acknowledged, and sends them through a relay under a mesh header and a CRC. Each hop loses, cuts short, repeats and reorders frames, and every message is checked as it arrives.
@@ -160,15 +187,19 @@ Bytes and blocks:
 - **A message reads back as the bytes put into it, whatever happens to others.** Each call leaves just the bytes and the size that the table above says, and every other message keeps its own. `views`, `copy_to`, `to_list` and `peek` give those bytes. `peek<n>` is proved for n from 0 to 8, 12, 16 and 255.
 - **A block is free exactly when no message has a byte in it.** `free_blocks()` counts those blocks, and `free_links()` counts the links that are in no message. So once every message is released, the whole pool is free.
 - The pool never grows. `peek`, `copy_to` and the calls that change the pool never allocate, though the code that you give `edit_bytes` may.
-- Holding, splitting and joining change no byte in any block. Nor do dropping, releasing and wiping, except to zero a wiped message's block as it comes back.
-- `create`, `prepend`, `append` and `overwrite` add the size of what they're given to `bytes_written()`. `edit_bytes` adds the number of bytes that moved. `blank` and `wipe` add nothing.
+- Holding, splitting, joining and declaring change no byte in any block. Nor do dropping, releasing and wiping, except to zero a secret block as it comes back.
+- `create`, `prepend`, `append` and `overwrite` add the size of what they're given to `bytes_written()`. `edit_bytes` adds the number of bytes that moved. `blank`, `declare_secret` and `wipe` add nothing.
 
-Changing and wiping:
+Changing:
 - **`overwrite` and `edit_bytes` alter just their range of their message,** whatever your code does in an edit.
 - **They move only those bytes of the range that were in shared blocks,** each to the same offset of another block.
 - The slices that an edit makes for your code hold the range's present bytes, in order and each once, and none is empty. Calling your code with them is only tested.
-- **Each block that a message lies in when it's wiped comes back to the pool as all zeros,** whichever call lets go of it last. A secret may have been in other blocks too: see "Wiping secrets".
-- A wipe frees the same blocks and links as a release. `blocks_wiped()` starts at 0, and grows by one as each wiped block comes back, and at no other time.
+
+Secrets:
+- **A secret block comes back to the pool as all zeros,** whichever call lets go of it last.
+- **The blocks that become secret are just those that a message lies in as it's declared or wiped, and those that a change moves bytes to from a secret block,** however many moves away. "Secrets" above says what that leaves out.
+- Declaring changes no message's bytes or room, and none of the pool's counts. A wipe frees the same blocks and links as a release.
+- `blocks_wiped()` starts at 0, and grows by one as each secret block comes back, and at no other time.
 
 Room and links:
 - `headroom` and `tailroom` are all of the block's bytes beyond that end of the message, or zero if any other link views that block.
@@ -191,12 +222,12 @@ The proofs stop at two things that they take as given. One is that a message can
 Checked on every call: a block is written to only while its count is one, a message is used with its own pool, and counts and positions are in range. tests/panics.tests tries each of a caller's mistakes on each call.
 
 Only tested:
-- That `wipe` and the remaining calls don't panic when they're used as this page says.
+- That `declare_secret`, `wipe` and the remaining calls don't panic when they're used as this page says.
 - That `edit_bytes` calls your code just once with each slice, keeps what it leaves there, and doesn't call it at all if the edit fails.
 - Just how many blocks and links a change takes, and that a shared piece stays where it lies if the change has already moved all the others out of its block.
 - That two pools get different ids.
 - `peek<n>` for any other n.
-- The demo, the benchmark, and this page's two programs, which test/readme.sh runs.
+- The demo, the benchmark, and this page's programs, which test/readme.sh runs.
 
 What this page says of time and of real memory was only measured by hand.
 
