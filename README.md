@@ -64,7 +64,7 @@ A `Message` is a chain of *links*, each of which views part of a *block*. It can
 - A call that runs out fails with `Exhausted`, which is `:blocks` or `:links`, and changes nothing.
 - A count beyond `message.size`, or a range that isn't all inside the message, panics, so test a length that came off the air first. So does passing a message to another pool, or asking for a whole block of headroom.
 - A message can't grow past 2^56 bytes, which takes millions of views of a huge block, and a call that would make it do so panics.
-- A pool takes `block_size + 12` bytes for each block and 24 for each link, and `Pool.new` stops the program if it can't have them. Apart from 4 bytes a block, what it has never needed is left untouched, so most of a roomy pool takes no real memory. After `new`, no call's time depends on the pool's size, only on the links that it passes and the bytes that it copies, zeros or hands over.
+- A pool takes `block_size + 12` bytes for each block and 24 for each link, and `Pool.new` stops the program if it can't have them. Apart from 4 bytes a block, what it has never needed is left untouched, so most of a roomy pool takes no real memory. After `new`, no call's time depends on the pool's size, only on the links that it passes and the bytes that it copies, zeros or hands over. Those links may be all that come before a position: see "Long messages".
 - Keep a few blocks and links in reserve. If held messages take the whole pool, a retry has nowhere to put its header. demo/simulation.stet shows one way.
 
 ## Changing bytes
@@ -125,6 +125,52 @@ For `overwrite` and `edit_bytes`, a *piece* is the part of the range that lies i
 - `bytes_written()` grows by the range's size for `overwrite`, by the bytes that moved for `edit_bytes`, and not at all for `blank`.
 
 To receive without a buffer of its own, a driver makes a `blank`, fills it by `edit_bytes`, and drops what it didn't fill by `drop_back`.
+
+## Long messages
+**A call with a position may pass every link before it.** That's so of `peek`, `copy_to`, `overwrite` and `edit_bytes`, and of the cut in `split_front`. So going through a message by position takes time that grows with the square of its size: in blocks of 256 bytes, peeking at each word of 4 MiB takes about 25 seconds. One pass takes milliseconds.
+- To read, loop over `views`. For fields that may lie across links, take a hold, and peek and drop at its front. The hold needs a free link for each of the message's.
+- To edit, call `edit_bytes` once for the whole range, and keep your position between slices. To replace a range, call `overwrite` once.
+
+```stet
+import mesh/radiobuf { Message, Pool }
+
+fn sum_of_words(edit pool: Pool, message: Message) -> Int {
+  var rest = pool.hold(message), sum = 0
+  while pool.peek<4>(rest) is some(word) {
+    sum += word.load_be32(0)
+    pool.drop_front(edit rest, 4)
+  }
+
+  pool.release(rest)
+  sum
+}
+
+fn set_each_word_to_one(edit pool: Pool, edit message: Message) {
+  var position = 0
+  pool.edit_bytes(edit message, 0, message.size, (edit slice) => {
+    for edit byte in slice {
+      byte = if position % 4 == 3 { 1 } else { 0 }
+      position += 1
+    }
+  })
+}
+
+fn main() {
+  var pool = Pool.new(block_size: 256, block_count: 20_000, link_count: 40_000)
+  var message = pool.blank(4 << 20, headroom: 1)
+  {
+    set_each_word_to_one(edit pool, edit message)
+    Console.print("{sum_of_words(edit pool, message)}")
+  } catch reason {
+    Log.line("not summed: {reason}")
+  }
+
+  pool.release(message)
+}
+```
+```text
+1048576
+```
 
 ## Secrets
 A released message's bytes stay in the pool until something overwrites them. So **call `declare_secret` on a key or a plain text as soon as you make it,** and then use it as you would any message.
