@@ -125,7 +125,6 @@ fn Pool.unshare(edit self, edit message: Message, at: Size, size: Size, keeps_by
         and (old self).links_to_change(old message, end - span.size, end) <= @free_links()
     }
 
-    spec before = self
     spec earlier = @places_of(message)
     spec start = end - span.size
     proof if is_proper {
@@ -138,17 +137,6 @@ fn Pool.unshare(edit self, edit message: Message, at: Size, size: Size, keeps_by
     span = @after_piece(span)
     proof if is_proper {
       moves_add_up(old self, places, earlier, @places_of(message), at, start, end - span.size)
-      marks_add_up(
-        old self,
-        before,
-        self,
-        places,
-        earlier,
-        @places_of(message),
-        at,
-        start,
-        end - span.size,
-      )
     }
   }
 }

@@ -28,11 +28,9 @@ proof fn places_are_viewed(pool: Pool, ids: [LinkId]) {
   claim every place in pool.places_in(ids) { pool.is_viewed(place.block) }
 
   if ids.size > 0 {
-    first_link(pool, ids)
     chain_cut(pool, ids, 1)
     places_are_viewed(pool, ids[1..])
     prove pool.places_in(ids) == pool.places_at(ids[0]) + pool.places_in(ids[1..])
-    prove pool.views_block(ids[0], pool.link(ids[0]).block)
   }
 }
 

@@ -21,6 +21,7 @@ proof fn one_link_changed(before: Pool, after: Pool, id: LinkId) {
       and not after.blocks.has_mark(after.link(id).block)
   }
 
+  // No block that had a holder has been marked.
   require every block: BlockId {
     before.blocks.has_mark(block)
       or not after.blocks.has_mark(block)

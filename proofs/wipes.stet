@@ -74,32 +74,5 @@ proof fn mark_carried(before: Pool, after: Pool, message: Message, id: LinkId) {
   link_changed(before, after, message, id)
   places_are_viewed(before, before.chain(message))
   marked_block_is_viewed(before, after.link(id).block)
-  prove every i in at..end {
-    from[i].block == before.link(id).block and to[i].block == after.link(id).block
-  } by {
-    prove from[i] == before.places_at(id)[i - at] and to[i] == after.places_at(id)[i - at]
-  }
-
   prove to[at].block == after.link(id).block
-}
-
-// The marks that were carried up to `start`, and any for the piece from there to `end`, are those
-// up to `end`.
-proof fn marks_add_up(
-  first: Pool,
-  before: Pool,
-  after: Pool,
-  from: [Place],
-  earlier: [Place],
-  to: [Place],
-  at: Int,
-  start: Int,
-  end: Int,
-) {
-  require start <= end <= from.size, before.has_carried_marks(first, from, earlier, at, start)
-  require agree_outside(to, earlier, start, end)
-  require after.has_carried_marks(before, earlier, to, start, end)
-    or (to == earlier and identical(after, before))
-
-  claim after.has_carried_marks(first, from, to, at, end)
 }
