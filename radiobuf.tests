@@ -272,6 +272,42 @@ test "dropping bytes from the back frees each block as it's passed" {
   pool.release(message)
 }
 
+test "dropped bytes become room again, except while their block is shared" {
+  var pool = roomy_pool(), message = pool.create("abcdefgh")
+  pool.drop_front(edit message, 3)
+  pool.drop_back(edit message, 2)
+  expect pool.headroom(message) == 3 and pool.tailroom(message) == 2
+  held = pool.hold(message) catch _ { panic("no room") }
+  expect pool.headroom(message) == 0 and pool.tailroom(message) == 0
+  pool.release(held)
+  expect pool.headroom(message) == 3 and pool.tailroom(message) == 2
+  expect pool.prepend(edit message, "123") succeeds
+  expect pool.append(edit message, "45") succeeds
+  expect pool.layout(message) == "123def45"
+  expect pool.free() == (7, 15) and pool.bytes_written() == 13
+  pool.release(message)
+}
+
+test "a header goes at the end of an empty message's fresh block, and a trailer at its start" {
+  var pool = roomy_pool(), front = pool.empty(), back = pool.empty()
+  expect pool.prepend(edit front, "ab") succeeds
+  expect pool.headroom(front) == 6 and pool.tailroom(front) == 0
+  expect pool.append(edit back, "cd") succeeds
+  expect pool.headroom(back) == 0 and pool.tailroom(back) == 6
+  pool.join(edit front, back)
+  expect pool.layout(front) == "ab|cd" and pool.free() == (6, 14)
+  expect pool.headroom(front) == 6 and pool.tailroom(front) == 6
+  pool.release(front)
+}
+
+test "a trailer may be larger than a block, and then none of it goes into the tailroom" {
+  var pool = roomy_pool(), message = pool.create("over")
+  expect pool.append(edit message, "0123456789") succeeds
+  expect pool.layout(message) == "over|01234567|89" and pool.tailroom(message) == 6
+  expect pool.free() == (5, 13) and pool.bytes_written() == 14
+  pool.release(message)
+}
+
 test "a message may fill a pool of megabytes, in more links than 16 bits could count" {
   var pool = Pool.new(32, 1 << 17, (1 << 18) + 1)
   payload = List.filled_by(4 << 20, at => u8(at % 251))
@@ -614,6 +650,41 @@ test "a change that fails makes nothing secret" {
   pool.release(first)
   pool.release(second)
   expect pool.remains() == "" and pool.blocks_wiped() == 1
+}
+
+test "declaring a hold covers just the blocks that it still lies in" {
+  var pool = roomy_pool()
+  key = pool.create_key()
+  var held = pool.hold(key) catch _ { panic("no room") }
+  pool.drop_front(edit held, 8)
+  pool.declare_secret(held)
+  pool.release(held)
+  expect pool.blocks_wiped() == 0
+  pool.release(key)
+  expect pool.remains() == "KEY:abcd" and pool.blocks_wiped() == 1
+}
+
+test "a change across a secret block and an ordinary one makes just one fresh block secret" {
+  var pool = roomy_pool(), message = pool.create("KEY:abcd")
+  pool.declare_secret(message)
+  pool.join(edit message, pool.create("12345678") catch _ { panic("no room") })
+  var held = pool.hold(message) catch _ { panic("no room") }
+  expect pool.overwrite(edit held, 6, "wxyz") succeeds
+  expect pool.layout(held) == "KEY:ab|wx|yz|345678"
+  pool.release(held)
+  expect pool.blocks_wiped() == 1
+  pool.release(message)
+  expect pool.remains() == "yz12345678" and pool.blocks_wiped() == 2
+}
+
+test "a declared blank that a driver fills is zeroed, with no bytes counted as written" {
+  var pool = roomy_pool(), message = pool.blank(12, headroom: 2)
+  pool.declare_secret(message)
+  expect pool.edit_bytes(edit message, 0, 5, (edit slice) => slice.copy_from("hello")) succeeds
+  pool.drop_back(edit message, 7)
+  expect pool.layout(message) == "hello" and pool.blocks_wiped() == 1 and pool.free() == (7, 15)
+  pool.release(message)
+  expect pool.remains() == "" and pool.blocks_wiped() == 2 and pool.bytes_written() == 0
 }
 
 // The calls that can spread a secret's bytes or let go of them. All but the first two are made on

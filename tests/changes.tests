@@ -143,6 +143,21 @@ test "two views of the same bytes are edited apart, and the second stays where i
   pool.release(message)
 }
 
+test "a change needs enough to move every piece that's shared as it begins" {
+  var pool = new_pool(blocks: 2), message = pool.create("abcdefgh")
+  front = pool.split_front(edit message, 4) catch _ { panic("no room") }
+  pool.join(edit message, front)
+  expect layout(pool, message) == "efgh|abcd"
+  expect pool.overwrite(edit message, 0, "12345678") fails :blocks
+  expect layout(pool, message) == "efgh|abcd"
+  expect free(pool) == (1, 14) and pool.bytes_written() == 8
+  expect pool.overwrite(edit message, 0, "1234") succeeds
+  expect pool.overwrite(edit message, 4, "5678") succeeds
+  expect layout(pool, message) == "1234|5678"
+  expect free(pool) == (0, 14) and pool.bytes_written() == 16
+  pool.release(message)
+}
+
 test "a driver can receive into a blank, and drop what it didn't fill" {
   var pool = new_pool(blocks: 2, links: 2)
   pool.release(pool.create("S".repeat(16)))
