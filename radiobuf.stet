@@ -3,16 +3,19 @@
 // A Message is a chain of links, each of which views part of a block. Any number of links may view
 // a block, and it's written to only while just one does.
 //
-// The public calls are inlined, so that a header's size is a constant in them. Each handles the
-// usual cases itself, and leaves the rest to a plain helper. Those helpers take link ids and not a
-// Message, which lets the caller keep the Message in registers.
+// This file has the public types and calls, and its parts have their helpers.
+//
+// The calls that a stack makes on every frame are marked `inline`, so that a header's size is a
+// constant in them. Each of those handles the usual cases itself, and leaves the rest to a plain
+// helper. Those helpers take link ids and not a Message, which lets the caller keep the Message in
+// registers.
 //
 // The claims are in the terms of rules.stet. Many suppose that the pool is sound and has the
 // messages that it's given, which they call `is_proper`. proved.stet shows that it always is.
 
 pub module
 
-part filling, pieces, reading, rules
+part filling, freeing, pieces, reading, rules, sharing, stocking
 part proofs/chains, proofs/messages, proofs/pieces, proofs/places, proofs/pool, proofs/wipes
 
 // A caller may ask this of its whole program, so each loop here is bounded by links or bytes.
@@ -727,298 +730,4 @@ pub fn Pool.to_list(self, message: Message) -> List<u8> {
   }
 
   bytes
-}
-
-// Returns the first and last links of a new chain with the same views as `count` from `first` on.
-fn Pool.share_links(edit self, first: LinkId, count: Size) -> (LinkId, LinkId) fails Exhausted {
-  spec sources = (old @links).follow(first, count)
-  spec is_proper = (old self).is_sound() and (old self).is_chain(sources)
-
-  require count > 0
-  claim if succeeds and is_proper {
-    copies = @links.follow(result.0, count)
-    @has_exchanged(old self, [], copies)
-      and @is_chain(copies)
-      and result.1 == copies[count - 1]
-      and @bytes_in(copies) == (old self).bytes_in(sources)
-  }
-
-  @stock_links(count)
-  spec stocked = self
-  proof if is_proper {
-    chain_kept(old self, stocked, [], [], sources)
-    follow_finds(@links, first, sources)
-  }
-
-  ends = @links.copy_chain(first, count, edit @blocks)
-  proof if is_proper {
-    chain_copied(stocked, self, sources, stocked.links.next_bare(count))
-    follow_finds(@links, ends.0, stocked.links.next_bare(count))
-  }
-
-  ends
-}
-
-// Moves all but the first `kept` bytes of a link's view to a free link, and returns that.
-inline fn Pool.split_link(edit self, id: LinkId, kept: Size) -> LinkId fails Exhausted {
-  spec is_proper = (old self).is_sound() and (old self).is_used(id) and kept > 0
-
-  require kept < @links.at(id).size
-  claim fails == (old @free_links() == 0)
-  claim never fails :blocks
-  claim if fails { identical(self, old self) }
-  claim if succeeds and is_proper { @has_split_link(old self, id, kept, result) }
-  claim if succeeds and is_proper and (old self).holders_of(id) > 1 { @has_kept_unshared(old self) }
-  claim if succeeds and is_proper { @holders_of(id) > 1 and @holders_of(result) > 1 }
-  claim if succeeds and is_proper { @has_divided_view(old self, id, result) }
-  claim if is_proper { @free_blocks() == old @free_blocks() }
-
-  @stock_links(1)
-  spec stocked = self
-  Link { start, size, block, .. } = @links.at(id)
-  @links.at(id).size = u32(kept)
-  spec shortened = self
-  rest = @links.pop_bare()
-  spec popped = @links
-  edit link = @links.at(rest)
-  (link.start, link.size, link.block) = (start + kept, size - u32(kept), block)
-  @blocks.add_holder(block)
-  proof if is_proper {
-    sharing_kept(old self, stocked)
-    link_resized(stocked, shortened, id)
-    taken_link_edited(popped, @links, rest)
-    count_covers_holders(shortened.links, id)
-    one_link_changed(shortened, self, rest)
-  }
-
-  rest
-}
-
-// Frees a link, and its block too if nothing else holds that.
-inline fn Pool.release_link(edit self, id: LinkId) {
-  spec is_proper = (old self).is_sound() and (old self).is_used(id)
-
-  claim if is_proper { @has_exchanged(old self, [id], []) }
-  claim if is_proper { @has_only_wiped(old self) }
-
-  proof if is_proper { link_can_be_freed(self, id) }
-
-  // These two are for proved.stet's claims that letting go never panics.
-  prove if is_proper { Int(id) < @link_count() and @free_links() < u32.max_value() }
-  prove if is_proper {
-    Int(@link(id).block) < @block_count() and @holders_of(id) > 0
-  }
-
-  block = @links.at(id).block
-  if @blocks.is_shared_and_unmarked(block) {
-    @release_shared_link(id, block)
-  } else if not @blocks.is_marked(block) {
-    @links.push_parked(id)
-  } else {
-    hint.cold_path()
-    @release_marked_link(id, block)
-  }
-
-  proof if is_proper {
-    count_covers_holders((old self).links, id)
-    one_link_changed(old self, self, id)
-  }
-}
-
-inline fn Pool.release_shared_link(edit self, id: LinkId, block: BlockId) {
-  spec is_proper =
-    (old self).is_sound() and (old self).views_block(id, block) and (old self).holders_of(id) > 1
-
-  claim if is_proper { @has_exchanged(old self, [id], []) }
-
-  @blocks.remove_holder(block)
-  @links.push_bare(id)
-  proof if is_proper { one_link_changed(old self, self, id) }
-}
-
-inline fn Pool.release_marked_link(edit self, id: LinkId, block: BlockId) {
-  if @blocks.is_shared(block) {
-    @release_shared_link(id, block)
-  } else {
-    @blocks.wipe(block)
-    @links.push_parked(id)
-  }
-}
-
-fn Pool.release_links(edit self, first: LinkId, count: Size) {
-  spec ids = (old @links).follow(first, count)
-  spec is_proper = (old self).is_sound() and (old self).is_chain(ids)
-
-  claim if is_proper { @has_exchanged(old self, ids, []) }
-  claim if is_proper { @has_only_wiped(old self) }
-
-  var id = first
-  for done in 0..count {
-    invariant if is_proper { @has_only_wiped(old self) }
-    invariant if is_proper {
-      @has_exchanged(old self, ids[..done], []) and (done == count or id == ids[done])
-    }
-
-    proof if is_proper { link_can_be_freed(self, id) }
-
-    // This is for proved.stet's claim that the call never panics.
-    prove if is_proper { @is_sound() and @is_used(id) and Int(id) < @link_count() }
-    @release_link(replace(edit id, @links.at(id).next))
-  }
-}
-
-// Drops a chain's first `count` bytes, and returns the link after them and how many links it freed.
-fn Pool.drop_links_front(edit self, head: LinkId, link_count: Size, count: Size) -> (LinkId, Int) {
-  spec ids = (old @links).follow(head, link_count)
-  spec bytes = (old self).bytes_in(ids)
-  spec is_proper = (old self).is_sound() and (old self).is_chain(ids) and count <= bytes.size
-
-  claim 0 <= result.1 <= link_count
-  claim if is_proper { @has_only_wiped(old self) }
-  claim if is_proper {
-    @has_left(old self, ids, ids[result.1..], bytes[count..])
-      and (result.1 == link_count or result.0 == ids[result.1])
-  }
-
-  var id = head, remaining: Size = count
-  for links_gone in 0..link_count {
-    invariant remaining <= count
-    invariant if is_proper { @has_only_wiped(old self) }
-    invariant if is_proper {
-      @has_left(old self, ids, ids[links_gone..], bytes[count - remaining..])
-        and (links_gone == link_count or id == ids[links_gone])
-    }
-
-    spec before = self
-    proof if is_proper { first_link(self, ids[links_gone..]) }
-    proof if is_proper { link_can_be_freed(self, id) }
-
-    // This is for proved.stet's claim that the call never panics.
-    prove if is_proper { @is_sound() and @is_used(id) and Int(id) < @link_count() }
-    if remaining < @links.at(id).size {
-      @links.at(id).skip(remaining)
-      proof if is_proper { chain_resized(before, self, ids[links_gone..], 0) }
-      return (id, links_gone)
-    }
-
-    remaining -= @links.at(id).size
-    @release_link(replace(edit id, @links.at(id).next))
-    proof if is_proper { first_link_freed(before, self, ids[links_gone..]) }
-  }
-
-  (id, link_count)
-}
-
-// Drops a chain's last `count` bytes, and returns the link before them and how many links it freed.
-fn Pool.drop_links_back(
-  edit self,
-  tail: LinkId,
-  link_count: Size,
-  count: Size,
-  ids: ProofOnly<List<LinkId>>,
-) -> (LinkId, Int) {
-  spec bytes = (old self).bytes_in(ids)
-  spec is_proper = (old self).is_sound()
-    and (old self).is_chain(ids)
-    and count <= bytes.size
-    and ids.size == link_count
-    and ids.last() == tail
-
-  claim 0 <= result.1 <= link_count
-  claim if is_proper { @has_only_wiped(old self) }
-  claim if is_proper {
-    kept = link_count - result.1
-    @has_left(old self, ids, ids[..kept], bytes[..bytes.size - count])
-      and (kept == 0 or result.0 == ids[kept - 1])
-  }
-
-  var id = tail, remaining: Size = count
-  for links_gone in 0..link_count {
-    spec kept = link_count - links_gone
-
-    invariant if is_proper { @has_only_wiped(old self) }
-    invariant if is_proper {
-      @has_left(old self, ids, ids[..kept], bytes[..bytes.size - count + remaining])
-        and (kept == 0 or id == ids[kept - 1])
-    }
-
-    spec before = self
-    proof if is_proper { last_link(self, ids[..kept]) }
-    proof if is_proper { link_can_be_freed(self, id) }
-
-    // This is for proved.stet's claim that the call never panics.
-    prove if is_proper { @is_sound() and @is_used(id) and Int(id) < @link_count() }
-    if remaining < @links.at(id).size {
-      @links.at(id).size -= u32(remaining)
-      proof if is_proper { chain_resized(before, self, ids[..kept], kept - 1) }
-      return (id, links_gone)
-    }
-
-    remaining -= @links.at(id).size
-    @release_link(replace(edit id, @links.at(id).previous))
-    proof if is_proper { last_link_freed(before, self, ids[..kept]) }
-  }
-
-  (id, link_count)
-}
-
-// Makes sure that `count` links are bare. A failure changes nothing.
-inline fn Pool.stock_links(edit self, count: Int) fails Exhausted {
-  if count > @links.bare_count { @bare_links(count) }
-}
-
-// This and `bare_links` only run when the pool is busier than it has been, or short of links.
-fn Pool.park_links(edit self, count: Int) fails Exhausted {
-  claim if (old self).is_sound() { @has_exchanged(old self, [], []) }
-
-  if count > @free_blocks() { fail :blocks }
-  if count > @free_links() { fail :links }
-
-  while @links.parked_count < count {
-    invariant if (old self).is_sound() { @has_exchanged(old self, [], []) }
-
-    spec before = self
-    id = if @links.untouched_count > 0 { @links.pop_untouched() } else { @links.pop_bare() }
-    spec popped = @links
-    @links.at(id).block = @blocks.acquire()
-    proof if before.is_sound() { taken_link_edited(popped, @links, id) }
-    @links.push_parked(id)
-    proof if before.is_sound() { one_link_changed(before, self, id) }
-  }
-}
-
-fn Pool.bare_links(edit self, count: Int) fails Exhausted {
-  claim if (old self).is_sound() { @has_exchanged(old self, [], []) }
-  claim if (old self).is_sound() { @free_blocks() == old @free_blocks() }
-
-  if count > @free_links() { fail :links }
-
-  while @links.bare_count < count {
-    invariant if (old self).is_sound() { @free_blocks() == old @free_blocks() }
-    invariant if (old self).is_sound() { @has_exchanged(old self, [], []) }
-
-    spec before = self
-    if @links.untouched_count > 0 {
-      id = @links.pop_untouched()
-      @links.push_bare(id)
-      proof if before.is_sound() { one_link_changed(before, self, id) }
-    } else {
-      @unpark_link()
-    }
-  }
-}
-
-// Parts a parked link from its block. Both stay free.
-inline fn Pool.unpark_link(edit self) {
-  claim if (old self).is_sound() { @has_exchanged(old self, [], []) }
-
-  id = @links.pop_parked()
-  @blocks.remove_holder(@links.at(id).block)
-  @links.push_bare(id)
-  proof if (old self).is_sound() { one_link_changed(old self, self, id) }
-}
-
-// Whether the free blocks that have a free link to go with them can hold these bytes.
-spec fn Pool.has_room_for(self, size: Int, headroom: Int) -> Bool {
-  size == 0 or headroom + size <= min(@free_blocks(), @free_links()) * @block_size()
 }

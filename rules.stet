@@ -308,6 +308,11 @@ spec fn Pool.is_between_links(self, message: Message, count: Int) -> Bool {
   any taken in 0..=ids.size { @bytes_in(ids[..taken]).size == count }
 }
 
+// Whether the free blocks that have a free link to go with them can hold these bytes.
+spec fn Pool.has_room_for(self, size: Int, headroom: Int) -> Bool {
+  size == 0 or headroom + size <= min(@free_blocks(), @free_links()) * @block_size()
+}
+
 // What a call that can't put this many bytes in fresh blocks is short of.
 spec fn Pool.shortage(self, size: Int) -> Exhausted {
   if size > @free_blocks() * @block_size() { :blocks } else { :links }
