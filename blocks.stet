@@ -1,14 +1,14 @@
 // The pool's memory: blocks of one size, each with a count of its holders.
 //
-// A block is *marked* from when it becomes secret until it has been zeroed.
+// A block that's made *secret* stays so until it has been zeroed, as its last holder lets go.
 
 pub type BlockId = distinct u32
 
-// A block's state is its count of holders, less `mark_offset` if it's marked, so a release learns
-// both from one load. With the marks in a list of their own, ordinary traffic was 3% slower.
-const mark_offset = 1 << 32
+// A block's state is its count of holders, less `secret_offset` if it's secret, so a release
+// learns both from one load. With secrecy in a list of its own, ordinary traffic was 3% slower.
+const secret_offset = 1 << 32
 
-pub type State = Int where -mark_offset < it < mark_offset
+pub type State = Int where -secret_offset < it < secret_offset
 
 pub type Blocks {
   pub readonly block_size: u32,
@@ -19,14 +19,14 @@ pub type Blocks {
   free: List<BlockId>,
   pub readonly free_count: Size,
   pub readonly bytes_written: Int = 0,
-  pub readonly wiped_count: Int = 0,
-  // For proofs, the marks by themselves, so that a call that only changes counts plainly keeps
-  // them.
-  marks: ProofOnly<List<Bool>>,
+  pub readonly zeroed_count: Int = 0,
+  // For proofs, this lists whether each block is secret, so that a call that only changes counts
+  // plainly leaves that alone.
+  secrecy: ProofOnly<List<Bool>>,
 } where bytes.size == states.size * block_size
-  claim @marks.size == @states.size and every at, state in @states { @marks[at] == (state < 0) }
-  // There's room to count each marked block, so letting go of one can't panic.
-  claim @wiped_count + @marks.count(is_marked => is_marked) <= Int.max_value()
+  claim @secrecy.size == @states.size and every at, state in @states { @secrecy[at] == (state < 0) }
+  // There's room to count each secret block, so letting go of one can't panic.
+  claim @zeroed_count + @secrecy.count(is_secret => is_secret) <= Int.max_value()
   // The stack has each block that has no holders, just once, and no other block.
   claim @free.size == @states.size and @free_count <= @free.size
   claim every at in 0..@free_count {
@@ -46,7 +46,7 @@ pub fn Blocks.new(block_size: u32, count: u32) -> Blocks {
     states: List.filled(count, State(0)),
     free: List.filled_by(count, index => BlockId(u32(index))),
     free_count: count,
-    marks: proof_only(range_list(0, count).map(_ => false)),
+    secrecy: proof_only(range_list(0, count).map(_ => false)),
   }
 }
 
@@ -68,7 +68,7 @@ pub fn Blocks.add_holder(edit self, block: BlockId) {
   @states[Int(block)] += 1
 }
 
-// A marked block can't lose its last holder.
+// A secret block can't lose its last holder.
 pub fn Blocks.remove_holder(edit self, block: BlockId) {
   require @states[Int(block)] > 0 or @is_shared(block)
   claim has_changed_by(old @states, @states, block, -1)
@@ -85,32 +85,32 @@ inline fn Blocks.holders(self, block: BlockId) -> u32 { u32.wrap(@states[Int(blo
 
 pub inline fn Blocks.is_shared(self, block: BlockId) -> Bool { @holders(block) > 1 }
 pub inline fn Blocks.is_writable(self, block: BlockId) -> Bool { @holders(block) == 1 }
-pub inline fn Blocks.is_marked(self, block: BlockId) -> Bool { @states[Int(block)] < 0 }
+pub inline fn Blocks.is_secret(self, block: BlockId) -> Bool { @states[Int(block)] < 0 }
 
-pub inline fn Blocks.is_shared_and_unmarked(self, block: BlockId) -> Bool {
+pub inline fn Blocks.is_shared_and_not_secret(self, block: BlockId) -> Bool {
   @states[Int(block)] > 1
 }
 
-pub fn Blocks.mark(edit self, block: BlockId) {
-  require @holders(block) > 0, @wiped_count <= Int.max_value() - @states.size
+pub fn Blocks.make_secret(edit self, block: BlockId) {
+  require @holders(block) > 0, @zeroed_count <= Int.max_value() - @states.size
   claim every other: BlockId {
     @holder_count(other) == (old self).holder_count(other)
-      and @has_mark(other) == (other == block or (old self).has_mark(other))
+      and @is_listed_as_secret(other) == (other == block or (old self).is_listed_as_secret(other))
   }
 
-  if not @is_marked(block) { @states[Int(block)] -= mark_offset }
-  @marks = proof_only(@marks.with_item_at(Int(block), true))
+  if not @is_secret(block) { @states[Int(block)] -= secret_offset }
+  @secrecy = proof_only(@secrecy.with_item_at(Int(block), true))
 }
 
-// Zeros the whole of a marked block, for its last holder.
-pub inline fn Blocks.wipe(edit self, block: BlockId) {
-  require @is_marked(block), @is_writable(block)
+// Zeros the whole of a secret block, for its last holder.
+pub inline fn Blocks.zero_secret(edit self, block: BlockId) {
+  require @is_secret(block), @is_writable(block)
   claim never panics
-  claim @marked_count() == (old self).marked_count() - 1
+  claim @secret_count() == (old self).secret_count() - 1
   claim @differs_only_in(old self, block)
   claim every other: BlockId {
     @holder_count(other) == (old self).holder_count(other)
-      and @has_mark(other) == (other != block and (old self).has_mark(other))
+      and @is_listed_as_secret(other) == (other != block and (old self).is_listed_as_secret(other))
   }
 
   claim @contents(block) == repeated_byte(0, @block_size)
@@ -120,8 +120,8 @@ pub inline fn Blocks.wipe(edit self, block: BlockId) {
 
   _ = @clear(block, 0, @block_size)
   @states[Int(block)] = 1
-  @marks = proof_only(@marks.with_item_at(Int(block), false))
-  @wiped_count += 1
+  @secrecy = proof_only(@secrecy.with_item_at(Int(block), false))
+  @zeroed_count += 1
 }
 
 pub inline fn Blocks.read(self, start: Int, size: Size) -> [u8] {
@@ -205,7 +205,7 @@ pub spec fn Blocks.has_written(self, before: Blocks, block: BlockId, start: Int,
     and @differs_only_in(before, block)
 }
 
-// Whether one block's count of holders has changed by `change`, and no other count or any mark has.
+// Whether one block's count of holders has changed by `change`, and no other state has changed.
 spec fn has_changed_by(before: [State], after: [State], block: BlockId, change: Int) -> Bool {
   after.size == before.size and every at, state in before {
     after[at] == state + if at == Int(block) { change } else { 0 }
@@ -216,8 +216,11 @@ pub spec fn Blocks.holder_count(self, block: BlockId) -> Int {
   u32.wrap(@states.get(Int(block)) else 0)
 }
 
-pub spec fn Blocks.has_mark(self, block: BlockId) -> Bool { @marks.get(Int(block)) else false }
-pub spec fn Blocks.marked_count(self) -> Int { @marks.count(is_marked => is_marked) }
+pub spec fn Blocks.is_listed_as_secret(self, block: BlockId) -> Bool {
+  @secrecy.get(Int(block)) else false
+}
+
+pub spec fn Blocks.secret_count(self) -> Int { @secrecy.count(is_secret => is_secret) }
 
 // All of a block's bytes, whether or not anything views them.
 pub spec fn Blocks.contents(self, block: BlockId) -> [u8] { chunk(@bytes, @block_size, Int(block)) }

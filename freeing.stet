@@ -7,7 +7,7 @@ inline fn Pool.release_link(edit self, id: LinkId) {
   spec is_proper = (old self).is_sound() and (old self).is_used(id)
 
   claim if is_proper { @has_exchanged(old self, [id], []) }
-  claim if is_proper { @has_only_wiped(old self) }
+  claim if is_proper { @has_changed_only_freed_secrets(old self) }
 
   proof if is_proper { link_can_be_freed(self, id) }
 
@@ -18,13 +18,13 @@ inline fn Pool.release_link(edit self, id: LinkId) {
   }
 
   block = @links.at(id).block
-  if @blocks.is_shared_and_unmarked(block) {
+  if @blocks.is_shared_and_not_secret(block) {
     @release_shared_link(id, block)
-  } else if not @blocks.is_marked(block) {
+  } else if not @blocks.is_secret(block) {
     @links.push_parked(id)
   } else {
     hint.cold_path()
-    @release_marked_link(id, block)
+    @release_secret_link(id, block)
   }
 
   proof if is_proper {
@@ -44,11 +44,11 @@ inline fn Pool.release_shared_link(edit self, id: LinkId, block: BlockId) {
   proof if is_proper { one_link_changed(old self, self, id) }
 }
 
-inline fn Pool.release_marked_link(edit self, id: LinkId, block: BlockId) {
+inline fn Pool.release_secret_link(edit self, id: LinkId, block: BlockId) {
   if @blocks.is_shared(block) {
     @release_shared_link(id, block)
   } else {
-    @blocks.wipe(block)
+    @blocks.zero_secret(block)
     @links.push_parked(id)
   }
 }
@@ -58,11 +58,11 @@ fn Pool.release_links(edit self, first: LinkId, count: Size) {
   spec is_proper = (old self).is_sound() and (old self).is_chain(ids)
 
   claim if is_proper { @has_exchanged(old self, ids, []) }
-  claim if is_proper { @has_only_wiped(old self) }
+  claim if is_proper { @has_changed_only_freed_secrets(old self) }
 
   var id = first
   for done in 0..count {
-    invariant if is_proper { @has_only_wiped(old self) }
+    invariant if is_proper { @has_changed_only_freed_secrets(old self) }
     invariant if is_proper {
       @has_exchanged(old self, ids[..done], []) and (done == count or id == ids[done])
     }
@@ -82,7 +82,7 @@ fn Pool.drop_links_front(edit self, head: LinkId, link_count: Size, count: Size)
   spec is_proper = (old self).is_sound() and (old self).is_chain(ids) and count <= bytes.size
 
   claim 0 <= result.1 <= link_count
-  claim if is_proper { @has_only_wiped(old self) }
+  claim if is_proper { @has_changed_only_freed_secrets(old self) }
   claim if is_proper {
     @has_left(old self, ids, ids[result.1..], bytes[count..])
       and (result.1 == link_count or result.0 == ids[result.1])
@@ -91,7 +91,7 @@ fn Pool.drop_links_front(edit self, head: LinkId, link_count: Size, count: Size)
   var id = head, remaining: Size = count
   for links_gone in 0..link_count {
     invariant remaining <= count
-    invariant if is_proper { @has_only_wiped(old self) }
+    invariant if is_proper { @has_changed_only_freed_secrets(old self) }
     invariant if is_proper {
       @has_left(old self, ids, ids[links_gone..], bytes[count - remaining..])
         and (links_gone == link_count or id == ids[links_gone])
@@ -133,7 +133,7 @@ fn Pool.drop_links_back(
     and ids.last() == tail
 
   claim 0 <= result.1 <= link_count
-  claim if is_proper { @has_only_wiped(old self) }
+  claim if is_proper { @has_changed_only_freed_secrets(old self) }
   claim if is_proper {
     kept = link_count - result.1
     @has_left(old self, ids, ids[..kept], bytes[..bytes.size - count])
@@ -144,7 +144,7 @@ fn Pool.drop_links_back(
   for links_gone in 0..link_count {
     spec kept = link_count - links_gone
 
-    invariant if is_proper { @has_only_wiped(old self) }
+    invariant if is_proper { @has_changed_only_freed_secrets(old self) }
     invariant if is_proper {
       @has_left(old self, ids, ids[..kept], bytes[..bytes.size - count + remaining])
         and (kept == 0 or id == ids[kept - 1])

@@ -69,7 +69,7 @@ fn Pool.unshare(edit self, edit message: Message, at: Size, size: Size, keeps_by
   claim if not keeps_bytes { @bytes_written() == old @bytes_written() }
   claim if succeeds and is_proper { (old self).allows_move(places, @places_of(message), at, end) }
   claim if succeeds and is_proper {
-    @has_carried_marks(old self, places, @places_of(message), at, end)
+    @secrecy_follows_bytes(old self, places, @places_of(message), at, end)
   }
 
   claim if succeeds and is_proper and keeps_bytes {
@@ -111,7 +111,7 @@ fn Pool.unshare(edit self, edit message: Message, at: Size, size: Size, keeps_by
     }
 
     invariant if is_proper {
-      @has_carried_marks(old self, places, @places_of(message), at, end - span.size)
+      @secrecy_follows_bytes(old self, places, @places_of(message), at, end - span.size)
     }
 
     invariant if is_proper and keeps_bytes {
@@ -208,7 +208,7 @@ fn Pool.move_piece(edit self, edit message: Message, edit span: Span, keeps_byte
   }
 
   claim if is_proper {
-    @has_carried_marks(
+    @secrecy_follows_bytes(
       old self,
       (old self).places_of(old message),
       @places_of(message),
@@ -229,7 +229,7 @@ fn Pool.move_piece(edit self, edit message: Message, edit span: Span, keeps_byte
   @move_link(span.link, keeps_bytes)
   proof if is_proper {
     link_changed(cut, self, message, span.link)
-    mark_carried(cut, self, message, span.link)
+    bytes_follow_their_link(cut, self, message, span.link)
   }
 }
 
@@ -308,7 +308,7 @@ fn Pool.move_link(edit self, id: LinkId, keeps_bytes: Bool) {
 
   claim if is_proper and keeps_bytes { @bytes_written() == old @bytes_written() + @link(id).size }
   claim if is_proper and keeps_bytes { @view(id) == (old self).view(id) }
-  claim if is_proper { @has_carried_mark(old self, id) }
+  claim if is_proper { @secrecy_follows_link(old self, id) }
 
   // A parked block goes first, or a run of changes would come to touch all of the pool's memory.
   if @links.parked_count > 0 { @unpark_link() }
@@ -317,7 +317,7 @@ fn Pool.move_link(edit self, id: LinkId, keeps_bytes: Bool) {
   Link { start, size, block, .. } = @links.at(id)
   offset = start - @blocks.start_of(block)
   fresh = @blocks.acquire()
-  if @blocks.is_marked(block) { @blocks.mark(fresh) }
+  if @blocks.is_secret(block) { @blocks.make_secret(fresh) }
   if keeps_bytes { @blocks.copy_in(fresh, offset, start, size) }
   @blocks.remove_holder(block)
   edit link = @links.at(id)

@@ -7,7 +7,7 @@
 
 import ./blocks { BlockId }
 import ./radiobuf {
-  Capacity, Exhausted, Message, Pool, marked_block_is_viewed, marked_blocks_wiped,
+  Capacity, Exhausted, Message, Pool, secret_block_is_viewed, freed_secrets_zeroed,
   messages_exchanged, viewed_by_messages,
 }
 
@@ -21,7 +21,7 @@ pub unique type Caller { pool: Pool, messages: List<Message> }
       and @pool.link_count() == old @pool.link_count()
   }
 
-  // These each say which blocks they mark and wipe. No other call does either.
+  // These each say which blocks they make secret or zero. No other call does either.
   claim every method except [
     declare_secret,
     wipe,
@@ -30,11 +30,11 @@ pub unique type Caller { pool: Pool, messages: List<Message> }
     drop_back,
     overwrite,
     edit_bytes,
-  ] { @pool.has_kept_marks(old @pool) }
+  ] { @pool.has_same_secret_blocks(old @pool) }
 
   // A block stays secret until a call that lets go of it.
   claim every method except [wipe, release, drop_front, drop_back] {
-    @pool.has_lost_no_marks(old @pool)
+    @pool.has_lost_no_secret_blocks(old @pool)
   }
 
 // The bytes of each message.
@@ -122,12 +122,12 @@ pub fn Caller.release(edit self) {
 
   require @messages.size >= 1
   claim @contents() == was[..was.size - 1]
-  claim @pool.has_wiped(old @pool, [])
+  claim @pool.has_zeroed_every_freed_secret(old @pool, [])
   claim never panics
 
   @pool.release(@messages.remove(@messages.size - 1))
   proof messages_exchanged(old @pool, @pool, @messages, (old @messages)[@messages.size..], [])
-  proof marked_blocks_wiped(old @pool, old @pool, @pool, [])
+  proof freed_secrets_zeroed(old @pool, old @pool, @pool, [])
 }
 
 pub fn Caller.declare_secret(edit self) {
@@ -144,7 +144,7 @@ pub fn Caller.wipe(edit self) {
 
   require @messages.size >= 1
   claim @contents() == was[..was.size - 1]
-  claim @pool.has_wiped(old @pool, [(old @messages)[was.size - 1]])
+  claim @pool.has_zeroed_every_freed_secret(old @pool, [(old @messages)[was.size - 1]])
 
   @pool.wipe(@messages.remove(@messages.size - 1))
   proof messages_exchanged(old @pool, @pool, @messages, (old @messages)[@messages.size..], [])
@@ -190,7 +190,7 @@ pub fn Caller.drop_front(edit self, count: Size) {
 
   require @messages.size >= 1, count <= @messages[@messages.size - 1].size
   claim @contents() == was[..last] + [was[last][count..]]
-  claim @pool.has_wiped(old @pool, [])
+  claim @pool.has_zeroed_every_freed_secret(old @pool, [])
   claim never panics
 
   @pool.drop_front(edit @messages[@messages.size - 1], count)
@@ -201,7 +201,7 @@ pub fn Caller.drop_front(edit self, count: Size) {
     (old @messages)[last..],
     @messages[last..],
   )
-  proof marked_blocks_wiped(old @pool, old @pool, @pool, [])
+  proof freed_secrets_zeroed(old @pool, old @pool, @pool, [])
 }
 
 pub fn Caller.drop_back(edit self, count: Size) {
@@ -210,7 +210,7 @@ pub fn Caller.drop_back(edit self, count: Size) {
 
   require @messages.size >= 1, count <= @messages[@messages.size - 1].size
   claim @contents() == was[..last] + [was[last][..was[last].size - count]]
-  claim @pool.has_wiped(old @pool, [])
+  claim @pool.has_zeroed_every_freed_secret(old @pool, [])
   claim never panics
 
   @pool.drop_back(edit @messages[@messages.size - 1], count)
@@ -221,7 +221,7 @@ pub fn Caller.drop_back(edit self, count: Size) {
     (old @messages)[last..],
     @messages[last..],
   )
-  proof marked_blocks_wiped(old @pool, old @pool, @pool, [])
+  proof freed_secrets_zeroed(old @pool, old @pool, @pool, [])
 }
 
 pub fn Caller.split_front(edit self, count: Size) fails Exhausted {
@@ -274,7 +274,7 @@ pub fn Caller.overwrite(edit self, at: Size, bytes: [u8]) fails Exhausted {
     }
 
   claim if succeeds {
-    @pool.has_passed_on_secrecy(
+    @pool.secrecy_follows_change(
       old @pool,
       (old @messages)[last],
       @messages[last],
@@ -282,7 +282,7 @@ pub fn Caller.overwrite(edit self, at: Size, bytes: [u8]) fails Exhausted {
       at + bytes.size,
     )
   } else {
-    @pool.has_kept_marks(old @pool)
+    @pool.has_same_secret_blocks(old @pool)
   }
 
   @pool.overwrite(edit @messages[@messages.size - 1], at, bytes)
@@ -309,9 +309,9 @@ pub fn Caller.edit_bytes(edit self, at: Size, count: Size, change: fn(edit [u8])
   }
 
   claim if succeeds {
-    @pool.has_passed_on_secrecy(old @pool, (old @messages)[last], @messages[last], at, at + count)
+    @pool.secrecy_follows_change(old @pool, (old @messages)[last], @messages[last], at, at + count)
   } else {
-    @pool.has_kept_marks(old @pool)
+    @pool.has_same_secret_blocks(old @pool)
   }
 
   @pool.edit_bytes(edit @messages[@messages.size - 1], at, count, change)
@@ -335,25 +335,25 @@ pub proof fn blocks_return_with_their_last_holder(caller: Caller) {
 }
 
 // A secret block comes back to the pool holding nothing but zeros, whether a declaration, a wipe or
-// a move made it secret. Each call above meets the first condition, so the block is marked, and in
+// a move made it secret. Each call above meets the first condition, so the block is secret, and in
 // a message, until it's zeroed.
 pub proof fn secret_blocks_return_as_zeros(
   before: Caller,
   after: Caller,
-  wiped: [Message],
+  declared: [Message],
   block: BlockId,
 ) {
-  require after.pool.has_wiped(before.pool, wiped)
-    or (wiped.size == 0 and after.pool.has_lost_no_marks(before.pool))
-  require before.pool.is_viewed_by(wiped, Int(block)) or before.pool.has_mark(block)
+  require after.pool.has_zeroed_every_freed_secret(before.pool, declared)
+    or (declared.size == 0 and after.pool.has_lost_no_secret_blocks(before.pool))
+  require before.pool.is_viewed_by(declared, Int(block)) or before.pool.is_secret(block)
 
   claim if after.pool.is_viewed_by(after.messages, Int(block)) {
-    after.pool.has_mark(block)
+    after.pool.is_secret(block)
   } else {
     after.pool.is_zeroed(block)
   }
 
-  marked_block_is_viewed(after.pool, block)
+  secret_block_is_viewed(after.pool, block)
 }
 
 // Once every message has been released, the whole pool is free again.

@@ -5,9 +5,9 @@
 //
 // This file has the public types and calls, and its parts have their helpers.
 //
-// The calls that a stack makes on every frame are marked `inline`, so that a header's size is a
-// constant in them. Each of those handles the usual cases itself, and leaves the rest to a plain
-// helper. Those helpers take link ids and not a Message, which lets the caller keep the Message in
+// The calls that a stack makes on every frame are `inline`, so that a header's size is a constant
+// in them. Each of those handles the usual cases itself, and leaves the rest to a plain helper.
+// Those helpers take link ids and not a Message, which lets the caller keep the Message in
 // registers.
 //
 // The claims are in the terms of rules.stet. Many suppose that the pool is sound and has the
@@ -16,7 +16,7 @@
 pub module
 
 part filling, freeing, pieces, reading, rules, sharing, stocking
-part proofs/chains, proofs/messages, proofs/pieces, proofs/places, proofs/pool, proofs/wipes
+part proofs/chains, proofs/messages, proofs/pieces, proofs/places, proofs/pool, proofs/secrets
 
 // A caller may ask this of its whole program, so each loop here is bounded by links or bytes.
 must terminate
@@ -62,7 +62,7 @@ pub fn Pool.new(block_size: Capacity, block_count: Capacity, link_count: Capacit
   claim result.block_size() == block_size
     and result.block_count() == block_count
     and result.link_count() == link_count
-  claim result.blocks_wiped() == 0 and every block: BlockId { not result.has_mark(block) }
+  claim result.blocks_wiped() == 0 and every block: BlockId { not result.is_secret(block) }
 
   Pool {
     id: clock.random_id(Int.max_value()),
@@ -88,8 +88,8 @@ pub fn Pool.free_links(self) -> Size { @links.free_count() }
 // How many bytes have ever been copied into the pool's blocks.
 pub fn Pool.bytes_written(self) -> Int { @blocks.bytes_written }
 
-// How many times a block has been zeroed because it was secret.
-pub fn Pool.blocks_wiped(self) -> Int { @blocks.wiped_count }
+// How many times a block has been zeroed because it was secret, whichever call let go of it.
+pub fn Pool.blocks_wiped(self) -> Int { @blocks.zeroed_count }
 
 pub fn Pool.owns(self, message: Message) -> Bool { message.pool_id == @id }
 
@@ -144,7 +144,7 @@ pub inline fn Pool.release(edit self, take message: Message) {
     @has_exchanged(old self, (old self).chain(old message), [])
   }
 
-  claim if (old self).has(old message) { @has_only_wiped(old self) }
+  claim if (old self).has(old message) { @has_changed_only_freed_secrets(old self) }
   claim never allocates
 
   Message { head, link_count, .. } = take message
@@ -168,7 +168,7 @@ pub fn Pool.declare_secret(edit self, message: Message) {
 
   var id = message.head
   for done in 0..message.link_count {
-    invariant if is_proper { @has_marked(old self, ids[..done]) }
+    invariant if is_proper { @has_declared_links(old self, ids[..done]) }
     invariant if is_proper { @is_sound() and (done == ids.size or id == ids[done]) }
 
     proof if is_proper {
@@ -176,7 +176,7 @@ pub fn Pool.declare_secret(edit self, message: Message) {
       count_covers_holders(@links, id)
     }
 
-    @blocks.mark(@links.at(id).block)
+    @blocks.make_secret(@links.at(id).block)
     id = @links.at(id).next
   }
 }
@@ -188,15 +188,17 @@ pub fn Pool.wipe(edit self, take message: Message) {
   require @owns(message)
   claim if is_proper { @has_exchanged(old self, (old self).chain(old message), []) }
 
-  claim if is_proper { @has_wiped(old self, [old message]) }
+  claim if is_proper { @has_zeroed_every_freed_secret(old self, [old message]) }
   claim @bytes_written() == old @bytes_written()
   claim never allocates
 
   @declare_secret(message)
   proof if is_proper { message_kept(old self, self, [], [], message) }
-  spec marked = self
+  spec declared = self
   @release(message)
-  proof if is_proper { marked_blocks_wiped(old self, marked, self, [old message]) }
+  proof if is_proper {
+    freed_secrets_zeroed(old self, declared, self, [old message])
+  }
 }
 
 // Returns a second message with the same bytes, in the same blocks. From then on, nothing that's
@@ -294,7 +296,7 @@ pub inline fn Pool.drop_front(edit self, edit message: Message, count: Size) {
     @has_rewritten(old self, old message, message, (old self).bytes_of(old message)[count..])
   }
 
-  claim if is_proper { @has_only_wiped(old self) }
+  claim if is_proper { @has_changed_only_freed_secrets(old self) }
   claim never allocates
 
   if message.link_count == 0 { return }
@@ -393,7 +395,7 @@ pub inline fn Pool.drop_back(edit self, edit message: Message, count: Size) {
     @has_rewritten(old self, old message, message, kept)
   }
 
-  claim if is_proper { @has_only_wiped(old self) }
+  claim if is_proper { @has_changed_only_freed_secrets(old self) }
   claim never allocates
 
   if message.link_count == 0 { return }
@@ -583,7 +585,7 @@ pub fn Pool.overwrite(edit self, edit message: Message, at: Size, bytes: [u8]) f
   claim if succeeds { @bytes_written() == old @bytes_written() + bytes.size }
   claim if succeeds and is_proper { (old self).allows_move(places, @places_of(message), at, end) }
   claim if succeeds and is_proper {
-    @has_passed_on_secrecy(old self, old message, message, at, end)
+    @secrecy_follows_change(old self, old message, message, at, end)
   }
 
   claim if is_proper {
@@ -621,7 +623,7 @@ pub fn Pool.edit_bytes(
   claim if succeeds and is_proper { @has_changed(old self, old message, message, at, end) }
   claim if succeeds and is_proper { (old self).allows_move(places, @places_of(message), at, end) }
   claim if succeeds and is_proper {
-    @has_passed_on_secrecy(old self, old message, message, at, end)
+    @secrecy_follows_change(old self, old message, message, at, end)
   }
 
   claim if succeeds and is_proper {

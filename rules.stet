@@ -15,7 +15,7 @@ spec fn Pool.view(self, id: LinkId) -> [u8] {
 // What's true of a pool between calls:
 // - Its stacks of free links are in order.
 // - Each block's count is the number of links that hold it, whether they're used or parked.
-// - A parked link is its block's only holder, and that block isn't marked.
+// - A parked link is its block's only holder, and that block isn't secret.
 // - A used link views some bytes of its own block, and no others.
 spec fn Pool.is_sound(self) -> Bool {
   opaque
@@ -24,7 +24,7 @@ spec fn Pool.is_sound(self) -> Bool {
     and (every block: BlockId { @blocks.holder_count(block) == @links.holder_count(block) })
     and (every id: LinkId {
       if @links.role(id) == :parked {
-        @blocks.holder_count(@link(id).block) == 1 and not @blocks.has_mark(@link(id).block)
+        @blocks.holder_count(@link(id).block) == 1 and not @is_secret(@link(id).block)
       }
     })
     and every id: LinkId {
@@ -165,27 +165,32 @@ spec fn Pool.is_viewed(self, block: BlockId) -> Bool {
   any id: LinkId { @views_block(id, block) }
 }
 
-// Whether each block has kept its bytes and its mark, unless it was marked, and is now free, all
-// zeros, and counted as wiped.
-spec fn Pool.has_only_wiped(self, before: Pool) -> Bool {
+// The terms from here to `is_zeroed` are about secrets. *Declaring* a message makes its blocks
+// *secret*, and a secret block is *zeroed* as it's freed. To *wipe* a message is to declare it and
+// release it. `blocks_wiped()` counts the blocks that have been zeroed, with or without a wipe.
+internal spec fn Pool.is_secret(self, block: BlockId) -> Bool { @blocks.is_listed_as_secret(block) }
+
+// Whether each block has kept its bytes and its secrecy, unless it was secret, and is now free,
+// zeroed and counted. This is what each step of letting go claims, and it adds up over a loop.
+spec fn Pool.has_changed_only_freed_secrets(self, before: Pool) -> Bool {
   opaque
-  @blocks_wiped() + @blocks.marked_count() == before.blocks_wiped() + before.blocks.marked_count()
+  @blocks_wiped() + @blocks.secret_count() == before.blocks_wiped() + before.blocks.secret_count()
     and every block: BlockId {
-      if @blocks.has_mark(block) == before.blocks.has_mark(block) {
+      if @is_secret(block) == before.is_secret(block) {
         @blocks.contents(block) == before.blocks.contents(block)
       } else {
-        before.blocks.has_mark(block) and not @is_viewed(block) and @is_zeroed(block)
+        before.is_secret(block) and not @is_viewed(block) and @is_zeroed(block)
       }
     }
 }
 
-// Whether a block was marked already, or a message that's being declared or wiped lies in it.
-spec fn Pool.is_secret(self, block: BlockId, secrets: [Message]) -> Bool {
-  @blocks.has_mark(block) or @is_viewed_by(secrets, Int(block))
+// Whether a block is secret already, or would be once these messages were declared.
+spec fn Pool.is_secret_if_declared(self, block: BlockId, declared: [Message]) -> Bool {
+  @is_secret(block) or @is_viewed_by(declared, Int(block))
 }
 
-// Whether just the blocks that a message lies in have been marked, and no link, byte or count has
-// changed.
+// Whether just the blocks that a message lies in have been made secret, and no link, byte or count
+// has changed.
 internal spec fn Pool.has_declared(self, before: Pool, message: Message) -> Bool {
   identical(@links, before.links)
     and @blocks.bytes == before.blocks.bytes
@@ -193,40 +198,78 @@ internal spec fn Pool.has_declared(self, before: Pool, message: Message) -> Bool
     and @bytes_written() == before.bytes_written()
     and @blocks_wiped() == before.blocks_wiped()
     and every block: BlockId {
-      @has_mark(block) == before.is_secret(block, [message])
+      @is_secret(block) == before.is_secret_if_declared(block, [message])
         and @blocks.holder_count(block) == before.blocks.holder_count(block)
     }
 }
 
-// Whether just the secret blocks that are now free have been zeroed and counted, and just the other
-// secret ones are marked.
-internal spec fn Pool.has_wiped(self, before: Pool, wiped: [Message]) -> Bool {
+// Whether every secret block that's now free has been zeroed and counted, and every other block has
+// kept its bytes and its secrecy. The blocks of the `declared` messages count as having been
+// secret.
+internal spec fn Pool.has_zeroed_every_freed_secret(
+  self,
+  before: Pool,
+  declared: [Message],
+) -> Bool {
   opaque
   freed = range_list(0, @block_count()).count(
-    at => before.is_secret(BlockId(u32.wrap(at)), wiped) and not @is_viewed(BlockId(u32.wrap(at)))
+    at => before.is_secret_if_declared(BlockId(u32.wrap(at)), declared)
+      and not @is_viewed(BlockId(u32.wrap(at)))
   )
   @blocks_wiped() == before.blocks_wiped() + freed and every block: BlockId {
-    if before.is_secret(block, wiped) and not @is_viewed(block) {
-      @is_zeroed(block) and not @blocks.has_mark(block)
+    if before.is_secret_if_declared(block, declared) and not @is_viewed(block) {
+      @is_zeroed(block) and not @is_secret(block)
     } else {
       @blocks.contents(block) == before.blocks.contents(block)
-        and @blocks.has_mark(block) == before.is_secret(block, wiped)
+        and @is_secret(block) == before.is_secret_if_declared(block, declared)
     }
   }
 }
 
-// Whether no block has been marked or wiped.
-internal spec fn Pool.has_kept_marks(self, before: Pool) -> Bool {
+// Whether no block has been made secret or zeroed.
+internal spec fn Pool.has_same_secret_blocks(self, before: Pool) -> Bool {
   opaque
   @blocks_wiped() == before.blocks_wiped()
-    and every block: BlockId { @blocks.has_mark(block) == before.blocks.has_mark(block) }
+    and every block: BlockId { @is_secret(block) == before.is_secret(block) }
 }
 
-internal spec fn Pool.has_lost_no_marks(self, before: Pool) -> Bool {
-  every block: BlockId { @has_mark(block) or not before.has_mark(block) }
+internal spec fn Pool.has_lost_no_secret_blocks(self, before: Pool) -> Bool {
+  every block: BlockId { @is_secret(block) or not before.is_secret(block) }
 }
 
-internal spec fn Pool.has_mark(self, block: BlockId) -> Bool { @blocks.has_mark(block) }
+// Whether each byte that lay at `from`, and now lies at `to`, is in a secret block just if it was,
+// and no block's secrecy has changed but to cover a byte of the range.
+spec fn Pool.secrecy_follows_bytes(
+  self,
+  before: Pool,
+  from: [Place],
+  to: [Place],
+  at: Int,
+  end: Int,
+) -> Bool {
+  opaque
+  to.size == from.size
+    and 0 <= at <= end <= to.size
+    and (every i in 0..to.size { @is_secret(to[i].block) == before.is_secret(from[i].block) })
+    and every block: BlockId {
+      @is_secret(block) == before.is_secret(block)
+        or (@is_secret(block) and any i in at..end { to[i].block == block })
+    }
+}
+
+// Whether a change to a range has zeroed no block, and has made secret just the blocks that it
+// moved secret bytes to.
+internal spec fn Pool.secrecy_follows_change(
+  self,
+  before: Pool,
+  was: Message,
+  now: Message,
+  at: Int,
+  end: Int,
+) -> Bool {
+  @blocks_wiped() == before.blocks_wiped()
+    and @secrecy_follows_bytes(before, before.places_of(was), @places_of(now), at, end)
+}
 
 internal spec fn Pool.is_zeroed(self, block: BlockId) -> Bool {
   @blocks.contents(block) == repeated_byte(0, @block_size())
@@ -401,40 +444,6 @@ spec fn Pool.allows_move(self, from: [Place], to: [Place], at: Int, end: Int) ->
         and at <= i < end
         and @blocks.holder_count(from[i].block) > 1)
   }
-}
-
-// Whether each byte that lay at `from`, and now lies at `to`, is in a secret block just if it was,
-// and no mark has changed but to cover a byte of the range.
-spec fn Pool.has_carried_marks(
-  self,
-  before: Pool,
-  from: [Place],
-  to: [Place],
-  at: Int,
-  end: Int,
-) -> Bool {
-  opaque
-  to.size == from.size
-    and 0 <= at <= end <= to.size
-    and (every i in 0..to.size { @has_mark(to[i].block) == before.has_mark(from[i].block) })
-    and every block: BlockId {
-      @has_mark(block) == before.has_mark(block)
-        or (@has_mark(block) and any i in at..end { to[i].block == block })
-    }
-}
-
-// Whether a change to a range has wiped no block, and has made secret just the blocks that it moved
-// secret bytes to.
-internal spec fn Pool.has_passed_on_secrecy(
-  self,
-  before: Pool,
-  was: Message,
-  now: Message,
-  at: Int,
-  end: Int,
-) -> Bool {
-  @blocks_wiped() == before.blocks_wiped()
-    and @has_carried_marks(before, before.places_of(was), @places_of(now), at, end)
 }
 
 spec fn moved_count(from: [Place], to: [Place], at: Int, end: Int) -> Int {

@@ -49,9 +49,7 @@ proof fn chains_connected(before: Pool, after: Pool, a: [LinkId], b: [LinkId]) {
 proof fn chain_copied(before: Pool, after: Pool, sources: [LinkId], copies: [LinkId]) {
   require before.is_sound(), before.is_chain(sources), after.has_shape_of(before)
   require after.blocks.bytes == before.blocks.bytes
-  require every block: BlockId {
-    after.blocks.has_mark(block) == before.blocks.has_mark(block)
-  }
+  require every block: BlockId { after.is_secret(block) == before.is_secret(block) }
 
   require after.links.has_copied(before.links, sources, copies)
   require every block: BlockId {

@@ -18,14 +18,12 @@ proof fn one_link_changed(before: Pool, after: Pool, id: LinkId) {
   require if after.is_used(id) { after.lies_in_its_block(after.link(id)) }
   require if after.links.role(id) == :parked {
     after.blocks.holder_count(after.link(id).block) == 1
-      and not after.blocks.has_mark(after.link(id).block)
+      and not after.is_secret(after.link(id).block)
   }
 
-  // No block that had a holder has been marked.
+  // No block that had a holder has been made secret.
   require every block: BlockId {
-    before.blocks.has_mark(block)
-      or not after.blocks.has_mark(block)
-      or before.blocks.holder_count(block) == 0
+    before.is_secret(block) or not after.is_secret(block) or before.blocks.holder_count(block) == 0
   }
 
   // It hasn't become a holder of a parked block.
