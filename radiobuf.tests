@@ -1,73 +1,52 @@
-import sim
-import tasks
-
-// A pool of four blocks of eight bytes.
-fn small_pool(link_count: Capacity = 16) -> Pool { Pool.new(8, 4, link_count) }
-
-// Shows a message with a bar between its links.
-fn Pool.layout(self, message: Message) -> Text {
-  @views(message).map(view => view.utf8_lossy()).join("|")
+import ./tests/helpers {
+  create_and_release, free, layout, must_blank, must_create, must_hold, must_split_front, new_pool,
 }
 
 test "a payload is spread over as many blocks as it needs, after its headroom" {
-  var pool = small_pool()
+  var pool = new_pool(blocks: 4)
   message = pool.create("meet at the old bridge", headroom: 3)
-  expect pool.layout(message) == "meet |at the o|ld bridg|e"
+  expect layout(pool, message) == "meet |at the o|ld bridg|e"
   expect pool.to_list(message) == "meet at the old bridge".bytes
   expect message.size == 22 and message.link_count == 4
-  expect pool.free_blocks() == 0 and pool.free_links() == 12
+  expect free(pool) == (0, 12)
   pool.release(message)
-  expect pool.free_blocks() == 4 and pool.free_links() == 16
+  expect free(pool) == (4, 16)
 }
 
 test "an empty message takes nothing from the pool" {
-  var pool = small_pool()
+  var pool = new_pool(blocks: 4)
   message = pool.create("", headroom: 7)
-  expect pool.to_list(message).is_empty() and pool.free_blocks() == 4 and pool.free_links() == 16
+  expect pool.to_list(message).is_empty() and free(pool) == (4, 16)
   pool.release(message)
 }
 
-fn Pool.create_and_release(edit self, payload: [u8], headroom: Size = 0) {
-  @release(@create(payload, headroom))
-}
-
 test "a payload that doesn't fit takes nothing from the pool" {
-  var pool = small_pool(link_count: 3)
-  expect pool.create_and_release("x".repeat(32), headroom: 1) fails :blocks
-  expect pool.create_and_release("x".repeat(25)) fails :links
-  expect pool.free_blocks() == 4 and pool.free_links() == 3 and pool.bytes_written() == 0
-  expect pool.create_and_release("x".repeat(24)) succeeds
-}
-
-test "a pool refuses another pool's message" {
-  sim.allow_panics(1)
-  expect tasks.isolated(() => {
-    var pool = small_pool(), other = small_pool()
-    own = other.create("mine") catch _ { return }
-    other.release(pool.create("over") catch _ { pool.empty() })
-    other.release(own)
-  }) fails tasks.StopReport { .. }
+  var pool = new_pool(blocks: 4, links: 3)
+  expect create_and_release(edit pool, "x".repeat(32), headroom: 1) fails :blocks
+  expect create_and_release(edit pool, "x".repeat(25)) fails :links
+  expect free(pool) == (4, 3) and pool.bytes_written() == 0
+  expect create_and_release(edit pool, "x".repeat(24)) succeeds
 }
 
 test "blocks return to the pool when their last holder lets go" {
-  var pool = small_pool()
+  var pool = new_pool(blocks: 4)
   first = pool.create("say again, over")
-  second = pool.hold(first) catch _ { panic("no room") }
+  second = must_hold(edit pool, first)
   expect pool.free_blocks() == 2 and pool.bytes_written() == 15
   pool.release(first)
   expect pool.free_blocks() == 2
 
   // If the blocks had been freed, this would overwrite them.
-  expect pool.create_and_release("x".repeat(16)) succeeds
-  expect pool.layout(second) == "say agai|n, over"
+  expect create_and_release(edit pool, "x".repeat(16)) succeeds
+  expect layout(pool, second) == "say agai|n, over"
   pool.release(second)
-  expect pool.free_blocks() == 4 and pool.free_links() == 16
+  expect free(pool) == (4, 16)
 }
 
 fn Pool.hold_and_release(edit self, message: Message) { @release(@hold(message)) }
 
 test "a hold that's one link short holds nothing" {
-  var pool = small_pool(link_count: 3)
+  var pool = new_pool(blocks: 4, links: 3)
   message = pool.create("say again, over")
   expect pool.hold_and_release(message) fails :links
   expect pool.free_links() == 1
@@ -77,21 +56,21 @@ test "a hold that's one link short holds nothing" {
 
 test "a message can be split anywhere, and joining the halves undoes it" {
   count = each(0..=15)
-  var pool = small_pool(), message = pool.create("say again, over")
-  var front = pool.split_front(edit message, count) catch _ { panic("no room") }
+  var pool = new_pool(blocks: 4), message = pool.create("say again, over")
+  var front = must_split_front(edit pool, edit message, count)
   expect pool.to_list(front) == "say again, over".bytes[..count]
   expect pool.to_list(message) == "say again, over".bytes[count..]
   pool.join(edit front, message)
-  expect pool.layout(front) == "say agai|n, over"
-  expect pool.free_blocks() == 2 and pool.free_links() == 14 and pool.bytes_written() == 15
+  expect layout(pool, front) == "say agai|n, over"
+  expect free(pool) == (2, 14) and pool.bytes_written() == 15
   pool.release(front)
-  expect pool.free_blocks() == 4 and pool.free_links() == 16
+  expect free(pool) == (4, 16)
 }
 
 test "a message that was split and joined again can be dropped from the back, across the join" {
   text = "meet at the old bridge"
-  var pool = small_pool(), message = pool.create(text)
-  var front = pool.split_front(edit message, each(0..=text.size)) catch _ { panic("no room") }
+  var pool = new_pool(blocks: 4), message = pool.create(text)
+  var front = must_split_front(edit pool, edit message, each(0..=text.size))
   pool.join(edit front, message)
   for size in reverse 0..text.size {
     pool.drop_back(edit front, 1)
@@ -102,10 +81,10 @@ test "a message that was split and joined again can be dropped from the back, ac
 }
 
 test "the halves of a split share only the block that was cut" {
-  var pool = small_pool(), message = pool.create("meet at the old bridge")
-  front = pool.split_front(edit message, 11) catch _ { panic("no room") }
+  var pool = new_pool(blocks: 4), message = pool.create("meet at the old bridge")
+  front = must_split_front(edit pool, edit message, 11)
   pool.release(front)
-  expect pool.free_blocks() == 2 and pool.layout(message) == " old |bridge"
+  expect pool.free_blocks() == 2 and layout(pool, message) == " old |bridge"
   pool.release(message)
 }
 
@@ -114,88 +93,84 @@ fn Pool.discard_by_split(edit self, edit message: Message, count: Size) {
 }
 
 test "with no free links, a message can be split only between two links" {
-  var pool = small_pool(link_count: 2), message = pool.create("say again, over")
+  var pool = new_pool(blocks: 4, links: 2), message = pool.create("say again, over")
   expect pool.discard_by_split(edit message, 3) fails :links
-  expect pool.layout(message) == "say agai|n, over"
+  expect layout(pool, message) == "say agai|n, over"
   expect pool.discard_by_split(edit message, 8) succeeds
-  expect pool.layout(message) == "n, over"
+  expect layout(pool, message) == "n, over"
   pool.release(message)
 }
 
 test "links that kept their blocks give them up to a hold, and can then have them back" {
-  var pool = small_pool(link_count: 4)
+  var pool = new_pool(blocks: 4, links: 4)
   for _ in 0..3 {
-    expect pool.create_and_release("x".repeat(32)) succeeds
-    var message = pool.create("hi ") catch _ { panic("no room") }
-    for _ in 0..2 {
-      pool.join(edit message, pool.hold(message) catch _ { panic("no room") })
-    }
+    expect create_and_release(edit pool, "x".repeat(32)) succeeds
+    var message = must_create(edit pool, "hi ")
+    for _ in 0..2 { pool.join(edit message, must_hold(edit pool, message)) }
 
-    expect pool.layout(message) == "hi |hi |hi |hi "
-    expect pool.free_blocks() == 3 and pool.free_links() == 0
+    expect layout(pool, message) == "hi |hi |hi |hi "
+    expect free(pool) == (3, 0)
     pool.release(message)
   }
 }
 
 test "a message can be joined to a hold of itself" {
-  var pool = small_pool(), message = pool.create("mayday ")
-  for _ in 0..2 {
-    pool.join(edit message, pool.hold(message) catch _ { panic("no room") })
-  }
+  var pool = new_pool(blocks: 4), message = pool.create("mayday ")
+  for _ in 0..2 { pool.join(edit message, must_hold(edit pool, message)) }
 
-  expect pool.layout(message) == "mayday |mayday |mayday |mayday " and pool.free_blocks() == 3
+  expect layout(pool, message) == "mayday |mayday |mayday |mayday " and pool.free_blocks() == 3
   pool.release(message)
   expect pool.free_blocks() == 4
 }
 
 test "headers go into the headroom until it's used up, and then into a fresh link" {
-  var pool = small_pool(), message = pool.create("over", headroom: 4)
+  var pool = new_pool(blocks: 4), message = pool.create("over", headroom: 4)
   expect pool.prepend(edit message, "ccc") succeeds
-  expect pool.layout(message) == "cccover" and pool.headroom(message) == 1
+  expect layout(pool, message) == "cccover" and pool.headroom(message) == 1
   expect pool.prepend(edit message, "bb") succeeds
   expect pool.prepend(edit message, "aaaaaa") succeeds
-  expect pool.layout(message) == "aaaaaabb|cccover" and pool.free_blocks() == 2
+  expect layout(pool, message) == "aaaaaabb|cccover" and pool.free_blocks() == 2
   pool.release(message)
 }
 
 test "a header may be larger than a block" {
-  var pool = small_pool(), message = pool.create("over")
+  var pool = new_pool(blocks: 4), message = pool.create("over")
   expect pool.prepend(edit message, "0123456789") succeeds
-  expect pool.layout(message) == "01|23456789|over" and pool.headroom(message) == 6
+  expect layout(pool, message) == "01|23456789|over" and pool.headroom(message) == 6
   pool.release(message)
 }
 
 test "shared headroom isn't used until the other holders have let go" {
-  var pool = small_pool(), kept = pool.create("over", headroom: 4)
-  var sent = pool.hold(kept) catch _ { panic("no room") }
+  var pool = new_pool(blocks: 4), kept = pool.create("over", headroom: 4)
+  var sent = must_hold(edit pool, kept)
   expect pool.prepend(edit sent, "1:") succeeds
-  expect pool.layout(sent) == "1:|over" and pool.layout(kept) == "over"
+  expect layout(pool, sent) == "1:|over" and layout(pool, kept) == "over"
   pool.release(sent)
   expect pool.prepend(edit kept, "2:") succeeds
-  expect pool.layout(kept) == "2:over"
+  expect layout(pool, kept) == "2:over"
   pool.release(kept)
 }
 
 test "replacing a header doesn't overwrite it for another holder" {
-  var pool = small_pool(), kept = pool.create("1:over")
-  var relayed = pool.hold(kept) catch _ { panic("no room") }
+  var pool = new_pool(blocks: 4), kept = pool.create("1:over")
+  var relayed = must_hold(edit pool, kept)
   pool.drop_front(edit relayed, 2)
   expect pool.prepend(edit relayed, "2:") succeeds
-  expect pool.layout(kept) == "1:over" and pool.layout(relayed) == "2:|over"
+  expect layout(pool, kept) == "1:over" and layout(pool, relayed) == "2:|over"
   pool.release(kept)
   pool.release(relayed)
 }
 
 test "a header that needs more than the pool has leaves the message as it was" {
-  var pool = small_pool(), message = pool.create("meet at the old bridge", headroom: 2)
+  var pool = new_pool(blocks: 4), message = pool.create("meet at the old bridge", headroom: 2)
   expect pool.prepend(edit message, "123456789") fails :blocks
-  expect pool.layout(message) == "meet a|t the ol|d bridge" and pool.free_blocks() == 1
+  expect layout(pool, message) == "meet a|t the ol|d bridge" and pool.free_blocks() == 1
   pool.release(message)
 }
 
 test "dropping bytes from the front frees each block as it's passed" {
   count = each(0..=16)
-  var pool = small_pool(), message = pool.create("say again, over!")
+  var pool = new_pool(blocks: 4), message = pool.create("say again, over!")
   pool.drop_front(edit message, count)
   expect pool.to_list(message) == "say again, over!".bytes[count..]
   expect pool.free_blocks() == 2 + count / 8
@@ -203,7 +178,7 @@ test "dropping bytes from the front frees each block as it's passed" {
 }
 
 test "peek reads across links, and finds nothing outside the message" {
-  var pool = small_pool()
+  var pool = new_pool(blocks: 4)
   message = pool.create("say again, over")
   expect pool.peek<4>(message, 6) == ['a', 'i', 'n', ',']
   expect pool.peek<4>(message, 11) == ['o', 'v', 'e', 'r']
@@ -243,29 +218,29 @@ test "a large peek finds its bytes too, whatever is left over after its whole wo
 }
 
 test "trailers go into the tailroom until it's used up, and then into a fresh link" {
-  var pool = small_pool(), message = pool.create("over")
+  var pool = new_pool(blocks: 4), message = pool.create("over")
   expect pool.append(edit message, "aaa") succeeds
   expect pool.tailroom(message) == 1
   expect pool.append(edit message, "bb") succeeds
-  expect pool.layout(message) == "overaaa|bb"
+  expect layout(pool, message) == "overaaa|bb"
   expect pool.append(edit message, "x".repeat(17)) fails :blocks
-  expect pool.layout(message) == "overaaa|bb" and pool.free_blocks() == 2
+  expect layout(pool, message) == "overaaa|bb" and pool.free_blocks() == 2
   pool.release(message)
 }
 
 test "the halves of a split can't write over each other" {
-  var pool = small_pool(), back = pool.create("leftover")
-  var front = pool.split_front(edit back, 4) catch _ { panic("no room") }
+  var pool = new_pool(blocks: 4), back = pool.create("leftover")
+  var front = must_split_front(edit pool, edit back, 4)
   expect pool.append(edit front, "!") succeeds
   expect pool.prepend(edit back, "?") succeeds
-  expect pool.layout(front) == "left|!" and pool.layout(back) == "?|over"
+  expect layout(pool, front) == "left|!" and layout(pool, back) == "?|over"
   pool.release(front)
   pool.release(back)
 }
 
 test "dropping bytes from the back frees each block as it's passed" {
   count = each(0..=16)
-  var pool = small_pool(), message = pool.create("say again, over!")
+  var pool = new_pool(blocks: 4), message = pool.create("say again, over!")
   pool.drop_back(edit message, count)
   expect pool.to_list(message) == "say again, over!".bytes[..16 - count]
   expect pool.free_blocks() == 2 + count / 8
@@ -273,38 +248,38 @@ test "dropping bytes from the back frees each block as it's passed" {
 }
 
 test "dropped bytes become room again, except while their block is shared" {
-  var pool = roomy_pool(), message = pool.create("abcdefgh")
+  var pool = new_pool(), message = pool.create("abcdefgh")
   pool.drop_front(edit message, 3)
   pool.drop_back(edit message, 2)
   expect pool.headroom(message) == 3 and pool.tailroom(message) == 2
-  held = pool.hold(message) catch _ { panic("no room") }
+  held = must_hold(edit pool, message)
   expect pool.headroom(message) == 0 and pool.tailroom(message) == 0
   pool.release(held)
   expect pool.headroom(message) == 3 and pool.tailroom(message) == 2
   expect pool.prepend(edit message, "123") succeeds
   expect pool.append(edit message, "45") succeeds
-  expect pool.layout(message) == "123def45"
-  expect pool.free() == (7, 15) and pool.bytes_written() == 13
+  expect layout(pool, message) == "123def45"
+  expect free(pool) == (7, 15) and pool.bytes_written() == 13
   pool.release(message)
 }
 
 test "a header goes at the end of an empty message's fresh block, and a trailer at its start" {
-  var pool = roomy_pool(), front = pool.empty(), back = pool.empty()
+  var pool = new_pool(), front = pool.empty(), back = pool.empty()
   expect pool.prepend(edit front, "ab") succeeds
   expect pool.headroom(front) == 6 and pool.tailroom(front) == 0
   expect pool.append(edit back, "cd") succeeds
   expect pool.headroom(back) == 0 and pool.tailroom(back) == 6
   pool.join(edit front, back)
-  expect pool.layout(front) == "ab|cd" and pool.free() == (6, 14)
+  expect layout(pool, front) == "ab|cd" and free(pool) == (6, 14)
   expect pool.headroom(front) == 6 and pool.tailroom(front) == 6
   pool.release(front)
 }
 
 test "a trailer may be larger than a block, and then none of it goes into the tailroom" {
-  var pool = roomy_pool(), message = pool.create("over")
+  var pool = new_pool(), message = pool.create("over")
   expect pool.append(edit message, "0123456789") succeeds
-  expect pool.layout(message) == "over|01234567|89" and pool.tailroom(message) == 6
-  expect pool.free() == (5, 13) and pool.bytes_written() == 14
+  expect layout(pool, message) == "over|01234567|89" and pool.tailroom(message) == 6
+  expect free(pool) == (5, 13) and pool.bytes_written() == 14
   pool.release(message)
 }
 
@@ -312,9 +287,9 @@ test "a message may fill a pool of megabytes, in more links than 16 bits could c
   var pool = Pool.new(32, 1 << 17, (1 << 18) + 1)
   payload = List.filled_by(4 << 20, at => u8(at % 251))
   var message = pool.create(payload)
-  var held = pool.hold(message) catch _ { panic("no room") }
-  front = pool.split_front(edit message, (2 << 20) + 5) catch _ { panic("no room") }
-  expect pool.free_blocks() == 0 and pool.free_links() == 0
+  var held = must_hold(edit pool, message)
+  front = must_split_front(edit pool, edit message, (2 << 20) + 5)
+  expect free(pool) == (0, 0)
   expect pool.prepend(edit held, "x") fails :blocks
 
   pool.release(held)
@@ -328,12 +303,10 @@ test "a message may have more than 4 GiB, in many views of one block" {
   mebibyte = 1 << 20
   var pool = Pool.new(mebibyte, 1, 8193)
   var message = pool.create(List.filled_by(mebibyte, at => u8(at % 251)))
-  for _ in 0..13 {
-    pool.join(edit message, pool.hold(message) catch _ { panic("no room") })
-  }
+  for _ in 0..13 { pool.join(edit message, must_hold(edit pool, message)) }
 
   expect message.size == 8 << 30 and pool.peek<2>(message, (5 << 30) + 250) == [250, 0]
-  var front = pool.split_front(edit message, (5 << 30) + 7) catch _ { panic("no room") }
+  var front = must_split_front(edit pool, edit message, (5 << 30) + 7)
   expect message.size == (3 << 30) - 7 and pool.peek<2>(message) == [7, 8]
   pool.drop_front(edit front, (5 << 30) + 4)
   expect pool.to_list(front) == [4, 5, 6]
@@ -360,7 +333,7 @@ test "megabytes can be read, dropped, split and joined, in tiny blocks or in one
   expect pool.to_list(message) == payload[count..]
   expect pool.prepend(edit message, payload[..count]) succeeds
 
-  var front = pool.split_front(edit message, count - 1) catch _ { panic("no room") }
+  var front = must_split_front(edit pool, edit message, count - 1)
   pool.join(edit front, message)
   var copied = List.filled(count, u8(0))
   pool.copy_to(front, size - count, edit copied)
@@ -374,8 +347,8 @@ fn Pool.blank_and_release(edit self, size: Size, headroom: Size = 0) {
 }
 
 test "a blank is all zeros, whatever its blocks held before" {
-  var pool = Pool.new(8, 2, 2)
-  pool.create_and_release("S".repeat(16))
+  var pool = new_pool(blocks: 2, links: 2)
+  create_and_release(edit pool, "S".repeat(16))
   expect pool.blank_and_release(15, headroom: 2) fails :blocks
   message = pool.blank(12, headroom: 2)
   expect pool.views(message).map(view => copy view) == List.filled(2, List.filled(6, u8(0)))
@@ -384,91 +357,84 @@ test "a blank is all zeros, whatever its blocks held before" {
 }
 
 test "a blank that doesn't fit takes nothing from the pool, however large it is" {
-  var pool = small_pool(link_count: 3)
+  var pool = new_pool(blocks: 4, links: 3)
   expect pool.blank_and_release(1 << 56, headroom: 7) fails :blocks
   expect pool.blank_and_release(25) fails :links
-  expect pool.free_blocks() == 4 and pool.free_links() == 3
+  expect free(pool) == (4, 3)
 }
 
 // No public call shows what a free block holds, so the tests of wiping look at the pool's memory.
 // This is all of it but its zeros.
 fn Pool.remains(self) -> Text { @blocks.bytes.filter(byte => byte != 0).utf8_lossy() }
 
-// The numbers of free blocks and of free links.
-fn Pool.free(self) -> (Int, Int) { (@free_blocks(), @free_links()) }
-
-fn roomy_pool() -> Pool { Pool.new(8, 8, 16) }
-
 // This lies as ABCDEF|GHIJ.
-fn Pool.create_secret(edit self) -> Message {
-  @create("ABCDEFGHIJ", headroom: 2) catch _ { panic("no room") }
-}
+fn Pool.create_secret(edit self) -> Message { must_create(edit self, "ABCDEFGHIJ", headroom: 2) }
 
 test "wiping a message zeros its blocks and frees them" {
-  var pool = roomy_pool()
+  var pool = new_pool()
   pool.wipe(pool.create_secret())
   expect pool.remains() == "" and pool.blocks_wiped() == 2
-  expect pool.free() == (8, 16) and pool.bytes_written() == 10
+  expect free(pool) == (8, 16) and pool.bytes_written() == 10
 }
 
 test "a wipe zeros the bytes that were dropped from a block's ends" {
-  var pool = roomy_pool(), message = pool.create("KEY:abcd")
+  var pool = new_pool(), message = pool.create("KEY:abcd")
   pool.drop_front(edit message, 4)
   pool.drop_back(edit message, 2)
-  expect pool.layout(message) == "ab" and pool.remains() == "KEY:abcd"
+  expect layout(pool, message) == "ab" and pool.remains() == "KEY:abcd"
   pool.wipe(message)
   expect pool.remains() == "" and pool.blocks_wiped() == 1
 }
 
 test "a wipe works in a dry pool, and its blocks' next use is an ordinary one" {
-  var pool = Pool.new(8, 2, 2)
+  var pool = new_pool(blocks: 2, links: 2)
   message = pool.create_secret()
-  expect pool.free() == (0, 0)
+  expect free(pool) == (0, 0)
   pool.wipe(message)
-  expect pool.free() == (2, 2)
+  expect free(pool) == (2, 2)
   next = pool.create("0123456789abcdef")
-  expect pool.layout(next) == "01234567|89abcdef"
+  expect layout(pool, next) == "01234567|89abcdef"
   pool.release(next)
   expect pool.blocks_wiped() == 2 and pool.bytes_written() == 26
 }
 
 test "a wipe zeros a header's block too, and no other message's" {
-  var pool = roomy_pool(), message = pool.create_secret()
-  other = pool.create("hello") catch _ { panic("no room") }
+  var pool = new_pool(), message = pool.create_secret()
+  other = must_create(edit pool, "hello")
   expect pool.prepend(edit message, "123") succeeds
-  expect pool.layout(message) == "123|ABCDEF|GHIJ"
+  expect layout(pool, message) == "123|ABCDEF|GHIJ"
   pool.wipe(message)
   expect pool.blocks_wiped() == 3 and pool.remains() == "hello"
-  expect pool.free() == (7, 15) and pool.bytes_written() == 18
+  expect free(pool) == (7, 15) and pool.bytes_written() == 18
   pool.release(other)
 }
 
 test "a wipe zeros whatever was written in place, and counts a blank's blocks only then" {
-  var pool = roomy_pool(), message = pool.create("hello", headroom: 2)
+  var pool = new_pool(), message = pool.create("hello", headroom: 2)
   expect pool.prepend(edit message, "#1") succeeds
   expect pool.append(edit message, "!") succeeds
   expect pool.edit_bytes(edit message, 0, 8, (edit slice) => {
     for edit byte in slice { byte = byte.upper_ascii() }
   }) succeeds
 
-  expect pool.layout(message) == "#1HELLO!"
-  pool.join(edit message, pool.blank(12) catch _ { panic("no room") })
+  expect layout(pool, message) == "#1HELLO!"
+  pool.join(edit message, must_blank(edit pool, 12))
   expect pool.blocks_wiped() == 0
   pool.wipe(message)
   expect pool.blocks_wiped() == 3 and pool.remains() == "" and pool.bytes_written() == 8
 }
 
 test "a wipe doesn't cover a block whose bytes had all been dropped" {
-  var pool = roomy_pool(), message = pool.create_secret()
+  var pool = new_pool(), message = pool.create_secret()
   pool.drop_back(edit message, 4)
   pool.wipe(message)
-  expect pool.blocks_wiped() == 1 and pool.free() == (8, 16) and pool.remains() == "GHIJ"
+  expect pool.blocks_wiped() == 1 and free(pool) == (8, 16) and pool.remains() == "GHIJ"
 }
 
 test "wiping an empty message zeros nothing, even if its last link has gone to another" {
-  var pool = roomy_pool(), emptied = pool.create("over")
+  var pool = new_pool(), emptied = pool.create("over")
   pool.drop_back(edit emptied, 4)
-  other = pool.create("hello") catch _ { panic("no room") }
+  other = must_create(edit pool, "hello")
   pool.wipe(emptied)
   pool.wipe(pool.empty())
   pool.release(other)
@@ -478,11 +444,11 @@ test "wiping an empty message zeros nothing, even if its last link has gone to a
 type LettingGo = release | wipe | drop_front | drop_back
 
 test "a wiped message's shared blocks are zeroed once, however their last holder lets go" {
-  var pool = roomy_pool()
+  var pool = new_pool()
   message = pool.create_secret()
-  var held = pool.hold(message) catch _ { panic("no room") }
+  var held = must_hold(edit pool, message)
   pool.wipe(message)
-  expect pool.layout(held) == "ABCDEF|GHIJ" and pool.blocks_wiped() == 0 and pool.free() == (6, 14)
+  expect layout(pool, held) == "ABCDEF|GHIJ" and pool.blocks_wiped() == 0 and free(pool) == (6, 14)
 
   (how, count) = (each(LettingGo.all), each(1, 5, 10))
   while held.size > 0 {
@@ -495,57 +461,55 @@ test "a wiped message's shared blocks are zeroed once, however their last holder
   }
 
   expect pool.remains() == "" and pool.blocks_wiped() == 2
-  expect pool.free() == (8, 16) and pool.bytes_written() == 10
+  expect free(pool) == (8, 16) and pool.bytes_written() == 10
   pool.release(held)
 }
 
 test "the half of a split that outlives a wipe can write in place, and is zeroed in the end" {
-  var pool = roomy_pool(), back = pool.create_secret()
-  pool.wipe(pool.split_front(edit back, 8) catch _ { panic("no room") })
+  var pool = new_pool(), back = pool.create_secret()
+  pool.wipe(must_split_front(edit pool, edit back, 8))
   expect pool.remains() == "GHIJ" and pool.blocks_wiped() == 1
   expect pool.headroom(back) == 2 and pool.tailroom(back) == 4
   expect pool.prepend(edit back, "<") succeeds
   expect pool.append(edit back, ">") succeeds
   expect pool.overwrite(edit back, 1, "i") succeeds
-  expect pool.layout(back) == "<iJ>" and pool.free() == (7, 15)
+  expect layout(pool, back) == "<iJ>" and free(pool) == (7, 15)
 
-  var front = pool.split_front(edit back, 2) catch _ { panic("no room") }
+  var front = must_split_front(edit pool, edit back, 2)
   pool.join(edit front, back)
-  expect pool.layout(front) == "<iJ>" and pool.blocks_wiped() == 1
+  expect layout(pool, front) == "<iJ>" and pool.blocks_wiped() == 1
   pool.release(front)
   expect pool.remains() == "" and pool.blocks_wiped() == 2
 }
 
 test "a block that a message shares only with itself is zeroed at once, and counted once" {
-  var pool = roomy_pool(), message = pool.create_secret()
-  pool.join(edit message, pool.hold(message) catch _ { panic("no room") })
+  var pool = new_pool(), message = pool.create_secret()
+  pool.join(edit message, must_hold(edit pool, message))
   pool.wipe(message)
-  expect pool.remains() == "" and pool.blocks_wiped() == 2 and pool.free() == (8, 16)
+  expect pool.remains() == "" and pool.blocks_wiped() == 2 and free(pool) == (8, 16)
 }
 
 test "a wipe covers the block that a piece moves out of, and the one that it moves to" {
-  var pool = roomy_pool()
+  var pool = new_pool()
   message = pool.create_secret()
-  kept = pool.hold(message) catch _ { panic("no room") }
-  var changed = pool.hold(message) catch _ { panic("no room") }
+  kept = must_hold(edit pool, message)
+  var changed = must_hold(edit pool, message)
   pool.wipe(message)
   expect pool.overwrite(edit changed, 6, "wxyz") succeeds
   pool.release(kept)
-  expect pool.layout(changed) == "ABCDEF|wxyz" and pool.blocks_wiped() == 1
+  expect layout(pool, changed) == "ABCDEF|wxyz" and pool.blocks_wiped() == 1
   pool.release(changed)
   expect pool.remains() == "" and pool.blocks_wiped() == 3
 }
 
 // This lies as KEY:abcd|12345678.
-fn Pool.create_key(edit self) -> Message {
-  @create("KEY:abcd12345678") catch _ { panic("no room") }
-}
+fn Pool.create_key(edit self) -> Message { must_create(edit self, "KEY:abcd12345678") }
 
 test "a block that's dropped from a declared secret is zeroed" {
-  var pool = roomy_pool(), key = pool.create_key()
+  var pool = new_pool(), key = pool.create_key()
   pool.declare_secret(key)
-  expect pool.layout(key) == "KEY:abcd|12345678" and pool.blocks_wiped() == 0
-  expect pool.free() == (6, 14) and pool.bytes_written() == 16
+  expect layout(pool, key) == "KEY:abcd|12345678" and pool.blocks_wiped() == 0
+  expect free(pool) == (6, 14) and pool.bytes_written() == 16
   pool.drop_front(edit key, 8)
   expect pool.remains() == "12345678" and pool.blocks_wiped() == 1
   pool.wipe(key)
@@ -553,40 +517,40 @@ test "a block that's dropped from a declared secret is zeroed" {
 }
 
 test "a secret can be declared, and part of it discarded, in a dry pool" {
-  var pool = Pool.new(8, 2, 2), key = pool.create_key()
-  expect pool.free() == (0, 0)
+  var pool = new_pool(blocks: 2, links: 2), key = pool.create_key()
+  expect free(pool) == (0, 0)
   pool.declare_secret(key)
   pool.drop_front(edit key, 11)
-  expect pool.layout(key) == "45678" and pool.remains() == "12345678"
-  expect pool.blocks_wiped() == 1 and pool.free() == (1, 1)
+  expect layout(pool, key) == "45678" and pool.remains() == "12345678"
+  expect pool.blocks_wiped() == 1 and free(pool) == (1, 1)
   pool.release(key)
   expect pool.remains() == "" and pool.blocks_wiped() == 2
 }
 
 test "declaring covers no block that's added later, nor a block's next use" {
-  var pool = roomy_pool(), key = pool.create_key()
+  var pool = new_pool(), key = pool.create_key()
   pool.declare_secret(key)
   pool.declare_secret(key)
   expect pool.prepend(edit key, "#1") succeeds
-  pool.join(edit key, pool.create("hello") catch _ { panic("no room") })
-  expect pool.layout(key) == "#1|KEY:abcd|12345678|hello"
+  pool.join(edit key, must_create(edit pool, "hello"))
+  expect layout(pool, key) == "#1|KEY:abcd|12345678|hello"
   pool.release(key)
   expect pool.remains() == "hello#1" and pool.blocks_wiped() == 2
-  pool.create_and_release("z".repeat(64))
+  create_and_release(edit pool, "z".repeat(64))
   expect pool.remains() == "z".repeat(64) and pool.blocks_wiped() == 2
 }
 
 test "a block that's dropped from an undeclared secret isn't zeroed" {
-  var pool = roomy_pool(), key = pool.create_key()
+  var pool = new_pool(), key = pool.create_key()
   pool.drop_front(edit key, 8)
   pool.wipe(key)
   expect pool.remains() == "KEY:abcd" and pool.blocks_wiped() == 1
 }
 
 test "declaring an empty message does nothing, even if its last link has gone to another" {
-  var pool = roomy_pool(), message = pool.create(each("", "over"))
+  var pool = new_pool(), message = pool.create(each("", "over"))
   pool.drop_back(edit message, message.size)
-  other = pool.create("hello") catch _ { panic("no room") }
+  other = must_create(edit pool, "hello")
   pool.declare_secret(message)
   expect pool.append(edit message, "ab") succeeds
   pool.release(message)
@@ -595,12 +559,12 @@ test "declaring an empty message does nothing, even if its last link has gone to
 }
 
 test "a held secret that's overwritten leaves neither its old bytes nor its new ones" {
-  var pool = roomy_pool(), key = pool.create_key()
+  var pool = new_pool(), key = pool.create_key()
   pool.declare_secret(key)
-  held = pool.hold(key) catch _ { panic("no room") }
+  held = must_hold(edit pool, key)
   expect pool.overwrite(edit key, 0, "x".repeat(16)) succeeds
   pool.wipe(key)
-  expect pool.layout(held) == "KEY:abcd|12345678" and pool.blocks_wiped() == 2
+  expect layout(pool, held) == "KEY:abcd|12345678" and pool.blocks_wiped() == 2
   pool.release(held)
   expect pool.remains() == "" and pool.blocks_wiped() == 4 and pool.bytes_written() == 32
 }
@@ -608,35 +572,35 @@ test "a held secret that's overwritten leaves neither its old bytes nor its new 
 fn write_nothing(edit _slice: [u8]) {}
 
 test "the copies that edits make of a secret are zeroed, however many moves away" {
-  var pool = roomy_pool()
+  var pool = new_pool()
   key = pool.create_key()
   pool.declare_secret(key)
-  var first = pool.hold(key) catch _ { panic("no room") }
+  var first = must_hold(edit pool, key)
   expect pool.edit_bytes(edit first, 0, 16, write_nothing) succeeds
-  var second = pool.hold(first) catch _ { panic("no room") }
+  var second = must_hold(edit pool, first)
   expect pool.edit_bytes(edit second, 0, 16, write_nothing) succeeds
   pool.release(first)
   pool.release(second)
   expect pool.remains() == "KEY:abcd12345678" and pool.blocks_wiped() == 4
-  expect pool.layout(key) == "KEY:abcd|12345678"
+  expect layout(pool, key) == "KEY:abcd|12345678"
   pool.wipe(key)
   expect pool.remains() == "" and pool.blocks_wiped() == 6 and pool.bytes_written() == 48
 }
 
 // Creates KEY:abcd, wipes it without declaring it, and returns two holds that outlive it.
 fn Pool.holds_of_wiped_key(edit self) -> (Message, Message) {
-  key = @create("KEY:abcd") catch _ { panic("no room") }
-  first = @hold(key) catch _ { panic("no room") }
-  second = @hold(key) catch _ { panic("no room") }
+  key = must_create(edit self, "KEY:abcd")
+  first = must_hold(edit self, key)
+  second = must_hold(edit self, key)
   @wipe(key)
   (first, second)
 }
 
 test "the copy that an edit makes of a wiped message's bytes is zeroed" {
-  var pool = roomy_pool()
+  var pool = new_pool()
   var (first, second) = pool.holds_of_wiped_key()
   expect pool.edit_bytes(edit first, 2, 4, write_nothing) succeeds
-  expect pool.layout(first) == "KE|Y:ab|cd"
+  expect layout(pool, first) == "KE|Y:ab|cd"
   pool.release(first)
   expect pool.remains() == "KEY:abcd" and pool.blocks_wiped() == 1
   pool.release(second)
@@ -644,7 +608,7 @@ test "the copy that an edit makes of a wiped message's bytes is zeroed" {
 }
 
 test "a change that fails makes nothing secret" {
-  var pool = Pool.new(8, 1, 16)
+  var pool = new_pool(blocks: 1, links: 16)
   var (first, second) = pool.holds_of_wiped_key()
   expect pool.edit_bytes(edit first, 2, 4, write_nothing) fails :blocks
   pool.release(first)
@@ -653,9 +617,9 @@ test "a change that fails makes nothing secret" {
 }
 
 test "declaring a hold covers just the blocks that it still lies in" {
-  var pool = roomy_pool()
+  var pool = new_pool()
   key = pool.create_key()
-  var held = pool.hold(key) catch _ { panic("no room") }
+  var held = must_hold(edit pool, key)
   pool.drop_front(edit held, 8)
   pool.declare_secret(held)
   pool.release(held)
@@ -665,12 +629,12 @@ test "declaring a hold covers just the blocks that it still lies in" {
 }
 
 test "a change across a secret block and an ordinary one makes just one fresh block secret" {
-  var pool = roomy_pool(), message = pool.create("KEY:abcd")
+  var pool = new_pool(), message = pool.create("KEY:abcd")
   pool.declare_secret(message)
-  pool.join(edit message, pool.create("12345678") catch _ { panic("no room") })
-  var held = pool.hold(message) catch _ { panic("no room") }
+  pool.join(edit message, must_create(edit pool, "12345678"))
+  var held = must_hold(edit pool, message)
   expect pool.overwrite(edit held, 6, "wxyz") succeeds
-  expect pool.layout(held) == "KEY:ab|wx|yz|345678"
+  expect layout(pool, held) == "KEY:ab|wx|yz|345678"
   pool.release(held)
   expect pool.blocks_wiped() == 1
   pool.release(message)
@@ -678,11 +642,11 @@ test "a change across a secret block and an ordinary one makes just one fresh bl
 }
 
 test "a declared blank that a driver fills is zeroed, with no bytes counted as written" {
-  var pool = roomy_pool(), message = pool.blank(12, headroom: 2)
+  var pool = new_pool(), message = pool.blank(12, headroom: 2)
   pool.declare_secret(message)
   expect pool.edit_bytes(edit message, 0, 5, (edit slice) => slice.copy_from("hello")) succeeds
   pool.drop_back(edit message, 7)
-  expect pool.layout(message) == "hello" and pool.blocks_wiped() == 1 and pool.free() == (7, 15)
+  expect layout(pool, message) == "hello" and pool.blocks_wiped() == 1 and free(pool) == (7, 15)
   pool.release(message)
   expect pool.remains() == "" and pool.blocks_wiped() == 2 and pool.bytes_written() == 0
 }

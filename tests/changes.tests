@@ -2,21 +2,12 @@
 // eight bytes.
 
 import radiobuf { Exhausted, Message, Pool }
-
-fn new_pool(blocks: Int = 8, links: Int = 16) -> Pool { Pool.new(8, blocks, links) }
-
-// Shows a message with a bar between its links.
-fn layout(pool: Pool, message: Message) -> Text {
-  pool.views(message).map(view => view.utf8_lossy()).join("|")
-}
-
-// The numbers of free blocks and of free links.
-fn free(pool: Pool) -> (Int, Int) { (pool.free_blocks(), pool.free_links()) }
+import ./helpers { free, layout, must_create, must_hold, must_split_front, new_pool, no_room }
 
 // Creates a message with two bytes of headroom, and returns it and a hold of it.
 fn create_and_hold(edit pool: Pool, text: Str = "ABCDEFGHIJ") -> (Message, Message) {
-  message = pool.create(text, headroom: 2) catch _ { panic("no room") }
-  held = pool.hold(message) catch _ { panic("no room") }
+  message = must_create(edit pool, text, headroom: 2)
+  held = must_hold(edit pool, message)
   (message, held)
 }
 
@@ -28,7 +19,7 @@ fn edit_to(edit pool: Pool, edit message: Message, at: Size, text: Str) -> List<
     slice.copy_from(text.bytes[done..done + slice.size])
     done += slice.size
   }) catch _ {
-    panic("no room")
+    no_room()
   }
 
   handed
@@ -145,7 +136,7 @@ test "two views of the same bytes are edited apart, and the second stays where i
 
 test "a change needs enough to move every piece that's shared as it begins" {
   var pool = new_pool(blocks: 2), message = pool.create("abcdefgh")
-  front = pool.split_front(edit message, 4) catch _ { panic("no room") }
+  front = must_split_front(edit pool, edit message, 4)
   pool.join(edit message, front)
   expect layout(pool, message) == "efgh|abcd"
   expect pool.overwrite(edit message, 0, "12345678") fails :blocks
@@ -176,9 +167,9 @@ test "megabytes can be overwritten and edited, in tiny blocks or in one" {
   payload = List.filled_by(count, position => u8(position % 251))
   var pool = Pool.new(block_size, 3 * size.ceil_div(block_size), 1 << 20)
   zeros = pool.blank(size)
-  var written = pool.hold(zeros) catch _ { panic("no room") }
+  var written = must_hold(edit pool, zeros)
   expect pool.overwrite(edit written, at, payload) succeeds
-  var edited = pool.hold(written) catch _ { panic("no room") }
+  var edited = must_hold(edit pool, written)
   expect pool.edit_bytes(edit edited, at, count, (edit slice) => {
     for edit byte in slice { byte += 1 }
   }) succeeds

@@ -5,6 +5,7 @@ import radiobuf { Message, Pool }
 import runtime
 import sim
 import tasks
+import ./helpers { must_blank, must_create, must_hold, must_split_front, new_pool, no_room }
 
 // Returns the kind of panic that stopped a call, or none if it returned.
 fn panic_of(call: concurrent fn()) -> Text? {
@@ -16,21 +17,15 @@ fn panic_of(call: concurrent fn()) -> Text? {
 // The texts take no link, one link, and several.
 const texts = ["", "over", "meet at the old bridge"]
 
-fn new_pool() -> Pool { Pool.new(8, 8, 8) }
-
-fn new_message(edit pool: Pool, text: Str) -> Message {
-  pool.create(text) catch _ { panic("no room") }
-}
-
 type CountedCall = drop_front | drop_back | split_front | copy_first | copy_none_at
 
 fn call_with_count(call: CountedCall, text: Str, count: Int) {
-  var pool = new_pool(), message = new_message(edit pool, text)
+  var pool = new_pool(), message = must_create(edit pool, text)
   var target = List.filled(if call == :copy_first { count } else { 0 }, u8(0))
   match call {
     :drop_front => pool.drop_front(edit message, count)
     :drop_back => pool.drop_back(edit message, count)
-    :split_front => pool.release(pool.split_front(edit message, count) catch _ { panic("no room") })
+    :split_front => pool.release(must_split_front(edit pool, edit message, count))
     :copy_first => pool.copy_to(message, 0, edit target)
     :copy_none_at => pool.copy_to(message, count, edit target)
   }
@@ -55,9 +50,9 @@ fn cross_out(edit slice: [u8]) { slice.fill('x') }
 
 // The message is held in a dry pool, so a range that's allowed may fail, but mustn't panic.
 fn change_range(change: Change, at: Int, size: Int) {
-  var pool = Pool.new(8, 2, 4)
-  message = pool.create("ABCDEFGHIJ", headroom: 2) catch _ { panic("no room") }
-  var held = pool.hold(message) catch _ { panic("no room") }
+  var pool = new_pool(blocks: 2, links: 4)
+  message = must_create(edit pool, "ABCDEFGHIJ", headroom: 2)
+  var held = must_hold(edit pool, message)
   match change {
     :overwrite => pool.overwrite(edit held, at, "x".repeat(size)) catch _ {}
     :edit_bytes => pool.edit_bytes(edit held, at, size, cross_out) catch _ {}
@@ -115,12 +110,12 @@ fn call_with_message(call: Call, edit pool: Pool, take message: Message) -> Mess
       return none
     }
     :declare_secret => pool.declare_secret(message)
-    :hold => pool.release(pool.hold(message) catch _ { panic("no room") })
-    :prepend => pool.prepend(edit message, "") catch _ { panic("no room") }
-    :append => pool.append(edit message, "") catch _ { panic("no room") }
+    :hold => pool.release(must_hold(edit pool, message))
+    :prepend => pool.prepend(edit message, "") catch _ { no_room() }
+    :append => pool.append(edit message, "") catch _ { no_room() }
     :drop_front => pool.drop_front(edit message, 0)
     :drop_back => pool.drop_back(edit message, 0)
-    :split_front => pool.release(pool.split_front(edit message, 0) catch _ { panic("no room") })
+    :split_front => pool.release(must_split_front(edit pool, edit message, 0))
     :join_as_front => pool.join(edit message, pool.empty())
     :join_as_back => {
       var front = pool.empty()
@@ -128,8 +123,8 @@ fn call_with_message(call: Call, edit pool: Pool, take message: Message) -> Mess
       pool.release(front)
       return none
     }
-    :overwrite => pool.overwrite(edit message, 0, "") catch _ { panic("no room") }
-    :edit_bytes => pool.edit_bytes(edit message, 0, 0, cross_out) catch _ { panic("no room") }
+    :overwrite => pool.overwrite(edit message, 0, "") catch _ { no_room() }
+    :edit_bytes => pool.edit_bytes(edit message, 0, 0, cross_out) catch _ { no_room() }
     :views => _ = pool.views(message)
     :peek => _ = pool.peek<1>(message)
     :copy_to => pool.copy_to(message, 0, edit nothing)
@@ -144,8 +139,8 @@ fn call_with_message(call: Call, edit pool: Pool, take message: Message) -> Mess
 // The two pools have the same message in the same links, so only their ids tell them apart.
 fn call_on_either_pool(call: Call, text: Str, is_own_pool: Bool) {
   var pool = new_pool(), other = new_pool()
-  message = new_message(edit pool, text)
-  twin = new_message(edit other, text)
+  message = must_create(edit pool, text)
+  twin = must_create(edit other, text)
   left = if is_own_pool {
     call_with_message(call, edit pool, message)
   } else {
@@ -164,7 +159,7 @@ test "every call that's given another pool's message panics" {
 
 test "owns tells a pool's messages from another's, without a panic" {
   var pool = new_pool()
-  message = new_message(edit pool, each(texts))
+  message = must_create(edit pool, each(texts))
   expect pool.owns(message) and not new_pool().owns(message)
   pool.release(message)
 }
@@ -182,7 +177,7 @@ test "each of several pools owns only its own messages, in a generated test" (co
 
 fn create_with_headroom(text: Str, headroom: Size) {
   var pool = new_pool()
-  pool.release(pool.create(text, headroom) catch _ { panic("no room") })
+  pool.release(must_create(edit pool, text, headroom))
 }
 
 test "headroom of a whole block panics" {
@@ -193,7 +188,7 @@ test "headroom of a whole block panics" {
 
 fn make_blank(size: Int, headroom: Int) {
   var pool = new_pool()
-  pool.release(pool.blank(size, headroom) catch _ { panic("no room") })
+  pool.release(must_blank(edit pool, size, headroom))
 }
 
 test "a blank panics for a whole block of headroom, or a negative size" {
