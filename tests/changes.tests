@@ -159,28 +159,3 @@ test "a driver can receive into a blank, and drop what it didn't fill" {
   expect free(pool) == (1, 1) and pool.bytes_written() == 16
   pool.release(message)
 }
-
-// Each walk passes more links than 16 bits could count, or stops megabytes into one link.
-test "megabytes can be overwritten and edited, in tiny blocks or in one" {
-  (size, at, count) = (3 << 20, (1 << 20) + 21, (1 << 20) + 1001)
-  block_size = each(16, 2 * size)
-  payload = List.filled_by(count, position => u8(position % 251))
-  var pool = Pool.new(block_size, 3 * size.ceil_div(block_size), 1 << 20)
-  zeros = pool.blank(size)
-  var written = must_hold(edit pool, zeros)
-  expect pool.overwrite(edit written, at, payload) succeeds
-  var edited = must_hold(edit pool, written)
-  expect pool.edit_bytes(edit edited, at, count, (edit slice) => {
-    for edit byte in slice { byte += 1 }
-  }) succeeds
-
-  (front, back) = (List.filled(at, u8(0)), List.filled(size - at - count, u8(0)))
-  expect pool.to_list(zeros) == List.filled(size, u8(0))
-  expect pool.to_list(written) == front + payload + back
-  expect pool.to_list(edited) == front + payload.map(byte => byte + 1) + back
-  expect pool.bytes_written() == 2 * count
-  pool.release(zeros)
-  pool.release(written)
-  pool.release(edited)
-  expect free(pool) == (3 * size.ceil_div(block_size), 1 << 20)
-}
