@@ -68,29 +68,52 @@ pub fn Blocks.add_holder(edit self, block: BlockId) {
   @states[Int(block)] += 1
 }
 
-// A secret block can't lose its last holder.
+// A secret block can't lose its last holder until it has been zeroed.
 pub fn Blocks.remove_holder(edit self, block: BlockId) {
-  require @states[Int(block)] > 0 or @is_shared(block)
+  require @is_held_and_not_secret(block) or @is_shared(block)
   claim has_changed_by(old @states, @states, block, -1)
   claim never panics
 
   @states[Int(block)] -= 1
-  if @states[Int(block)] == 0 {
+  if @is_free(block) {
     @free[@free_count] = block
     @free_count += 1
   }
 }
 
+// The code reads a state only through the functions from here to `is_shared_and_not_secret`.
+//
+// `secret_offset` is 2^32, so subtracting it leaves a state's low 32 bits as they were. Those bits
+// are therefore the count even when the state is negative.
 inline fn Blocks.holders(self, block: BlockId) -> u32 { u32.wrap(@states[Int(block)]) }
 
 pub inline fn Blocks.is_shared(self, block: BlockId) -> Bool { @holders(block) > 1 }
 pub inline fn Blocks.is_writable(self, block: BlockId) -> Bool { @holders(block) == 1 }
 pub inline fn Blocks.is_secret(self, block: BlockId) -> Bool { @states[Int(block)] < 0 }
 
+// Releasing makes these three tests, so each is a single comparison of the whole state. Written as
+// their claims are, they make the benchmark run up to 2% more instructions.
+inline fn Blocks.is_free(self, block: BlockId) -> Bool {
+  claim result == (@holders(block) == 0)
+
+  @states[Int(block)] == 0
+}
+
+inline fn Blocks.is_held_and_not_secret(self, block: BlockId) -> Bool {
+  claim result == (@holders(block) > 0 and not @is_secret(block))
+
+  @states[Int(block)] > 0
+}
+
 pub inline fn Blocks.is_shared_and_not_secret(self, block: BlockId) -> Bool {
+  claim result == (@is_shared(block) and not @is_secret(block))
+
   @states[Int(block)] > 1
 }
 
+// The bound on `zeroed_count` leaves room to count every block once more. It's tested here so that
+// the count can't overflow in `zero_secret`, since a release or a drop must never panic. It would
+// take nearly 2^63 zeroings to reach it.
 pub fn Blocks.make_secret(edit self, block: BlockId) {
   require @holders(block) > 0, @zeroed_count <= Int.max_value() - @states.size
   claim every other: BlockId {

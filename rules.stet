@@ -6,6 +6,9 @@ part of radiobuf
 spec fn Pool.is_used(self, id: LinkId) -> Bool { @links.role(id) == :taken }
 spec fn Pool.link(self, id: LinkId) -> Link { @links.link(id) }
 
+// How many links hold this link's block.
+spec fn Pool.holders_of(self, id: LinkId) -> Int { @blocks.holder_count(@link(id).block) }
+
 // The bytes that a link views.
 spec fn Pool.view(self, id: LinkId) -> [u8] {
   Link { start, size, .. } = @link(id)
@@ -23,9 +26,7 @@ spec fn Pool.is_sound(self) -> Bool {
     and @blocks.states.size < 1 << 32
     and (every block: BlockId { @blocks.holder_count(block) == @links.holder_count(block) })
     and (every id: LinkId {
-      if @links.role(id) == :parked {
-        @blocks.holder_count(@link(id).block) == 1 and not @is_secret(@link(id).block)
-      }
+      if @links.role(id) == :parked { @holders_of(id) == 1 and not @is_secret(@link(id).block) }
     })
     and every id: LinkId {
       if @is_used(id) { @lies_in_its_block(@link(id)) }
@@ -288,12 +289,12 @@ spec fn Pool.offset_of(self, id: LinkId) -> Int {
 // How many bytes could be written in place on each side of a link's view. At a message's ends,
 // these are its headroom and its tailroom.
 spec fn Pool.room_before(self, id: LinkId) -> Int {
-  if @blocks.holder_count(@link(id).block) == 1 { @offset_of(id) } else { 0 }
+  if @holders_of(id) == 1 { @offset_of(id) } else { 0 }
 }
 
 spec fn Pool.room_after(self, id: LinkId) -> Int {
   behind = @block_size() - @offset_of(id) - @link(id).size
-  if @blocks.holder_count(@link(id).block) == 1 { behind } else { 0 }
+  if @holders_of(id) == 1 { behind } else { 0 }
 }
 
 // Whether a message has this headroom, and fills each of its blocks from there until its bytes end.

@@ -2,8 +2,6 @@
 
 part of radiobuf
 
-spec fn Pool.holders_of(self, id: LinkId) -> Int { @blocks.holder_count(@link(id).block) }
-
 spec fn Pool.has_link_at(self, message: Message, id: LinkId, at: Int, size: Int) -> Bool {
   @chain(message).has(id) and @position_of(message, id) == at and @link(id).size == size
 }

@@ -17,8 +17,7 @@ proof fn one_link_changed(before: Pool, after: Pool, id: LinkId) {
 
   require if after.is_used(id) { after.lies_in_its_block(after.link(id)) }
   require if after.links.role(id) == :parked {
-    after.blocks.holder_count(after.link(id).block) == 1
-      and not after.is_secret(after.link(id).block)
+    after.holders_of(id) == 1 and not after.is_secret(after.link(id).block)
   }
 
   // No block that had a holder has been made secret.
@@ -45,7 +44,7 @@ proof fn write_is_private(before: Pool, after: Pool, id: LinkId) {
   spec block = before.link(id).block
 
   require before.is_sound(), after.differs_only_at(before, id), before.links.holds(id, block)
-  require before.blocks.holder_count(block) == 1
+  require before.holders_of(id) == 1
   require after.blocks.differs_only_in(before.blocks, block)
 
   claim every other: LinkId {
@@ -95,8 +94,7 @@ spec fn Pool.has_resized(self, before: Pool, id: LinkId) -> Bool {
     and @lies_in_its_block(@link(id))
     and @blocks.states == before.blocks.states
     and (@blocks.bytes == before.blocks.bytes
-      or (before.blocks.holder_count(was.block) == 1
-        and @blocks.differs_only_in(before.blocks, was.block)))
+      or (before.holders_of(id) == 1 and @blocks.differs_only_in(before.blocks, was.block)))
 }
 
 proof fn link_resized(before: Pool, after: Pool, id: LinkId) {
@@ -114,7 +112,7 @@ proof fn link_can_be_freed(pool: Pool, id: LinkId) {
   require pool.is_sound(), pool.is_used(id)
 
   claim Int(id) < pool.links.capacity() and pool.free_links() < u32.max_value()
-  claim Int(block) < pool.block_count() and pool.blocks.holder_count(block) > 0
+  claim Int(block) < pool.block_count() and pool.holders_of(id) > 0
 
   taken_link_is_counted(pool.links, id)
   count_covers_holders(pool.links, id)
@@ -123,7 +121,7 @@ proof fn link_can_be_freed(pool: Pool, id: LinkId) {
 // A used link is alone in its block exactly when that block's count is one.
 proof fn alone_is_one(pool: Pool, id: LinkId) {
   require pool.is_sound(), pool.is_used(id)
-  claim pool.is_alone(id) == (pool.blocks.holder_count(pool.link(id).block) == 1)
+  claim pool.is_alone(id) == (pool.holders_of(id) == 1)
 
   count_covers_holders(pool.links, id)
   count_has_holders(pool.links, pool.link(id).block)
