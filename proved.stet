@@ -7,8 +7,8 @@
 
 import ./blocks { BlockId }
 import ./radiobuf {
-  Capacity, Exhausted, Message, Pool, secret_block_is_viewed, freed_secrets_zeroed,
-  messages_exchanged, viewed_by_messages,
+  Capacity, Exhausted, Message, Pool, last_messages_exchanged, secret_block_is_viewed,
+  freed_secrets_zeroed, messages_exchanged, viewed_by_messages,
 }
 
 pub unique type Caller { pool: Pool, messages: List<Message> }
@@ -158,13 +158,7 @@ pub fn Caller.prepend(edit self, header: [u8]) fails Exhausted {
   claim @contents() == if succeeds { was[..last] + [header + was[last]] } else { was }
 
   @pool.prepend(edit @messages[@messages.size - 1], header)
-  proof messages_exchanged(
-    old @pool,
-    @pool,
-    @messages[..last],
-    (old @messages)[last..],
-    @messages[last..],
-  )
+  proof last_messages_exchanged(old @pool, @pool, old @messages, @messages, last)
 }
 
 pub fn Caller.append(edit self, trailer: [u8]) fails Exhausted {
@@ -175,13 +169,7 @@ pub fn Caller.append(edit self, trailer: [u8]) fails Exhausted {
   claim @contents() == if succeeds { was[..last] + [was[last] + trailer] } else { was }
 
   @pool.append(edit @messages[@messages.size - 1], trailer)
-  proof messages_exchanged(
-    old @pool,
-    @pool,
-    @messages[..last],
-    (old @messages)[last..],
-    @messages[last..],
-  )
+  proof last_messages_exchanged(old @pool, @pool, old @messages, @messages, last)
 }
 
 pub fn Caller.drop_front(edit self, count: Size) {
@@ -194,13 +182,7 @@ pub fn Caller.drop_front(edit self, count: Size) {
   claim never panics
 
   @pool.drop_front(edit @messages[@messages.size - 1], count)
-  proof messages_exchanged(
-    old @pool,
-    @pool,
-    @messages[..last],
-    (old @messages)[last..],
-    @messages[last..],
-  )
+  proof last_messages_exchanged(old @pool, @pool, old @messages, @messages, last)
   proof freed_secrets_zeroed(old @pool, old @pool, @pool, [])
 }
 
@@ -214,13 +196,7 @@ pub fn Caller.drop_back(edit self, count: Size) {
   claim never panics
 
   @pool.drop_back(edit @messages[@messages.size - 1], count)
-  proof messages_exchanged(
-    old @pool,
-    @pool,
-    @messages[..last],
-    (old @messages)[last..],
-    @messages[last..],
-  )
+  proof last_messages_exchanged(old @pool, @pool, old @messages, @messages, last)
   proof freed_secrets_zeroed(old @pool, old @pool, @pool, [])
 }
 
@@ -234,13 +210,7 @@ pub fn Caller.split_front(edit self, count: Size) fails Exhausted {
 
   front = @pool.split_front(edit @messages[@messages.size - 1], count)
   @messages.push(front)
-  proof messages_exchanged(
-    old @pool,
-    @pool,
-    @messages[..last],
-    (old @messages)[last..],
-    @messages[last..],
-  )
+  proof last_messages_exchanged(old @pool, @pool, old @messages, @messages, last)
 }
 
 pub fn Caller.join(edit self) {
@@ -252,13 +222,7 @@ pub fn Caller.join(edit self) {
 
   back = @messages.remove(@messages.size - 1)
   @pool.join(edit @messages[@messages.size - 1], back)
-  proof messages_exchanged(
-    old @pool,
-    @pool,
-    @messages[..front],
-    (old @messages)[front..],
-    @messages[front..],
-  )
+  proof last_messages_exchanged(old @pool, @pool, old @messages, @messages, front)
 }
 
 pub fn Caller.overwrite(edit self, at: Size, bytes: [u8]) fails Exhausted {
@@ -286,13 +250,7 @@ pub fn Caller.overwrite(edit self, at: Size, bytes: [u8]) fails Exhausted {
   }
 
   @pool.overwrite(edit @messages[@messages.size - 1], at, bytes)
-  proof messages_exchanged(
-    old @pool,
-    @pool,
-    @messages[..last],
-    (old @messages)[last..],
-    @messages[last..],
-  )
+  proof last_messages_exchanged(old @pool, @pool, old @messages, @messages, last)
 }
 
 // Whatever `change` does, it changes no other byte of this message or any other.
@@ -315,13 +273,7 @@ pub fn Caller.edit_bytes(edit self, at: Size, count: Size, change: fn(edit [u8])
   }
 
   @pool.edit_bytes(edit @messages[@messages.size - 1], at, count, change)
-  proof messages_exchanged(
-    old @pool,
-    @pool,
-    @messages[..last],
-    (old @messages)[last..],
-    @messages[last..],
-  )
+  proof last_messages_exchanged(old @pool, @pool, old @messages, @messages, last)
 }
 
 // A block is free exactly when no message has a byte in it: never sooner, and never later.

@@ -45,6 +45,27 @@ internal proof fn messages_exchanged(
   prove gotten.sum(message => message.link_count) == after.chains(gotten).size
 }
 
+// The same, for a call that has left the first `kept` messages of a list where they were.
+internal proof fn last_messages_exchanged(
+  before: Pool,
+  after: Pool,
+  was: [Message],
+  now: [Message],
+  kept: Int,
+) {
+  require 0 <= kept <= was.size <= kept + 2, kept <= now.size <= kept + 2
+  require before.has_just(was), identical(now[..kept], was[..kept])
+  require after.has_exchanged(before, before.chains(was[kept..]), after.chains(now[kept..]))
+  require every message in now[kept..] { after.has(message) }
+  require now.size < kept + 2 or are_apart(after.chain(now[kept]), after.chain(now[kept + 1]))
+  claim after.has_just(now)
+  claim after.bytes_of_each(now[..kept]) == before.bytes_of_each(now[..kept])
+
+  prove identical(now[..kept] + was[kept..], was) and identical(now[..kept] + now[kept..], now)
+
+  messages_exchanged(before, after, now[..kept], was[kept..], now[kept..])
+}
+
 internal proof fn viewed_by_messages(pool: Pool, messages: [Message]) {
   spec all = range_list(0, pool.block_count())
 
