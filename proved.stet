@@ -32,11 +32,6 @@ pub unique type Caller { pool: Pool, messages: List<Message> }
     edit_bytes,
   ] { @pool.has_same_secret_blocks(old @pool) }
 
-  // A block stays secret until a call that lets go of it.
-  claim every method except [wipe, release, drop_front, drop_back] {
-    @pool.has_lost_no_secret_blocks(old @pool)
-  }
-
 // The bytes of each message.
 spec fn Caller.contents(self) -> [[u8]] { @pool.bytes_of_each(@messages) }
 
@@ -134,6 +129,7 @@ pub fn Caller.declare_secret(edit self) {
   require @messages.size >= 1
   claim @contents() == (old self).contents()
   claim @pool.has_declared(old @pool, @messages[@messages.size - 1])
+  claim @pool.has_lost_no_secret_blocks(old @pool)
 
   @pool.declare_secret(@messages[@messages.size - 1])
   proof messages_exchanged(old @pool, @pool, @messages, [], [])
@@ -249,6 +245,8 @@ pub fn Caller.overwrite(edit self, at: Size, bytes: [u8]) fails Exhausted {
     @pool.has_same_secret_blocks(old @pool)
   }
 
+  claim @pool.has_lost_no_secret_blocks(old @pool)
+
   @pool.overwrite(edit @messages[@messages.size - 1], at, bytes)
   proof last_messages_exchanged(old @pool, @pool, old @messages, @messages, last)
 }
@@ -271,6 +269,8 @@ pub fn Caller.edit_bytes(edit self, at: Size, count: Size, change: fn(edit [u8])
   } else {
     @pool.has_same_secret_blocks(old @pool)
   }
+
+  claim @pool.has_lost_no_secret_blocks(old @pool)
 
   @pool.edit_bytes(edit @messages[@messages.size - 1], at, count, change)
   proof last_messages_exchanged(old @pool, @pool, old @messages, @messages, last)

@@ -230,6 +230,9 @@ internal spec fn Pool.has_zeroed_every_freed_secret(
 // Whether no block has been made secret or zeroed.
 internal spec fn Pool.has_same_secret_blocks(self, before: Pool) -> Bool {
   opaque
+
+  claim if result { @has_lost_no_secret_blocks(before) }
+
   @blocks_wiped() == before.blocks_wiped()
     and every block: BlockId { @is_secret(block) == before.is_secret(block) }
 }
