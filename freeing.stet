@@ -1,4 +1,8 @@
 // How links are freed, and each block with the last of its links.
+//
+// Each function here that looks up a link first proves `can_free` of it. That's for proved.stet's
+// claims that releasing and dropping never panic. A loop can't leave the step to `release_link`,
+// since it reads the link before it makes that call.
 
 part of radiobuf
 
@@ -9,14 +13,7 @@ inline fn Pool.release_link(edit self, id: LinkId) {
   claim if is_proper { @has_exchanged(old self, [id], []) }
   claim if is_proper { @has_changed_only_freed_secrets(old self) }
 
-  proof if is_proper { link_can_be_freed(self, id) }
-
-  // These two are for proved.stet's claims that letting go never panics.
-  prove if is_proper { Int(id) < @link_count() and @free_links() < u32.max_value() }
-  prove if is_proper {
-    Int(@link(id).block) < @block_count() and @holders_of(id) > 0
-  }
-
+  prove if is_proper { @can_free(id) } by { link_can_be_freed(self, id) }
   block = @links.at(id).block
   if @blocks.is_shared_and_not_secret(block) {
     @release_shared_link(id, block)
@@ -68,10 +65,7 @@ fn Pool.release_links(edit self, first: LinkId, count: Size) {
       @has_exchanged(old self, ids[..done], []) and (done == count or id == ids[done])
     }
 
-    proof if is_proper { link_can_be_freed(self, id) }
-
-    // This is for proved.stet's claim that the call never panics.
-    prove if is_proper { @is_sound() and @is_used(id) and Int(id) < @link_count() }
+    prove if is_proper { @can_free(id) } by { link_can_be_freed(self, id) }
     @release_link(replace(edit id, @links.at(id).next))
   }
 }
@@ -100,10 +94,7 @@ fn Pool.drop_links_front(edit self, head: LinkId, link_count: Size, count: Size)
 
     spec before = self
     proof if is_proper { first_link(self, ids[links_gone..]) }
-    proof if is_proper { link_can_be_freed(self, id) }
-
-    // This is for proved.stet's claim that the call never panics.
-    prove if is_proper { @is_sound() and @is_used(id) and Int(id) < @link_count() }
+    prove if is_proper { @can_free(id) } by { link_can_be_freed(self, id) }
     if remaining < @links.at(id).size {
       @links.at(id).skip(remaining)
       proof if is_proper { chain_resized(before, self, ids[links_gone..], 0) }
@@ -153,10 +144,7 @@ fn Pool.drop_links_back(
 
     spec before = self
     proof if is_proper { last_link(self, ids[..kept]) }
-    proof if is_proper { link_can_be_freed(self, id) }
-
-    // This is for proved.stet's claim that the call never panics.
-    prove if is_proper { @is_sound() and @is_used(id) and Int(id) < @link_count() }
+    prove if is_proper { @can_free(id) } by { link_can_be_freed(self, id) }
     if remaining < @links.at(id).size {
       @links.at(id).size -= u32(remaining)
       proof if is_proper { chain_resized(before, self, ids[..kept], kept - 1) }

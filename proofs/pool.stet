@@ -105,14 +105,19 @@ proof fn link_resized(before: Pool, after: Pool, id: LinkId) {
   if after.blocks.bytes != before.blocks.bytes { write_is_private(before, after, id) }
 }
 
-// What it takes to free a used link without a panic.
+// What it takes to free a link without a panic.
+spec fn Pool.can_free(self, id: LinkId) -> Bool {
+  @is_sound()
+    and @is_used(id)
+    and Int(id) < @link_count()
+    and @free_links() < u32.max_value()
+    and Int(@link(id).block) < @block_count()
+    and @holders_of(id) > 0
+}
+
 proof fn link_can_be_freed(pool: Pool, id: LinkId) {
-  spec block = pool.link(id).block
-
   require pool.is_sound(), pool.is_used(id)
-
-  claim Int(id) < pool.links.capacity() and pool.free_links() < u32.max_value()
-  claim Int(block) < pool.block_count() and pool.holders_of(id) > 0
+  claim pool.can_free(id)
 
   taken_link_is_counted(pool.links, id)
   count_covers_holders(pool.links, id)
