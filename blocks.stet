@@ -70,12 +70,13 @@ pub fn Blocks.add_holder(edit self, block: BlockId) {
 
 // A secret block can't lose its last holder until it has been zeroed.
 pub fn Blocks.remove_holder(edit self, block: BlockId) {
-  require @is_held_and_not_secret(block) or @is_shared(block)
+  require Int(block) < @states.size, @is_held_and_not_secret(block) or @is_shared(block)
   claim has_changed_by(old @states, @states, block, -1)
   claim never panics
 
+  is_last = @is_writable_and_not_secret(block)
   @states[Int(block)] -= 1
-  if @is_free(block) {
+  if is_last {
     @free[@free_count] = block
     @free_count += 1
   }
@@ -93,16 +94,16 @@ pub inline fn Blocks.is_secret(self, block: BlockId) -> Bool { @states[Int(block
 
 // Releasing makes these three tests, so each is a single comparison of the whole state. Written as
 // their claims are, they make the benchmark run up to 2% more instructions.
-inline fn Blocks.is_free(self, block: BlockId) -> Bool {
-  claim result == (@holders(block) == 0)
-
-  @states[Int(block)] == 0
-}
-
 inline fn Blocks.is_held_and_not_secret(self, block: BlockId) -> Bool {
   claim result == (@holders(block) > 0 and not @is_secret(block))
 
   @states[Int(block)] > 0
+}
+
+inline fn Blocks.is_writable_and_not_secret(self, block: BlockId) -> Bool {
+  claim result == (@is_writable(block) and not @is_secret(block))
+
+  @states[Int(block)] == 1
 }
 
 pub inline fn Blocks.is_shared_and_not_secret(self, block: BlockId) -> Bool {
