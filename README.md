@@ -1,8 +1,15 @@
 # radiobuf
-A fixed pool of reference-counted, chainable buffers for a protocol stack, written in Stet. A payload is copied in once. After that, each layer can add a header, split the message, join it or hold it for retransmission, and only views and counts change. Its bytes can be changed where they lie, which copies only those that are shared.
+radiobuf is a Stet package for people who write a protocol stack, such as a walkie-talkie mesh's. It keeps your messages in a pool of memory that never grows. You copy a payload in once. After that, each layer can add a header, split the message, join it to another or hold it for retransmission, and the payload isn't copied again.
 
-## Using it
-Add the package to your program with `stet add PATH/TO/radiobuf mesh/radiobuf`. In package.stet, put the indented line `may use Random` below its entry, since each pool draws a random id to tell its messages from another's.
+It makes three promises, and all three are proved:
+1. **A message always reads back as the bytes that you put into it,** whatever happens to other messages that share its memory.
+2. **A block of memory returns to the pool exactly when its last holder lets go,** never sooner and never later.
+3. **If the pool runs dry, the call fails and leaves your message as it was.**
+
+## Getting started
+Run `stet add PATH/TO/radiobuf mesh/radiobuf` in your program's folder. Each pool draws a random id to tell its messages from another pool's, so you also have to put the indented line `may use Random` below the new `package mesh/radiobuf` line in package.stet.
+
+This program makes a message, gives it a header, and sends it twice without copying it. Save it as src/main.stet, and `stet run` prints the two lines below it.
 
 ```stet
 import mesh/radiobuf { Message, Pool }
@@ -38,8 +45,11 @@ try 1: |[ch 7] meet at the bridge
 try 2: |[ch 7] meet at the bridge
 ```
 
-A `Message` is a chain of *links*, each of which views part of a *block*. It can't be copied or dropped, so a program that forgets to release one, even on the way out of a failure, or uses one after releasing or wiping it, doesn't compile. You can keep messages in records, optionals, Lists and Deques.
+The pool's memory is divided into *blocks* of one size. A `Message` is a chain of *links*, each of which views part of a block, and the bar in that output shows where one link ends. A block is *shared* while more than one link views it. The unused bytes of a block just before a message are its *headroom*, and those just after it are its *tailroom*.
 
+You have to release each message exactly once. A program that forgets to, even on the way out of a failure, doesn't compile. Nor does one that copies a message, or uses one after releasing or wiping it. You can keep messages in records, optionals, Lists and Deques.
+
+## The calls
 | Call on a `Pool` | What it does | What it may run out of |
 |-|-|-|
 | `create(payload, headroom: 0)` | Copies a payload in. The headroom has to be less than a block. | blocks, links |
@@ -47,7 +57,7 @@ A `Message` is a chain of *links*, each of which views part of a *block*. It can
 | `empty()` | Returns a message of no bytes, to join others to. | |
 | `hold(message)` | Returns a second message that shares the first one's blocks. | links |
 | `release(message)` | Lets go of a message. | |
-| `declare_secret(message)` | Has each of its blocks zeroed as it returns to the pool. You go on using the message. | |
+| `declare_secret(message)` | Has each of the message's blocks zeroed as it returns to the pool. You go on using the message. | |
 | `wipe(message)` | Declares a message secret, and lets go of it. | |
 | `prepend(edit message, header)`, `append(edit message, trailer)` | Writes into the room at that end, or into a fresh link if that's shared or too small. | blocks, links |
 | `drop_front(edit message, count)`, `drop_back(edit message, count)` | Discards bytes from one end. | |
@@ -61,11 +71,25 @@ A `Message` is a chain of *links*, each of which views part of a *block*. It can
 | `headroom(message)`, `tailroom(message)`, `owns(message)` | Says how much fits in place at that end, or whether the message is this pool's. | |
 | `block_size()`, `free_blocks()`, `free_links()`, `bytes_written()`, `blocks_wiped()` | Describes the pool. | |
 
-- A call that runs out fails with `Exhausted`, which is `:blocks` or `:links`, and changes nothing.
-- A count beyond `message.size`, or a range that isn't all inside the message, panics, so test a length that came off the air first. So does passing a message to another pool, or asking for a whole block of headroom.
-- A message can't grow past 2^56 bytes, which takes millions of views of a huge block, and a call that would make it do so panics.
-- A pool takes `block_size + 12` bytes for each block and 24 for each link, and `Pool.new` stops the program if it can't have them. Apart from 4 bytes a block, what it has never needed is left untouched, so most of a roomy pool takes no real memory. After `new`, no call's time depends on the pool's size, only on the links that it passes and the bytes that it copies, zeros or hands over. Those links may be all that come before a position: see "Long messages".
-- Keep a few blocks and links in reserve. If held messages take the whole pool, a retry has nowhere to put its header. demo/simulation.stet shows one way.
+### Running out
+A call that runs out fails with `Exhausted`, and changes nothing. The failure is `:blocks` if too few blocks are free, and otherwise `:links`.
+- `create`, `blank`, `prepend` and `append` need a free link for each fresh block.
+- `hold` needs a link for each of the message's, and `split_front` needs one only if it cuts inside a link. `join` gives one back when the two messages meet inside a block.
+- `overwrite` and `edit_bytes` need a free block for each shared link that their range touches, and a free link for each end of the range that's strictly inside a shared link.
+
+Keep a few blocks and links in reserve. If held messages take the whole pool, a retry has nowhere to put its header. demo/simulation.stet shows one way to do that.
+
+### Where bytes go
+- `create` and `blank` leave just the headroom that you ask for, and use as few links as they then can. An empty message is the exception, since it has no block and so no room.
+- `headroom` and `tailroom` count all of the block's bytes beyond that end of the message, but are zero while that block is shared.
+- A header or a trailer goes into that room if all of it fits. Otherwise all of it goes into as few fresh blocks as can hold it, with a header at their very end and a trailer at their start. Either way, the message's other bytes stay where they lie.
+- `create`, `prepend`, `append` and `overwrite` add the size of what you give them to `bytes_written()`. `edit_bytes` adds the number of bytes that it had to move, and `blank` adds nothing.
+
+### Mistakes and limits
+- A call panics if its count is beyond `message.size`, or its range isn't all inside the message. So test a length that came off the air before you use it.
+- A call also panics if you give it another pool's message, ask for a whole block of headroom, or would make a message grow past 2^56 bytes.
+- A pool takes `block_size + 12` bytes for each block and 24 for each link, and `Pool.new` stops the program if it can't have them. Apart from 4 bytes a block, what the pool has never needed is left untouched, so most of a roomy pool takes no real memory.
+- After `new`, no call's time depends on the pool's size. It depends only on the links that the call passes, and on the bytes that it copies, zeros or hands over. See the warning under "Long messages".
 
 ## Changing bytes
 `edit_bytes` hands your code a range as writable slices that hold its present bytes: in order, each byte once, and none empty. Your code can keep state between slices. It can't keep a slice, use the pool or fail. This program encrypts each retry differently, and the message that it holds stays plain.
@@ -118,11 +142,10 @@ meet at ten
 
 For `overwrite` and `edit_bytes`, a *piece* is the part of the range that lies in one link.
 - A piece whose block isn't shared changes where it lies, even in a dry pool.
-- A piece whose block is shared moves to the same offset of a fresh block. Bytes outside the range stay put, so each end of the range that falls strictly inside a shared link takes one more link.
+- A piece whose block is shared moves to the same offset of a fresh block. The bytes outside the range stay where they are.
 - **Encrypt before you split.** A block is shared whenever another link views any of it, even other bytes, as the two halves of a split do.
-- Where a message shares a block only with itself, a piece that's left as the block's only viewer **stays** where it lies. But sharing is judged as the call begins, so the call still fails unless the pool has enough to move that piece too.
-- A call that fails has handed your code nothing. An empty range, even at the very end, takes nothing.
-- `bytes_written()` grows by the range's size for `overwrite`, by the bytes that moved for `edit_bytes`, and not at all for `blank`.
+- Where a message shares a block only with itself, a piece that's left as the block's only viewer stays where it lies. But sharing is judged as the call begins, so the call still fails unless the pool has enough to move that piece too.
+- A call that fails has handed your code nothing. An empty range takes nothing from the pool, even at the very end of the message.
 
 To receive without a buffer of its own, a driver makes a `blank`, fills it by `edit_bytes`, and drops what it didn't fill by `drop_back`.
 
@@ -205,6 +228,33 @@ These limits remain:
 - **It doesn't cover blocks that are added later.** A header or a trailer in a fresh block, or a message that's joined on, is covered only once you declare or wipe the whole. An empty message has no block, so declaring it does nothing.
 - **It doesn't follow the copies that you make.** The payload that you gave `create`, and whatever you read out or an edit's code keeps, are yours to erase. If you put those bytes in another message, declare that too.
 
+## What's proved, and what's only tested
+The three promises are proved for a pool of any size, after any series of calls that don't panic.
+1. **A message reads back as its bytes.** Each call leaves just the bytes that the table of calls says, and every other message keeps its own. That holds whatever your code does in an edit. `views`, `copy_to`, `to_list` and `peek` give those bytes.
+2. **A block is free exactly when no message has a byte in it.** `free_blocks()` counts those blocks, and once every message is released, all the blocks and links are free.
+3. **A call that fails leaves the pool and the message exactly as they were.** It fails just when the pool has less than "Running out" says that it needs.
+
+These rules are proved in the same way:
+- The pool never grows. `peek`, `copy_to` and the calls that change the pool never allocate, though the code that you give `edit_bytes` may.
+- Holding, splitting and joining write nothing to any block. A change moves only those bytes of its range that were in shared blocks.
+- A secret block comes back to the pool as all zeros, whichever call lets go of it last. Just the blocks that "Secrets" names become secret, and `blocks_wiped()` counts each as it comes back.
+- `release`, `drop_front`, `drop_back`, `copy_to`, `to_list`, `headroom` and `tailroom` never panic, given the pool's own message and a count or a range that's inside it. `to_list` may still run out of memory.
+- Headers, trailers and payloads are placed and counted as "Where bytes go" says.
+
+The proofs take two things as given. The first is that a message can't be copied, forged or dropped, nor a pool copied, nor an edit's slice kept. The compiler checks that, and test/misuse.sh tries it. The second is that two pools have different ids. Those are random 63-bit numbers, so your `Random`, real or fake, mustn't give two pools the same `bytes`.
+
+Every call checks as it runs that it writes to no shared block, that a message is used with its own pool, and that counts and positions are in range.
+
+These things are only tested:
+- `declare_secret`, `wipe` and the other calls that aren't listed above don't panic when they're used as this page says.
+- `edit_bytes` calls your code just once with each slice, keeps what it leaves there, and doesn't call it at all if the edit fails. It's proved that those slices hold the range's bytes, in order.
+- A change takes just the blocks and links that it moves pieces to, and a piece that's left as its block's only viewer stays where it lies.
+- `peek<n>` gives the right bytes for any n. That's proved only for n from 0 to 8, 12, 16 and 255.
+- Two pools get different ids.
+- The demo, the benchmark and the programs on this page work.
+
+What this page says of time and of real memory was only measured by hand.
+
 ## The demo
 demo/ is a small walkie-talkie stack. It cuts messages into numbered segments, holds them until they're acknowledged, and sends them through a relay under a mesh header and a CRC. Each hop loses, cuts short, repeats and reorders frames, and every message is checked as it arrives.
 
@@ -226,55 +276,20 @@ bench/ passes 20 million messages through a stack with a window of 2,048 segment
 
 Each program keeps under 2 MB in memory, or 3 to 5 MB in a run where Linux backs part of the pool with huge pages.
 
-## What's proved, and what's tested
-These rules are proved for a pool of any size, after any series of calls that don't panic.
+## Working on the package
+Run `stet test --scripts` after an edit, and `stet prove --thorough` before you finish. NOTES.md lists the rules that a change has to keep.
 
-Bytes and blocks:
-- **A message reads back as the bytes put into it, whatever happens to others.** Each call leaves just the bytes and the size that the table above says, and every other message keeps its own. `views`, `copy_to`, `to_list` and `peek` give those bytes. `peek<n>` is proved for n from 0 to 8, 12, 16 and 255.
-- **A block is free exactly when no message has a byte in it.** `free_blocks()` counts those blocks, and `free_links()` counts the links that are in no message. So once every message is released, the whole pool is free.
-- The pool never grows. `peek`, `copy_to` and the calls that change the pool never allocate, though the code that you give `edit_bytes` may.
-- Holding, splitting, joining and declaring change no byte in any block. Nor do dropping, releasing and wiping, except to zero a secret block as it comes back.
-- `create`, `prepend`, `append` and `overwrite` add the size of what they're given to `bytes_written()`. `edit_bytes` adds the number of bytes that moved. `blank`, `declare_secret` and `wipe` add nothing.
+| Where | What's there |
+|-|-|
+| radiobuf.stet | The public types and calls, each with its claims. |
+| filling.stet, reading.stet, sharing.stet, freeing.stet, stocking.stet | The helpers of those calls, with a file for each job. |
+| pieces.stet | The helpers of `overwrite` and `edit_bytes`. |
+| blocks.stet, links.stet, payload.stet | The pool's blocks, its links, and what a fresh chain is filled with. |
+| rules.stet | The terms that the claims use. Their lemmas are in proofs/. |
+| proved.stet | The proof that the claims hold through any series of calls. |
+| tests/ | The tests, with a file for each subject. |
+| test/ | Scripts that run the demo, the benchmark, this page's programs and programs that mustn't compile. |
 
-Changing:
-- **`overwrite` and `edit_bytes` alter just their range of their message,** whatever your code does in an edit.
-- **They move only those bytes of the range that were in shared blocks,** each to the same offset of another block.
-- The slices that an edit makes for your code hold the range's present bytes, in order and each once, and none is empty. Calling your code with them is only tested.
-
-Secrets:
-- **A secret block comes back to the pool as all zeros,** whichever call lets go of it last.
-- **The blocks that become secret are just those that a message lies in as it's declared or wiped, and those that a change moves bytes to from a secret block,** however many moves away. "Secrets" above says what that leaves out.
-- Declaring changes no message's bytes or room, and none of the pool's counts. A wipe frees the same blocks and links as a release.
-- `blocks_wiped()` starts at 0, and grows by one as each secret block comes back, and at no other time.
-
-Room and links:
-- `headroom` and `tailroom` are all of the block's bytes beyond that end of the message, or zero if any other link views that block.
-- `create` and `blank` leave just the headroom that you ask for, unless the message is empty, and use as few links as they then can.
-- A header or trailer that fits in place goes there. Otherwise it takes as few fresh blocks as could hold it, with a header at their very end and a trailer at their start. Either way, the message's other bytes stay where they lie.
-- `hold` takes a link for each of the message's. `split_front` takes one only if it cuts inside a link, and `join` gives one back exactly when the two messages meet inside a block.
-
-Running out:
-- **A call that fails leaves the pool and the message exactly as they were.**
-- `create`, `blank`, `prepend` and `append` need a free link for each fresh block. They fail exactly when too few blocks are free (`:blocks`), or else too few links (`:links`).
-- `hold` fails exactly when fewer links are free than the message has. `split_front` fails exactly when the cut is inside a link and none is free. Both fail with `:links`.
-- `overwrite` and `edit_bytes` need a free block for each shared piece, and a free link for each end of the range that's strictly inside a shared link. They fail exactly when they're short of blocks (`:blocks`), or else of links (`:links`), and never run out partway.
-
-It's also proved that `release`, `drop_front`, `drop_back`, `copy_to`, `to_list`, `headroom` and `tailroom` never panic, given the pool's own message and a count or a range that's inside it. `to_list` may still run out of memory.
-
-radiobuf.stet has the claims about one call, in terms that rules.stet defines. proved.stet carries them through any series of calls, so **a new call that edits a pool or a message needs a method there,** which test/every_call.sh checks. The lemmas are in proofs/.
-
-The proofs stop at two things that they take as given. One is that a message can't be copied, forged or dropped, nor a pool copied, nor an edit's slice kept, which the compiler checks, and test/misuse.sh tries. The other is that two pools have different ids. Those are random 63-bit numbers, so a fake `Random` mustn't give two pools the same `bytes`.
-
-Checked on every call: a block is written to only while its count is one, a message is used with its own pool, and counts and positions are in range. tests/panics.tests tries each of a caller's mistakes on each call.
-
-Only tested:
-- That `declare_secret`, `wipe` and the remaining calls don't panic when they're used as this page says.
-- That `edit_bytes` calls your code just once with each slice, keeps what it leaves there, and doesn't call it at all if the edit fails.
-- Just how many blocks and links a change takes, and that a shared piece stays where it lies if the change has already moved all the others out of its block.
-- That two pools get different ids.
-- `peek<n>` for any other n.
-- The demo, the benchmark, and this page's programs, which test/readme.sh runs.
-
-What this page says of time and of real memory was only measured by hand.
+**A new call that edits a pool or a message needs a method in proved.stet,** which test/every_call.sh checks.
 
 tests/model.tests compares the package's answers, after each of thousands of random steps, with a plain version that has no links or counts. Its blocks are from 1 byte to 4 GiB, its writes up to 192 KiB, and its pools up to 8 GiB, of which it touches very little.
