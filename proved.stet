@@ -191,6 +191,8 @@ pub fn Caller.drop_back(edit self, count: Size) {
   claim @pool.has_zeroed_every_freed_secret(old @pool, [])
   claim never panics
 
+  // Without this step, the search doesn't find the proof that the call never panics.
+  prove @pool.has(@messages[@messages.size - 1])
   @pool.drop_back(edit @messages[@messages.size - 1], count)
   proof last_messages_exchanged(old @pool, @pool, old @messages, @messages, last)
   proof freed_secrets_zeroed(old @pool, old @pool, @pool, [])

@@ -78,7 +78,7 @@ spec fn Pool.bytes_in(self, ids: [LinkId]) -> [u8] {
 }
 
 // Whether the pool is sound, and a message is a whole chain of its used links, of the right size.
-spec fn Pool.has(self, message: Message) -> Bool {
+internal spec fn Pool.has(self, message: Message) -> Bool {
   @is_sound() and @is_made_of(message, @chain(message))
 }
 
