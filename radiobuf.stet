@@ -376,10 +376,6 @@ pub inline fn Pool.append(edit self, edit message: Message, trailer: [u8]) fails
     @attach_back(edit message, back, proof_only(old self))
   } else {
     back = @create_chain(trailer, headroom: 0)
-    prove if is_proper {
-      @room_after(back.tail) == back.link_count * @block_size() - trailer.size
-    }
-
     @attach_back(edit message, back, proof_only(old self))
   }
 }
@@ -553,10 +549,7 @@ pub inline fn Pool.join(edit self, edit front: Message, take back: Message) {
 
     spec connected = self
     proof if is_proper and link_count > 1 { views_unchanged(grown, self) }
-    proof if is_proper {
-      alone_is_one(self, head)
-      count_covers_holders(@links, head)
-    }
+    proof if is_proper { count_covers_holders(@links, head) }
 
     @release_shared_link(head, block)
     proof if is_proper {

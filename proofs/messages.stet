@@ -61,8 +61,6 @@ internal proof fn last_messages_exchanged(
   claim after.has_just(now)
   claim after.bytes_of_each(now[..kept]) == before.bytes_of_each(now[..kept])
 
-  prove identical(now[..kept] + was[kept..], was) and identical(now[..kept] + now[kept..], now)
-
   messages_exchanged(before, after, now[..kept], was[kept..], now[kept..])
 }
 

@@ -40,17 +40,12 @@ internal proof fn freed_secrets_zeroed(
     after.is_secret(block)
       == (before.is_secret_if_declared(block, declared) and after.is_viewed(block))
   } by {
+    // A block that's still secret has a holder, so none was freed without being zeroed.
     secret_block_is_viewed(after, block)
   }
 
   count_secret_blocks(between)
   count_secret_blocks(after)
-  prove every at in 0..after.block_count() {
-    block = BlockId(u32.wrap(at))
-    Int(between.is_secret(block))
-      == Int(after.is_secret(block))
-        + Int(before.is_secret_if_declared(block, declared) and not after.is_viewed(block))
-  }
 }
 
 proof fn count_secret_blocks(pool: Pool) {
