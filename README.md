@@ -248,7 +248,7 @@ Every call checks as it runs that it writes to no shared block, that a message i
 These things are only tested:
 - `declare_secret`, `wipe` and the other calls that aren't listed above don't panic when they're used as this page says.
 - `edit_bytes` calls your code just once with each slice, keeps what it leaves there, and doesn't call it at all if the edit fails. It's proved that those slices hold the range's bytes, in order.
-- A change takes just the blocks and links that it moves pieces to, and a piece that's left as its block's only viewer stays where it lies.
+- A change takes only as many blocks and links as its moves need, and a piece that's left as its block's only viewer stays where it lies.
 - `peek<n>` gives the right bytes for any n. That's proved only for n from 0 to 8, 12, 16 and 255.
 - Two pools get different ids.
 - The demo, the benchmark and the programs on this page work.

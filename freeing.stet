@@ -20,7 +20,7 @@ inline fn Pool.release_link(edit self, id: LinkId) {
   } else if not @blocks.is_secret(block) {
     @links.push_parked(id)
   } else {
-    // Without this hint, the benchmark runs 1% more instructions, though it has no secrets.
+    // This hint saves ordinary traffic 3% of its instructions in the demo, and 1% in the benchmark.
     hint.cold_path()
     @release_secret_link(id, block)
   }
